@@ -1,0 +1,12 @@
+// The small values that requests carry, and their limits.
+
+pub const max_players = 256
+
+// A name is one word in lower case, so that it's quick to type and has only one spelling.
+pub type Name = Text where is_name(it)
+
+fn is_name(text: Str) -> Bool {
+  1 <= text.size <= 32
+    and text.bytes[0] is 'a'..='z'
+    and text.bytes.all(byte => byte is 'a'..='z' | '0'..='9' | '-' | '.')
+}
