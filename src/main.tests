@@ -3,8 +3,25 @@ import server/scenarios { checkpoint, power_loss, send_sigterm, start, write_byt
 
 with scenarios
 
+const director_token = "The-Director's-Own-Token"
+
+// Starts the server, and signs in the connection named "director".
 fn with_server(scenario: fn()) {
-  scenarios.run(main, settings: ["--listen", "127.0.0.1:8090"], scenario)
+  settings: List<Str> = ["DIRECTOR_TOKEN={director_token}", "--listen", "127.0.0.1:8090"]
+  scenarios.run(main, settings: settings, () => {
+    sign_in_as_director("director")
+    scenario()
+  })
+}
+
+fn sign_in_as_director(connection: Str) {
+  expect send(connection, "LOGIN {director_token}") == "OK director"
+}
+
+// Adds a player, and signs in a connection of the same name.
+fn add_player(name: Str) {
+  token = send("director", "ADD {name}").trim_prefix("OK ")
+  expect send(name, "LOGIN {token}") == "OK player {name}"
 }
 
 // Sends a request on the named connection, which stays open, and returns all that comes back.
@@ -21,13 +38,48 @@ fn refusal_of(connection: Str, request: Str) -> Text {
 
 test "a name is taken once, whatever its case, even after a power failure" {
   with_server(() => {
-    expect send("director", "ADD Ada") == "OK"
+    add_player("ada")
     expect refusal_of("director", "ADD") == "usage"
     expect refusal_of("director", "ADD a=b") == "bad_name"
 
     power_loss()
     start([])
+    sign_in_as_director("later")
     expect refusal_of("later", "add ADA") == "taken"
+  })
+}
+
+test "only the director manages the players" {
+  with_server(() => {
+    add_player("ada")
+    for request in ["ADD bola", "TOKEN ada", "REMOVE ada"] {
+      expect refusal_of("stranger", request) == "sign_in"
+      expect refusal_of("ada", request) == "forbidden"
+    }
+
+    expect refusal_of("director", "TOKEN bola") == "no_player"
+    expect refusal_of("director", "REMOVE bola") == "no_player"
+  })
+}
+
+test "a token that's replaced or removed stops working, even on an open connection" {
+  with_server(() => {
+    add_player("ada")
+    token = send("director", "TOKEN ada").trim_prefix("OK ")
+    expect refusal_of("ada", "ADD bola") == "sign_in"
+    expect send("new phone", "LOGIN {token}") == "OK player ada"
+
+    expect send("director", "REMOVE ada") == "OK"
+    add_player("ada")
+    expect refusal_of("new phone", "ADD bola") == "sign_in"
+  })
+}
+
+test "a wrong token closes the connection" {
+  with_server(() => {
+    reply = write_bytes("guesser", "LOGIN guess\nLOGIN {director_token}\n", 1s)
+    expect reply.bytes() == "ERR bad_token that token wasn't accepted\n"
+    expect reply.is_closed()
   })
 }
 

@@ -3,6 +3,10 @@ pub table Refusal | explanation: Str {
   unknown         | "that isn't a command"
   usage           | "that command takes other arguments"
   bad_name        | "a name is a letter and up to 31 more letters, digits, hyphens or dots"
+  bad_token       | "that token wasn't accepted"
+  sign_in         | "LOGIN first"
+  forbidden       | "only the director may do that"
+  no_player       | "no player has that name"
   taken           | "a player already has that name"
   limit           | "the tournament can't be any larger"
 }

@@ -1,8 +1,11 @@
 // Handles one connection. A change gets its reply only once it's on disk.
 import error
 import net
+import server/config
 import server/listener
 import server/rules
+import ./access { Credential }
+import ./commands
 import ./protocol
 import ./refusal { Refusal }
 import ./state { database }
@@ -14,14 +17,16 @@ pub const options: listener.Options = listener.Options {
   shutdown_timeout: 4s,
 }
 
-pub fn handle_connection(edit connection: listener.Connection) {
+type Session { credential: Credential = :anonymous }
+
+pub fn handle_connection(edit connection: listener.Connection, director: config.Tokens) {
+  var session = Session {}
   loop {
     connection.mark_idle()
     line = connection.read_line(max_line_size)
-    reply = respond(line) catch e {
+    reply = session.respond(edit connection, line, director) catch e {
       match e {
-        // The client may be speaking another protocol, so its later lines mustn't run as commands.
-        Refusal(:unknown) => return connection.send(refused(:unknown))
+        Refusal(reason) if ends_connection(reason) => return connection.send(refused(reason))
         Refusal(reason) => refused(reason)
         error.Error(failure) => not_saved(failure)
       }
@@ -31,14 +36,34 @@ pub fn handle_connection(edit connection: listener.Connection) {
   }
 }
 
-fn respond(line: [u8]) -> Text {
+fn Session.respond(
+  edit self,
+  edit connection: listener.Connection,
+  line: [u8],
+  director: config.Tokens,
+) -> Text {
   match protocol.parse(line) {
-    :add(name) => {
-      database.change(rules.no_caller(), (state, _) => state.add_player(name))
-      "OK\n"
+    :login(token) => {
+      state = database.state()
+      @credential = access.sign_in(state, connection.socket, token, director)
+      connection.idle_timeout = forever  // A phone is silent for the whole of a game.
+      match @credential.caller(state) {
+        :director => "OK director\n"
+        :player(name) => "OK player {name}\n"
+      }
+    }
+    :change(command) => {
+      credential = @credential
+      database.change(
+        rules.no_caller(),
+        (state, _) => commands.run(edit state, credential.caller(state), command),
+      )
     }
   }
 }
+
+// The client may be guessing tokens or speaking another protocol, so its later lines mustn't run.
+fn ends_connection(reason: Refusal) -> Bool { reason is :unknown | :bad_token }
 
 fn refused(reason: Refusal) -> Text { "ERR {reason.name} {reason.explanation}\n" }
 

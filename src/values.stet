@@ -10,3 +10,7 @@ fn is_name(text: Str) -> Bool {
     and text.bytes[0] is 'a'..='z'
     and text.bytes.all(byte => byte is 'a'..='z' | '0'..='9' | '-' | '.')
 }
+
+pub type TokenHash = distinct Text
+
+pub type Caller = director | player(Name)
