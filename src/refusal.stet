@@ -6,6 +6,8 @@ pub table Refusal | explanation: Str {
   bad_token       | "that token wasn't accepted"
   sign_in         | "LOGIN first"
   forbidden       | "only the director may do that"
+  not_yours       | "that isn't your game"
+  ruled           | "the director has ruled on that game"
   no_player       | "no player has that name"
   taken           | "a player already has that name"
   limit           | "the tournament can't be any larger"

@@ -14,3 +14,6 @@ fn is_name(text: Str) -> Bool {
 pub type TokenHash = distinct Text
 
 pub type Caller = director | player(Name)
+
+// A score can be negative, after penalties for time and for unplayed tiles.
+pub type Points = Int where -9_999 <= it <= 9_999
