@@ -8,6 +8,7 @@ pub table Refusal | explanation: Str {
   forbidden       | "only the director may do that"
   not_yours       | "that isn't your game"
   ruled           | "the director has ruled on that game"
+  no_game         | "those players aren't paired in that round"
   no_player       | "no player has that name"
   taken           | "a player already has that name"
   limit           | "the tournament can't be any larger"

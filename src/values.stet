@@ -17,3 +17,6 @@ pub type Caller = director | player(Name)
 
 // A score can be negative, after penalties for time and for unplayed tiles.
 pub type Points = Int where -9_999 <= it <= 9_999
+
+// A game's score as someone reports it, with the two players in either order.
+pub data Report { one: Name, one_points: Points, other: Name, other_points: Points }

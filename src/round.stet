@@ -1,0 +1,40 @@
+// One round: its games, in the order of their tables, and the player who sits out.
+import server/store
+import ./game { Game, Score }
+import ./refusal { Refusal }
+import ./values { Caller, Name, Report }
+
+pub type Round { pub readonly games: List<Game>, pub readonly bye: Name? }
+
+pub Round is store.Row
+
+pub fn Round.new(take games: List<Game>, take bye: Name?) -> Round { Round { games, bye } }
+
+pub fn Round.has_every_result(self) -> Bool { @games.all(game => game.result() is not none) }
+
+// A repair can give the bye to someone else for as long as any table is waiting.
+pub fn Round.is_settled(self) -> Bool { @games.all(game => game.has_begun()) }
+
+// A game is named by its players and not by its table. So a request that was sent just before a
+// repair is refused, and never lands on the table's new game.
+fn Round.find_game(self, one: Name, other: Name) -> Size {
+  @games.find_where(game => game.is_between(one, other)) else fail Refusal.no_game
+}
+
+pub fn Round.begin(edit self, caller: Caller, one: Name, other: Name) {
+  at = @find_game(one, other)
+  @games[at].begin(caller)
+}
+
+// Returns the game as it is afterward.
+pub fn Round.enter(edit self, caller: Caller, report: Report) -> Game {
+  edit game = @games[@find_game(report.one, report.other)]
+  score = if game.first == report.one {
+    Score { first: report.one_points, second: report.other_points }
+  } else {
+    Score { first: report.other_points, second: report.one_points }
+  }
+
+  game.enter(caller, score)
+  game
+}
