@@ -1,6 +1,7 @@
 // The small values that requests carry, and their limits.
 
 pub const max_players = 256
+pub const max_rounds = 100
 
 // A name is one word in lower case, so that it's quick to type and has only one spelling.
 pub type Name = Text where is_name(it)

@@ -1,0 +1,159 @@
+// Decides who plays whom. Every possible table has a cost, and the cheapest set of tables wins.
+import ./game { Game }
+import ./matching
+import ./round { Round }
+import ./standings
+import ./values { max_players, max_rounds, Name }
+
+type Turn = first | not_yet | second
+
+// What the earlier rounds say about one player.
+type Entrant {
+  name: Name,
+  rank: Size,  // From 0, with no ties.
+  half_wins: Int,
+  meetings: Map<Name, Int> = Map(),
+  byes: Size = 0,
+  extra_firsts: Int = 0,  // How many more times they've gone first than second.
+  last_turn: Turn = :not_yet,
+}
+
+// Returns the players, best first.
+fn entrants_after(names: [Name], earlier: [Round]) -> List<Entrant> {
+  var by_name = Map<Name, Entrant>()
+  for rank, standing in standings.after(names, earlier) {
+    by_name[standing.name] = Entrant { name: standing.name, rank, half_wins: standing.half_wins() }
+  }
+
+  for round in earlier {
+    if round.bye is some(name) { by_name[name].byes += 1 }
+    for game in round.games {
+      by_name[game.first].add_game(game.second, :first)
+      by_name[game.second].add_game(game.first, :second)
+    }
+  }
+
+  by_name.values()
+}
+
+fn Entrant.add_game(edit self, opponent: Name, turn: Turn) {
+  @meetings.increment(opponent)
+  @extra_firsts += if turn is :first { 1 } else { -1 }
+  @last_turn = turn
+}
+
+// ## Who goes first
+
+// In a dead heat, that's `higher`.
+fn goes_first(higher: Entrant, lower: Entrant) -> Bool {
+  // A player never goes first against someone who is owed it more.
+  claim if result {
+    higher.extra_firsts <= lower.extra_firsts
+  } else {
+    lower.extra_firsts <= higher.extra_firsts
+  }
+
+  if higher.extra_firsts == lower.extra_firsts {
+    return Int(higher.last_turn) >= Int(lower.last_turn)
+  }
+
+  higher.extra_firsts < lower.extra_firsts
+}
+
+fn new_game(higher: Entrant, lower: Entrant) -> Game {
+  if goes_first(higher, lower) {
+    Game(higher.name, lower.name)
+  } else {
+    Game(lower.name, higher.name)
+  }
+}
+
+// ## Costs
+
+// What's wrong with a table or a bye, most serious first. Gaps are squared, so that two small ones
+// are better than one large one.
+data Cost {
+  earlier_byes: Int = 0,
+  earlier_meetings: Int = 0,
+  bye_half_wins: Int = 0,
+  win_gap: Int = 0,
+  ranks_below_bye: Int = 0,
+  uneven_firsts: Int,
+  rank_gap: Int = 0,
+}
+
+fn table_cost(higher: Entrant, lower: Entrant) -> Cost {
+  turn = if goes_first(higher, lower) { 1 } else { -1 }
+  Cost {
+    earlier_meetings: higher.meetings.get(lower.name) else 0,
+    win_gap: (higher.half_wins - lower.half_wins).pow(2),
+    uneven_firsts: (higher.extra_firsts + turn).pow(2) + (lower.extra_firsts - turn).pow(2),
+    rank_gap: (higher.rank - lower.rank).pow(2),
+  }
+}
+
+fn bye_cost(entrant: Entrant, last_rank: Size) -> Cost {
+  Cost {
+    earlier_byes: entrant.byes,
+    bye_half_wins: entrant.half_wins,
+    ranks_below_bye: last_rank - entrant.rank,
+    uneven_firsts: entrant.extra_firsts.pow(2),
+  }
+}
+
+// Packs the parts as the digits of one number. Each digit has room for its total over a whole
+// round, so no amount of a lesser fault outweighs a greater one.
+fn Cost.weight(self) -> i128 {
+  tables = max_players / 2
+  var weight = i128(@earlier_byes)
+  for (digit, largest_total) in [
+    (@earlier_meetings, tables * max_rounds),
+    (@bye_half_wins, 2 * max_rounds),
+    (@win_gap, tables * (2 * max_rounds).pow(2)),
+    (@ranks_below_bye, max_players),
+    (@uneven_firsts, max_players * max_rounds.pow(2)),
+    (@rank_gap, tables * max_players.pow(2)),
+  ] {
+    weight = weight * (largest_total + 1) + digit
+  }
+
+  weight
+}
+
+// Returns the position of each entrant's partner. If their number is odd, the position after the
+// last stands for the bye.
+fn best_partners(entrants: [Entrant]) -> List<Size> {
+  count = entrants.size.round_up(2)
+  var weights = List.filled(count * count, i128(0))
+  for low in 0..count {
+    for high in 0..low {
+      cost = match entrants.get(low) {
+        some(lower) => table_cost(entrants[high], lower)
+        none => bye_cost(entrants[high], entrants[low - 1].rank)
+      }
+
+      weight = cost.weight()
+      weights[high * count + low] = weight
+      weights[low * count + high] = weight
+    }
+  }
+
+  matching.cheapest(count, weights)
+}
+
+// ## Rounds
+
+// Pairs the round that follows `earlier`. The leaders get the first tables.
+pub fn next_round(names: [Name], earlier: [Round]) -> Round {
+  entrants = entrants_after(names, earlier)
+  var games = List<Game>(), bye: Name? = none
+  for high, low in best_partners(entrants) {
+    if low < high { continue }
+    match entrants.get(low) {
+      some(lower) => games.push(new_game(entrants[high], lower))
+      none => bye = entrants[high].name
+    }
+  }
+
+  Round(games, bye)
+}

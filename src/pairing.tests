@@ -1,0 +1,77 @@
+import random
+import ./values { Points, Report }
+
+fn field(size: Int) -> List<Name> { List.filled_by(size, i => "p{i}") }
+
+fn rule(edit round: Round, table: Size, margin: Points) {
+  Game { first, second, .. } = round.games[table]
+  _ = round.enter(:director, Report {
+    one: first,
+    one_points: margin,
+    other: second,
+    other_points: 0,
+  })
+}
+
+// Pairs a round, and has the first player at each table win by its margin.
+fn play(names: [Name], edit rounds: List<Round>, margins: [Points]) {
+  var round = next_round(names, rounds)
+  for table, margin in margins { rule(edit round, table, margin) }
+  rounds.push(round)
+}
+
+fn play_at_random(names: [Name], count: Int, seed: Int) -> List<Round> {
+  var rng = random.new(seed), rounds = List<Round>()
+  for _ in 0..count {
+    play(names, edit rounds, List.filled_by(names.size / 2, _ => rng.below(401) - 200))
+  }
+
+  rounds
+}
+
+fn seating(round: Round) -> Text {
+  tables = round.games.map(game => "{game.first}-{game.second}").join(" ")
+  if round.bye is some(name) { "{tables} ({name})" } else { tables }
+}
+
+test "round 1 goes down the list, and the last player has the bye" {
+  expect seating(next_round(field(5), [])) == "p0-p1 p2-p3 (p4)"
+}
+
+test "winners meet winners, and those who went second go first" {
+  var rounds = List<Round>()
+  play(field(8), edit rounds, [40, 30, -20, -10])
+
+  // By spread alone p0 would meet p2, but they both went first.
+  expect seating(next_round(field(8), rounds)) == "p5-p0 p7-p2 p3-p6 p1-p4"
+}
+
+test "the bye goes to the lowest player who hasn't had one" {
+  var rounds = List<Round>()
+  play(field(5), edit rounds, [10, 90])
+  expect next_round(field(5), rounds).bye == "p3"
+
+  byes = play_at_random(field(5), 5, each(0..10)).filter_map(round => round.bye)
+  expect byes.sorted() == field(5)
+}
+
+test "four players all meet once before any meet twice" {
+  cycles = each(1, 2, 3)
+  for entrant in entrants_after(field(4), play_at_random(field(4), 3 * cycles, each(0..10))) {
+    expect entrant.meetings.values() == [cycles, cycles, cycles]
+  }
+}
+
+test "two players take turns to go first" {
+  expect play_at_random(field(2), 4, 0).map(round => seating(round))
+    == ["p0-p1", "p1-p0", "p0-p1", "p1-p0"]
+}
+
+test "a weekend's tournament has no rematches, and nearly even firsts" {
+  names = field(each(30, 41))
+  entrants = entrants_after(names, play_at_random(names, 14, each(0..10)))
+  for entrant in entrants {
+    expect entrant.byes <= 1 and entrant.meetings.size == 14 - entrant.byes
+    expect entrant.extra_firsts.abs() <= 2
+  }
+}
