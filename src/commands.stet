@@ -3,6 +3,7 @@
 import ./access
 import ./protocol { Command }
 import ./refusal { Refusal }
+import ./sheet
 import ./state { State }
 import ./values { Caller, TokenHash }
 
@@ -16,12 +17,16 @@ pub fn run(edit state: State, caller: Caller, command: Command) -> Text {
       state.remove_player(name)
       "OK\n"
     }
+    :pair(number) => {
+      state.pair(number)
+      sheet.listing("OK", sheet.tables(number, state.round(number)))
+    }
   }
 }
 
 fn is_for_director(command: Command) -> Bool {
   match command {
-    :add(_) | :token(_) | :remove(_) => true
+    :add(_) | :token(_) | :remove(_) | :pair(_) => true
   }
 }
 

@@ -49,10 +49,10 @@ test "a name is taken once, whatever its case, even after a power failure" {
   })
 }
 
-test "only the director manages the players" {
+test "only the director manages the players and pairs" {
   with_server(() => {
     add_player("ada")
-    for request in ["ADD bola", "TOKEN ada", "REMOVE ada"] {
+    for request in ["ADD bola", "TOKEN ada", "REMOVE ada", "PAIR 1"] {
       expect refusal_of("stranger", request) == "sign_in"
       expect refusal_of("ada", request) == "forbidden"
     }
@@ -72,6 +72,32 @@ test "a token that's replaced or removed stops working, even on an open connecti
     expect send("director", "REMOVE ada") == "OK"
     add_player("ada")
     expect refusal_of("new phone", "ADD bola") == "sign_in"
+  })
+}
+
+test "the director pairs round 1, which fixes the field, and anyone can read the sheet" {
+  with_server(() => {
+    add_player("chidi")
+    expect refusal_of("director", "PAIR 1") == "too_few"
+    for name in ["ada", "bola"] { add_player(name) }
+    expect refusal_of("screen", "TABLES") == "no_round"
+    expect refusal_of("director", "PAIR 2") == "not_next"
+    expect refusal_of("director", "PAIR one") == "bad_number"
+
+    tables = "OK 2\nTABLE 1 1 chidi ada waiting -\nBYE 1 bola"
+    expect send("director", "PAIR 1") == tables
+    expect send("screen", "TABLES") == tables and send("screen", "TABLES 1") == tables
+    expect send("screen", "STANDINGS") == """
+      OK 3
+      PLAYER chidi place=1 won=0 drawn=0 lost=0 spread=0
+      PLAYER ada place=1 won=0 drawn=0 lost=0 spread=0
+      PLAYER bola place=1 won=0 drawn=0 lost=0 spread=0
+      """
+
+    expect refusal_of("director", "PAIR 1") == "not_next"
+    expect refusal_of("director", "PAIR 2") == "unfinished"
+    expect refusal_of("director", "ADD dayo") == "closed"
+    expect refusal_of("director", "REMOVE ada") == "closed"
   })
 }
 

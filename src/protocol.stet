@@ -2,11 +2,11 @@
 import ./refusal { Refusal }
 import ./values { Name }
 
-pub type Request = login(token: Text) | change(Command)
+pub type Request = login(token: Text) | standings | tables(round: Int?) | change(Command)
 
-pub type Command = add(name: Name) | token(name: Name) | remove(name: Name)
+pub type Command = add(name: Name) | token(name: Name) | remove(name: Name) | pair(round: Int)
 
-type Verb = login | add | token | remove
+type Verb = login | standings | tables | add | token | remove | pair
 
 // Case matters only in a token, since a phone's keyboard changes it unasked.
 pub fn parse(line: [u8]) -> Request {
@@ -15,11 +15,17 @@ pub fn parse(line: [u8]) -> Request {
   verb = Verb.from_name(first.lower_ascii()) else fail Refusal.unknown
   match (verb, words[1..]) {
     (:login, [token]) => :login(token)
+    (:standings, []) => :standings
+    (:tables, []) => :tables(none)
+    (:tables, [round]) => :tables(parse_number(round))
     (:add, [name]) => :change(:add(parse_name(name)))
     (:token, [name]) => :change(:token(parse_name(name)))
     (:remove, [name]) => :change(:remove(parse_name(name)))
+    (:pair, [round]) => :change(:pair(parse_number(round)))
     else => fail Refusal.usage
   }
 }
 
 fn parse_name(word: Str) -> Name { Name.of(word.lower_ascii()) else fail Refusal.bad_name }
+
+fn parse_number(word: Str) -> Int { word.to_int() else fail Refusal.bad_number }

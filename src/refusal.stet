@@ -8,6 +8,12 @@ pub table Refusal | explanation: Str {
   forbidden       | "only the director may do that"
   not_yours       | "that isn't your game"
   ruled           | "the director has ruled on that game"
+  bad_number      | "that isn't a whole number in range"
+  no_round        | "that round hasn't been paired"
+  not_next        | "that isn't the next round"
+  unfinished      | "the last round has games with no confirmed result"
+  too_few         | "a round needs at least two players"
+  closed          | "the field was fixed when round 1 was paired"
   no_game         | "those players aren't paired in that round"
   no_player       | "no player has that name"
   taken           | "a player already has that name"

@@ -1,23 +1,52 @@
 // The saved tournament, and the rules that every change to it has to follow.
 import server/saved_state
 import server/store
+import ./audit
+import ./pairing
 import ./refusal { Refusal }
-import ./values { max_players, Name, TokenHash }
+import ./round { Round }
+import ./values { max_players, max_rounds, Name, TokenHash }
 
 // `seed` rises in the order that players were added.
 data Player { seed: Int, token_hash: TokenHash }
 
-pub type State { players: store.Table<Name, Player> = store.Table(max_rows: max_players) }
+pub type State {
+  players: store.Table<Name, Player> = store.Table(max_rows: max_players),
+  rounds: store.Table<Int, Round> = store.Table(max_rows: max_rounds),  // Numbered from 1.
+}
 
 pub State is store.Tables
 
 pub const database = saved_state.Database<State>.new()
 
 pub State is saved_state.Stored {
-  fn rules(_before: State, _after: State, edit _tx: saved_state.Tx) {}
+  // This runs after every change, and nothing is saved if a rule is broken.
+  fn rules(before: State, after: State, edit tx: saved_state.Tx) {
+    names = after.names()
+    everyone_is_seated = after.rounds.all_changes(
+      before.rounds,
+      (_, _, now) => now is some(round) and audit.seats_everyone_once(round, names),
+    )
+    tx.guard_rule("each player has exactly one opponent or a bye", everyone_is_seated)
+
+    field_is_fixed = before.rounds.size() == 0 or names == before.names()
+    tx.guard_rule("the field is fixed once round 1 is paired", field_is_fixed)
+  }
+}
+
+// ## Players
+
+// In the order that they were added.
+pub fn State.names(self) -> List<Name> {
+  @players.all().to_list().sorted_by(((_, player)) => player.seed).map(((name, _)) => name)
+}
+
+fn State.check_field_is_open(self) {
+  if @round_count() > 0 { fail Refusal.closed }
 }
 
 pub fn State.add_player(edit self, name: Name, token_hash: TokenHash) {
+  @check_field_is_open()
   if @players.has(name) { fail Refusal.taken }
   if @players.size() >= max_players { fail Refusal.limit }
   last_seed = @players.all().values().map(player => player.seed).max() else 0
@@ -25,6 +54,7 @@ pub fn State.add_player(edit self, name: Name, token_hash: TokenHash) {
 }
 
 pub fn State.remove_player(edit self, name: Name) {
+  @check_field_is_open()
   if not @players.has(name) { fail Refusal.no_player }
   @players.remove(name)
 }
@@ -40,4 +70,22 @@ pub fn State.player_with_token(self, token_hash: TokenHash) -> Name? {
   }
 
   none
+}
+
+// ## Rounds
+
+pub fn State.round_count(self) -> Size { @rounds.size() }
+
+pub fn State.round(self, number: Int) -> Round { @rounds.get(number) else fail Refusal.no_round }
+
+pub fn State.all_rounds(self) -> List<Round> { @rounds.all().values() }
+
+// The caller gives the number, so that a request which is sent twice pairs only one round.
+pub fn State.pair(edit self, number: Int) {
+  if number != @round_count() + 1 { fail Refusal.not_next }
+  if number > max_rounds { fail Refusal.limit }
+  if @players.size() < 2 { fail Refusal.too_few }
+  earlier = @all_rounds()
+  if earlier.last() is some(last) and not last.has_every_result() { fail Refusal.unfinished }
+  @rounds.insert(number, pairing.next_round(@names(), earlier))
 }

@@ -8,6 +8,7 @@ import ./access { Credential }
 import ./commands
 import ./protocol
 import ./refusal { Refusal }
+import ./sheet
 import ./state { database }
 
 const max_line_size = 512
@@ -51,6 +52,12 @@ fn Session.respond(
         :director => "OK director\n"
         :player(name) => "OK player {name}\n"
       }
+    }
+    :standings => sheet.listing("OK", sheet.players(database.state()))
+    :tables(wanted) => {
+      state = database.state()
+      number = wanted else state.round_count()
+      sheet.listing("OK", sheet.tables(number, state.round(number)))
     }
     :change(command) => {
       credential = @credential

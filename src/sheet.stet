@@ -1,0 +1,56 @@
+// The lines of the results sheet, as clients see them. README.md describes them.
+import ./game { Game, Score }
+import ./round { Round }
+import ./standings
+import ./state { State }
+
+// The key is the start of the line, and says what it's about.
+pub data Line { key: Text, value: Text }
+
+pub fn listing(heading: Str, lines: [Line]) -> Text {
+  var text = "{heading} {lines.size}\n"
+  for line in lines { text.add("{line.key} {line.value}\n") }
+
+  text
+}
+
+pub fn players(state: State) -> List<Line> {
+  all = standings.after(state.names(), state.all_rounds())
+  all.map(it => Line {
+    key: "PLAYER {it.name}",
+    value: "place={standings.place_of(it, all)} won={it.wins} drawn={it.draws} lost={it.losses} spread={it.spread}",
+  })
+}
+
+pub fn tables(number: Int, round: Round) -> List<Line> {
+  var lines = List<Line>()
+  for at, game in round.games {
+    lines.push(Line { key: "TABLE {number} {at + 1}", value: describe(game) })
+  }
+
+  if round.bye is some(name) { lines.push(Line { key: "BYE {number}", value: name }) }
+  lines
+}
+
+// Ends with the score that counts, and then each entry that differs from it.
+pub fn describe(game: Game) -> Text {
+  counted = game.result().map(score => score_text(score)) else "-"
+  var text = "{game.first} {game.second} {status(game)} {counted}"
+  for (name, entry) in [(game.first, game.first_entry), (game.second, game.second_entry)] {
+    if entry is some(score) and entry != game.result() { text.add(" {name}={score_text(score)}") }
+  }
+
+  text
+}
+
+fn status(game: Game) -> Str {
+  if game.is_disputed() { return "disputed" }
+  match game.progress {
+    :waiting => "waiting"
+    :playing => "playing"
+    :agreed(_) => "agreed"
+    :ruled(_) => "ruled"
+  }
+}
+
+fn score_text(score: Score) -> Text { "{score.first}:{score.second}" }
