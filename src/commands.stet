@@ -21,12 +21,15 @@ pub fn run(edit state: State, caller: Caller, command: Command) -> Text {
       state.pair(number)
       sheet.listing("OK", sheet.tables(number, state.round(number)))
     }
+    :start(number, one, other) => "OK {sheet.describe(state.begin(caller, number, one, other))}\n"
+    :score(number, report) => "OK {sheet.describe(state.enter(caller, number, report))}\n"
   }
 }
 
 fn is_for_director(command: Command) -> Bool {
   match command {
     :add(_) | :token(_) | :remove(_) | :pair(_) => true
+    :start(_, _, _) | :score(_, _) => false
   }
 }
 

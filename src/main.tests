@@ -1,4 +1,5 @@
 // These tests run the real main on a simulated network, disk and clock.
+import tasks
 import server/scenarios { checkpoint, power_loss, send_sigterm, start, write_bytes }
 
 with scenarios
@@ -34,6 +35,12 @@ fn refusal_of(connection: Str, request: Str) -> Text {
   reply = send(connection, request)
   ["ERR", reason, ..] = reply.words().list()[..] else return "not refused: {reply}"
   reason
+}
+
+// Pairs round 1 as ada-bola and chidi-dayo.
+fn pair_four_players() {
+  for name in ["ada", "bola", "chidi", "dayo"] { add_player(name) }
+  expect send("director", "PAIR 1").starts_with("OK 2")
 }
 
 test "a name is taken once, whatever its case, even after a power failure" {
@@ -98,6 +105,66 @@ test "the director pairs round 1, which fixes the field, and anyone can read the
     expect refusal_of("director", "PAIR 2") == "unfinished"
     expect refusal_of("director", "ADD dayo") == "closed"
     expect refusal_of("director", "REMOVE ada") == "closed"
+  })
+}
+
+test "players start a game and agree its score, and the director settles a dispute" {
+  with_server(() => {
+    pair_four_players()
+    expect send("bola", "START 1 bola ada") == "OK ada bola playing -"
+    expect send("ada", "SCORE 1 ada 412 bola 388") == "OK ada bola playing - ada=412:388"
+    expect send("bola", "score 1 Bola 388 Ada 412") == "OK ada bola agreed 412:388"
+
+    expect send("chidi", "SCORE 1 chidi 350 dayo -5") == "OK chidi dayo playing - chidi=350:-5"
+    expect send("dayo", "SCORE 1 chidi 305 dayo 0")
+      == "OK chidi dayo disputed - chidi=350:-5 dayo=305:0"
+    expect refusal_of("director", "PAIR 2") == "unfinished"
+    expect send("director", "SCORE 1 dayo 0 chidi 350") == "OK chidi dayo ruled 350:0"
+    expect refusal_of("dayo", "SCORE 1 chidi 305 dayo 0") == "ruled"
+
+    expect send("screen", "STANDINGS") == """
+      OK 4
+      PLAYER chidi place=1 won=1 drawn=0 lost=0 spread=350
+      PLAYER ada place=2 won=1 drawn=0 lost=0 spread=24
+      PLAYER bola place=3 won=0 drawn=0 lost=1 spread=-24
+      PLAYER dayo place=4 won=0 drawn=0 lost=1 spread=-350
+      """
+    expect send("director", "PAIR 2")
+      == "OK 2\nTABLE 2 1 chidi ada waiting -\nTABLE 2 2 bola dayo waiting -"
+  })
+}
+
+test "a score for the wrong game, or from the wrong person, changes nothing" {
+  with_server(() => {
+    pair_four_players()
+    before = send("screen", "TABLES")
+    for (connection, request, reason) in [
+      ("screen", "START 1 ada bola", "sign_in"),
+      ("screen", "SCORE 1 ada 1 bola 2", "sign_in"),
+      ("chidi", "START 1 ada bola", "not_yours"),
+      ("chidi", "SCORE 1 ada 1 bola 2", "not_yours"),
+      ("ada", "SCORE 1 ada 1 chidi 2", "no_game"),
+      ("ada", "SCORE 1 ada 1 ada 2", "no_game"),
+      ("ada", "SCORE 2 ada 1 bola 2", "no_round"),
+      ("ada", "SCORE -9223372036854775808 ada 1 bola 2", "no_round"),
+      ("ada", "SCORE 1 ada 10000 bola 2", "bad_number"),
+      ("ada", "SCORE 1 ada 1 bola", "usage"),
+    ] {
+      expect refusal_of(connection, request) == reason
+    }
+
+    expect send("screen", "TABLES") == before
+  })
+}
+
+test "when both players enter a score at once, neither entry is lost" {
+  with_server(() => {
+    pair_four_players()
+    simulate(only: [], () => {
+      _ = tasks.map(["ada", "bola"], name => send(name, "SCORE 1 ada 412 bola 388"))
+    })
+
+    expect send("screen", "TABLES").contains("ada bola agreed 412:388\n")
   })
 }
 

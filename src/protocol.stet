@@ -1,12 +1,18 @@
 // Parses a line into a request. README.md lists the commands.
 import ./refusal { Refusal }
-import ./values { Name }
+import ./values { Name, Points, Report }
 
 pub type Request = login(token: Text) | standings | tables(round: Int?) | change(Command)
 
-pub type Command = add(name: Name) | token(name: Name) | remove(name: Name) | pair(round: Int)
+pub type Command =
+  | add(name: Name)
+  | token(name: Name)
+  | remove(name: Name)
+  | pair(round: Int)
+  | start(round: Int, one: Name, other: Name)
+  | score(round: Int, report: Report)
 
-type Verb = login | standings | tables | add | token | remove | pair
+type Verb = login | standings | tables | add | token | remove | pair | start | score
 
 // Case matters only in a token, since a phone's keyboard changes it unasked.
 pub fn parse(line: [u8]) -> Request {
@@ -22,6 +28,16 @@ pub fn parse(line: [u8]) -> Request {
     (:token, [name]) => :change(:token(parse_name(name)))
     (:remove, [name]) => :change(:remove(parse_name(name)))
     (:pair, [round]) => :change(:pair(parse_number(round)))
+    (:start, [round, one, other]) =>
+      :change(:start(parse_number(round), parse_name(one), parse_name(other)))
+    (:score, [round, one, one_points, other, other_points]) => :change(
+      :score(parse_number(round), Report {
+        one: parse_name(one),
+        one_points: parse_points(one_points),
+        other: parse_name(other),
+        other_points: parse_points(other_points),
+      })
+    )
     else => fail Refusal.usage
   }
 }
@@ -29,3 +45,5 @@ pub fn parse(line: [u8]) -> Request {
 fn parse_name(word: Str) -> Name { Name.of(word.lower_ascii()) else fail Refusal.bad_name }
 
 fn parse_number(word: Str) -> Int { word.to_int() else fail Refusal.bad_number }
+
+fn parse_points(word: Str) -> Points { Points.of(parse_number(word)) else fail Refusal.bad_number }

@@ -21,9 +21,11 @@ fn Round.find_game(self, one: Name, other: Name) -> Size {
   @games.find_where(game => game.is_between(one, other)) else fail Refusal.no_game
 }
 
-pub fn Round.begin(edit self, caller: Caller, one: Name, other: Name) {
-  at = @find_game(one, other)
-  @games[at].begin(caller)
+// Returns the game as it is afterward.
+pub fn Round.begin(edit self, caller: Caller, one: Name, other: Name) -> Game {
+  edit game = @games[@find_game(one, other)]
+  game.begin(caller)
+  game
 }
 
 // Returns the game as it is afterward.

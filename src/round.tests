@@ -26,8 +26,8 @@ test "only players who are paired can begin" {
     expect round.begin(:director, "ada", other) fails :no_game
   }
 
-  round.begin(:player("bola"), "bola", "ada")
+  _ = round.begin(:player("bola"), "bola", "ada")
   expect not round.is_settled()
-  round.begin(:director, "chidi", "dayo")
+  _ = round.begin(:director, "chidi", "dayo")
   expect round.is_settled()
 }

@@ -2,10 +2,11 @@
 import server/saved_state
 import server/store
 import ./audit
+import ./game { Game }
 import ./pairing
 import ./refusal { Refusal }
 import ./round { Round }
-import ./values { max_players, max_rounds, Name, TokenHash }
+import ./values { Caller, max_players, max_rounds, Name, Report, TokenHash }
 
 // `seed` rises in the order that players were added.
 data Player { seed: Int, token_hash: TokenHash }
@@ -88,4 +89,22 @@ pub fn State.pair(edit self, number: Int) {
   earlier = @all_rounds()
   if earlier.last() is some(last) and not last.has_every_result() { fail Refusal.unfinished }
   @rounds.insert(number, pairing.next_round(@names(), earlier))
+}
+
+// ## Games
+
+// Returns the game as it is afterward.
+pub fn State.begin(edit self, caller: Caller, number: Int, one: Name, other: Name) -> Game {
+  var round = @round(number)
+  game = round.begin(caller, one, other)
+  @rounds.put(number, round)
+  game
+}
+
+// Returns the game as it is afterward.
+pub fn State.enter(edit self, caller: Caller, number: Int, report: Report) -> Game {
+  var round = @round(number)
+  game = round.enter(caller, report)
+  @rounds.put(number, round)
+  game
 }

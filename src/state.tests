@@ -1,5 +1,4 @@
 // These tests break each rule in `State.rules` on purpose, which the commands never do.
-import ./game { Game }
 
 fn five_players_in_round_one() -> State {
   var state = State {}
