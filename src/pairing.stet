@@ -77,6 +77,7 @@ data Cost {
   earlier_meetings: Int = 0,
   bye_half_wins: Int = 0,
   win_gap: Int = 0,
+  is_new: Bool = false,  // Whether a repair would be changing it.
   ranks_below_bye: Int = 0,
   uneven_firsts: Int,
   rank_gap: Int = 0,
@@ -110,6 +111,7 @@ fn Cost.weight(self) -> i128 {
     (@earlier_meetings, tables * max_rounds),
     (@bye_half_wins, 2 * max_rounds),
     (@win_gap, tables * (2 * max_rounds).pow(2)),
+    (Int(@is_new), tables),
     (@ranks_below_bye, max_players),
     (@uneven_firsts, max_players * max_rounds.pow(2)),
     (@rank_gap, tables * max_players.pow(2)),
@@ -121,17 +123,18 @@ fn Cost.weight(self) -> i128 {
 }
 
 // Returns the position of each entrant's partner. If their number is odd, the position after the
-// last stands for the bye.
-fn best_partners(entrants: [Entrant]) -> List<Size> {
+// last stands for the bye. In a repair, `former` has the partners that they have now.
+fn best_partners(entrants: [Entrant], former: [Size] = []) -> List<Size> {
   count = entrants.size.round_up(2)
   var weights = List.filled(count * count, i128(0))
   for low in 0..count {
     for high in 0..low {
-      cost = match entrants.get(low) {
+      var cost = match entrants.get(low) {
         some(lower) => table_cost(entrants[high], lower)
         none => bye_cost(entrants[high], entrants[low - 1].rank)
       }
 
+      cost.is_new = former.get(high) != low
       weight = cost.weight()
       weights[high * count + low] = weight
       weights[low * count + high] = weight
@@ -156,4 +159,61 @@ pub fn next_round(names: [Name], earlier: [Round]) -> Round {
   }
 
   Round(games, bye)
+}
+
+// Brings `round` into line with corrected results in `earlier`. Its waiting tables become as good
+// as they can be in byes, rematches and wins, and as few of them change as that allows.
+pub fn repair(edit round: Round, names: [Name], earlier: [Round]) {
+  claim round.games.size == old round.games.size
+  claim every table, was in old round.games { not was.has_begun() or round.games[table] == was }
+
+  if round.is_settled() { return }
+  waiting = round.games.filter(game => not game.has_begun())
+  entrants = entrants_after(names, earlier).filter(entrant => {
+    round.bye == entrant.name
+      or waiting.any(game => game.first == entrant.name or game.second == entrant.name)
+  })
+
+  // The bye is treated as one more table, where its player sits with the last position.
+  var tables =
+    waiting.map(game => (position(entrants, game.first), position(entrants, game.second)))
+  if round.bye is some(name) { tables.push((entrants.size, position(entrants, name))) }
+
+  var former = List.filled(2 * tables.size, Size(0))
+  for (one, other) in tables {
+    former[one] = other
+    former[other] = one
+  }
+
+  partners = best_partners(entrants, former)
+  stayers = choose_stayers(tables, former, partners)
+  games = List.filled_by(waiting.size, table => {
+    (one, other) = (stayers[table], partners[stayers[table]])
+    if other == former[one] { return waiting[table] }
+    new_game(entrants[min(one, other)], entrants[max(one, other)])
+  })
+
+  bye = round.bye.map(_ => entrants[partners[entrants.size]].name)
+  round.reseat(games, bye)
+}
+
+fn position(entrants: [Entrant], name: Name) -> Size {
+  entrants.find_where(entrant => entrant.name == name) else panic("they were kept by the filter")
+}
+
+// Picks one player to stay at each table, whose new opponent comes over. That leaves the opponent's
+// old partner as the one who stays at the next table, and so on around a cycle. It starts from the
+// last table, since that may be the bye, whose empty seat can't move.
+fn choose_stayers(tables: [(Size, Size)], former: [Size], partners: [Size]) -> List<Size> {
+  var stays = List.filled(former.size, false)
+  for (start, other) in reverse tables {
+    if stays[other] { continue }
+    var stayer = start
+    while not stays[stayer] {
+      stays[stayer] = true
+      stayer = former[partners[stayer]]
+    }
+  }
+
+  tables.map(((one, other)) => if stays[one] { one } else { other })
 }

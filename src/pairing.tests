@@ -75,3 +75,49 @@ test "a weekend's tournament has no rematches, and nearly even firsts" {
     expect entrant.extra_firsts.abs() <= 2
   }
 }
+
+// ## Repairs
+
+// Round 2 is p5-p0 p7-p2 p3-p6 p1-p4, with the winners at the first two tables.
+fn eight_players_in_round_two() -> (Round, Round) {
+  var rounds = List<Round>()
+  play(field(8), edit rounds, [40, 30, -20, -10])
+  (rounds[0], next_round(field(8), rounds))
+}
+
+test "a correction that only changes a margin moves nobody" {
+  var (first, second) = eight_players_in_round_two()
+  rule(edit first, 3, -900)
+  before = copy second
+  repair(edit second, field(8), [first])
+  expect second == before and second != next_round(field(8), [first])
+}
+
+test "a reversed result changes two tables, and one player stays at each" {
+  var (first, second) = eight_players_in_round_two()
+  rule(edit first, 0, -40)
+  repair(edit second, field(8), [first])
+  expect seating(second) == "p4-p0 p7-p2 p3-p6 p1-p5"
+}
+
+test "a table where play has begun is left alone, however wrong it has become" {
+  var (first, second) = eight_players_in_round_two()
+  _ = second.begin(:director, "p5", "p0")
+  before = copy second
+  rule(edit first, 0, -40)
+  repair(edit second, field(8), [first])
+  expect second == before
+}
+
+test "the bye moves to the player who is now last, until every table has begun" {
+  var rounds = List<Round>()
+  play(field(3), edit rounds, [10])
+  var second = next_round(field(3), rounds), begun = copy second
+  expect seating(second) == "p2-p0 (p1)"
+  _ = begun.begin(:director, "p0", "p2")
+
+  rule(edit rounds[0], 0, -10)
+  repair(edit second, field(3), rounds)
+  repair(edit begun, field(3), rounds)
+  expect seating(second) == "p1-p2 (p0)" and seating(begun) == "p2-p0 (p1)"
+}

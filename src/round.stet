@@ -40,3 +40,21 @@ pub fn Round.enter(edit self, caller: Caller, report: Report) -> Game {
   game.enter(caller, score)
   game
 }
+
+// Puts these games at the tables that are waiting, in order, and gives out the bye again.
+pub fn Round.reseat(edit self, games: [Game], take bye: Name?) {
+  require games.size == @games.count(game => not game.has_begun())
+
+  // A table where play has begun stays exactly as it is.
+  claim @games.size == old @games.size
+  claim every table, was in old @games { not was.has_begun() or @games[table] == was }
+
+  var used = 0
+  for edit game in @games {
+    if game.has_begun() { continue }
+    game = games[used]
+    used += 1
+  }
+
+  @bye = bye
+}
