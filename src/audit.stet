@@ -9,3 +9,12 @@ pub fn seats_everyone_once(round: Round, names: [Name]) -> Bool {
   if round.bye is some(name) { seated.push(name) }
   seated.sorted() == names.sorted()
 }
+
+// Each keeps its number, its players and who goes first, and never goes back to waiting.
+pub fn keeps_begun_tables(before: Round, after: Round) -> Bool {
+  before.games.size == after.games.size and every table, was in before.games {
+    now = after.games[table]
+    was.progress is :waiting
+      or (now.progress is not :waiting and now.first == was.first and now.second == was.second)
+  }
+}

@@ -3,9 +3,9 @@
 import ./access
 import ./protocol { Command }
 import ./refusal { Refusal }
-import ./sheet
+import ./sheet { Line }
 import ./state { State }
-import ./values { Caller, TokenHash }
+import ./values { Caller, Name, TokenHash }
 
 // Returns the reply.
 pub fn run(edit state: State, caller: Caller, command: Command) -> Text {
@@ -21,8 +21,16 @@ pub fn run(edit state: State, caller: Caller, command: Command) -> Text {
       state.pair(number)
       sheet.listing("OK", sheet.tables(number, state.round(number)))
     }
-    :start(number, one, other) => "OK {sheet.describe(state.begin(caller, number, one, other))}\n"
-    :score(number, report) => "OK {sheet.describe(state.enter(caller, number, report))}\n"
+    :start(number, one, other) => {
+      state.begin(caller, number, one, other)
+      sheet.listing("OK", [game_line(state, number, one, other)])
+    }
+    :score(number, report) => {
+      earlier = later_lines(state, number)
+      state.enter(caller, number, report)
+      repaired = later_lines(state, number).filter(line => not earlier.has(line))
+      sheet.listing("OK", [game_line(state, number, report.one, report.other)] + repaired)
+    }
   }
 }
 
@@ -38,4 +46,15 @@ fn with_new_token(save: fn(TokenHash) fails Refusal) -> Text {
   token = access.new_token()
   save(access.hash(token))
   "OK {token}\n"
+}
+
+fn game_line(state: State, number: Int, one: Name, other: Name) -> Line {
+  round = state.round(number)
+  sheet.tables(number, round)[round.find_game(one, other)]
+}
+
+// The tables that a correction to this round could repair.
+fn later_lines(state: State, number: Int) -> List<Line> {
+  latest = state.round_count()
+  if 1 <= number < latest { sheet.tables(latest, state.round(latest)) } else { [] }
 }

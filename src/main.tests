@@ -111,15 +111,17 @@ test "the director pairs round 1, which fixes the field, and anyone can read the
 test "players start a game and agree its score, and the director settles a dispute" {
   with_server(() => {
     pair_four_players()
-    expect send("bola", "START 1 bola ada") == "OK ada bola playing -"
-    expect send("ada", "SCORE 1 ada 412 bola 388") == "OK ada bola playing - ada=412:388"
-    expect send("bola", "score 1 Bola 388 Ada 412") == "OK ada bola agreed 412:388"
+    expect send("bola", "START 1 bola ada") == "OK 1\nTABLE 1 1 ada bola playing -"
+    expect send("ada", "SCORE 1 ada 412 bola 388")
+      == "OK 1\nTABLE 1 1 ada bola playing - ada=412:388"
+    expect send("bola", "score 1 Bola 388 Ada 412") == "OK 1\nTABLE 1 1 ada bola agreed 412:388"
 
-    expect send("chidi", "SCORE 1 chidi 350 dayo -5") == "OK chidi dayo playing - chidi=350:-5"
+    expect send("chidi", "SCORE 1 chidi 350 dayo -5")
+      == "OK 1\nTABLE 1 2 chidi dayo playing - chidi=350:-5"
     expect send("dayo", "SCORE 1 chidi 305 dayo 0")
-      == "OK chidi dayo disputed - chidi=350:-5 dayo=305:0"
+      == "OK 1\nTABLE 1 2 chidi dayo disputed - chidi=350:-5 dayo=305:0"
     expect refusal_of("director", "PAIR 2") == "unfinished"
-    expect send("director", "SCORE 1 dayo 0 chidi 350") == "OK chidi dayo ruled 350:0"
+    expect send("director", "SCORE 1 dayo 0 chidi 350") == "OK 1\nTABLE 1 2 chidi dayo ruled 350:0"
     expect refusal_of("dayo", "SCORE 1 chidi 305 dayo 0") == "ruled"
 
     expect send("screen", "STANDINGS") == """
@@ -165,6 +167,68 @@ test "when both players enter a score at once, neither entry is lost" {
     })
 
     expect send("screen", "TABLES").contains("ada bola agreed 412:388\n")
+  })
+}
+
+// Pairs round 2 as ada-chidi and dayo-bola, after both players have agreed each score of round 1.
+fn reach_round_two() {
+  pair_four_players()
+  for name in ["ada", "bola"] { _ = send(name, "SCORE 1 ada 450 bola 350") }
+  for name in ["chidi", "dayo"] { _ = send(name, "SCORE 1 chidi 420 dayo 380") }
+  expect send("director", "PAIR 2") == unrepaired
+}
+
+const reversal = "SCORE 1 ada 350 bola 450"
+const unrepaired = "OK 2\nTABLE 2 1 ada chidi waiting -\nTABLE 2 2 dayo bola waiting -"
+const repaired = "OK 2\nTABLE 2 1 bola chidi waiting -\nTABLE 2 2 dayo ada waiting -"
+
+test "a correction repairs the latest round once both players have entered it" {
+  with_server(() => {
+    reach_round_two()
+    expect send("bola", reversal) == "OK 1\nTABLE 1 1 ada bola disputed 450:350 bola=350:450"
+    expect send("screen", "TABLES") == unrepaired
+
+    expect send("ada", reversal) == """
+      OK 3
+      TABLE 1 1 ada bola agreed 350:450
+      TABLE 2 1 bola chidi waiting -
+      TABLE 2 2 dayo ada waiting -
+      """
+    expect send("screen", "STANDINGS")
+      .contains("PLAYER bola place=1 won=1 drawn=0 lost=0 spread=100")
+    expect refusal_of("chidi", "START 2 ada chidi") == "no_game"
+  })
+}
+
+test "when a start races a correction, either the table stays or the start is refused" {
+  with_server(() => {
+    reach_round_two()
+    (reply, _) = simulate(only: [], () => {
+      tasks.all(() => send("chidi", "START 2 ada chidi"), () => send("director", reversal))
+    })
+
+    if reply.starts_with("ERR no_game") {
+      expect send("screen", "TABLES") == repaired
+    } else {
+      expect reply == "OK 1\nTABLE 2 1 ada chidi playing -"
+      expect send("screen", "TABLES") == unrepaired.replace("chidi waiting", "chidi playing")
+    }
+  })
+}
+
+// This runs many times, with a crash, a power loss or a bad disk at each write in turn.
+test "whatever fails, a correction is saved with its repair or not at all, and OK means saved" {
+  with_server(() => {
+    reach_round_two()
+    reply = simulate(() => send("director", reversal))
+
+    if send("reader", "TABLES 1").contains("ada bola ruled 350:450") {
+      expect send("reader", "TABLES") == repaired
+      expect not reply.starts_with("ERR unsaved")
+    } else {
+      expect send("reader", "TABLES") == unrepaired
+      expect not reply.starts_with("OK")
+    }
   })
 }
 

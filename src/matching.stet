@@ -160,6 +160,7 @@ fn Search.augment(edit self, edge: Edge) {
   for at in 0..path.size by 2 { @join(path[at], @top[path[at].from], @top[path[at].to]) }
 }
 
+// allow(may-not-terminate): move_base only calls it on a blossom's parts, which are smaller.
 fn Search.join(edit self, edge: Edge, from_node: Size, to_node: Size) {
   @move_base(from_node, edge.from)
   @move_base(to_node, edge.to)

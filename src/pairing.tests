@@ -102,7 +102,7 @@ test "a reversed result changes two tables, and one player stays at each" {
 
 test "a table where play has begun is left alone, however wrong it has become" {
   var (first, second) = eight_players_in_round_two()
-  _ = second.begin(:director, "p5", "p0")
+  second.begin(:director, "p5", "p0")
   before = copy second
   rule(edit first, 0, -40)
   repair(edit second, field(8), [first])
@@ -114,7 +114,7 @@ test "the bye moves to the player who is now last, until every table has begun" 
   play(field(3), edit rounds, [10])
   var second = next_round(field(3), rounds), begun = copy second
   expect seating(second) == "p2-p0 (p1)"
-  _ = begun.begin(:director, "p0", "p2")
+  begun.begin(:director, "p0", "p2")
 
   rule(edit rounds[0], 0, -10)
   repair(edit second, field(3), rounds)

@@ -17,19 +17,17 @@ pub fn Round.is_settled(self) -> Bool { @games.all(game => game.has_begun()) }
 
 // A game is named by its players and not by its table. So a request that was sent just before a
 // repair is refused, and never lands on the table's new game.
-fn Round.find_game(self, one: Name, other: Name) -> Size {
+pub fn Round.find_game(self, one: Name, other: Name) -> Size {
   @games.find_where(game => game.is_between(one, other)) else fail Refusal.no_game
 }
 
-// Returns the game as it is afterward.
-pub fn Round.begin(edit self, caller: Caller, one: Name, other: Name) -> Game {
-  edit game = @games[@find_game(one, other)]
-  game.begin(caller)
-  game
+pub fn Round.begin(edit self, caller: Caller, one: Name, other: Name) {
+  table = @find_game(one, other)
+  @games[table].begin(caller)
 }
 
-// Returns the game as it is afterward.
-pub fn Round.enter(edit self, caller: Caller, report: Report) -> Game {
+// Returns whether the result that counts has changed.
+pub fn Round.enter(edit self, caller: Caller, report: Report) -> Bool {
   edit game = @games[@find_game(report.one, report.other)]
   score = if game.first == report.one {
     Score { first: report.one_points, second: report.other_points }
@@ -37,8 +35,9 @@ pub fn Round.enter(edit self, caller: Caller, report: Report) -> Game {
     Score { first: report.other_points, second: report.one_points }
   }
 
+  counted = game.result()
   game.enter(caller, score)
-  game
+  game.result() != counted
 }
 
 // Puts these games at the tables that are waiting, in order, and gives out the bye again.

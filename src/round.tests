@@ -2,22 +2,22 @@ fn five_players() -> Round { Round([Game("ada", "bola"), Game("chidi", "dayo")],
 
 test "a report can name its players in either order" {
   var round = five_players()
-  _ = round.enter(:player("ada"), Report {
+  expect not round.enter(:player("ada"), Report {
     one: "ada",
     one_points: 412,
     other: "bola",
     other_points: 388,
   })
 
-  game = round.enter(:player("bola"), Report {
+  expect round.enter(:player("bola"), Report {
     one: "bola",
     one_points: 388,
     other: "ada",
     other_points: 412,
   })
 
-  expect game.result() == Score { first: 412, second: 388 }
-  expect round.games[0] == game and not round.has_every_result()
+  expect round.games[0].result() == Score { first: 412, second: 388 }
+  expect not round.has_every_result()
 }
 
 test "only players who are paired can begin" {
@@ -26,8 +26,8 @@ test "only players who are paired can begin" {
     expect round.begin(:director, "ada", other) fails :no_game
   }
 
-  _ = round.begin(:player("bola"), "bola", "ada")
+  round.begin(:player("bola"), "bola", "ada")
   expect not round.is_settled()
-  _ = round.begin(:director, "chidi", "dayo")
+  round.begin(:director, "chidi", "dayo")
   expect round.is_settled()
 }

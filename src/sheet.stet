@@ -33,7 +33,7 @@ pub fn tables(number: Int, round: Round) -> List<Line> {
 }
 
 // Ends with the score that counts, and then each entry that differs from it.
-pub fn describe(game: Game) -> Text {
+fn describe(game: Game) -> Text {
   counted = game.result().map(score => score_text(score)) else "-"
   var text = "{game.first} {game.second} {status(game)} {counted}"
   for (name, entry) in [(game.first, game.first_entry), (game.second, game.second_entry)] {

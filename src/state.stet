@@ -2,7 +2,6 @@
 import server/saved_state
 import server/store
 import ./audit
-import ./game { Game }
 import ./pairing
 import ./refusal { Refusal }
 import ./round { Round }
@@ -29,6 +28,13 @@ pub State is saved_state.Stored {
       (_, _, now) => now is some(round) and audit.seats_everyone_once(round, names),
     )
     tx.guard_rule("each player has exactly one opponent or a bye", everyone_is_seated)
+
+    begun_tables_stay = after.rounds.all_changes(
+      before.rounds,
+      (_, was, now) => was is not some(earlier)
+        or (now is some(later) and audit.keeps_begun_tables(earlier, later)),
+    )
+    tx.guard_rule("a table where play has begun never changes", begun_tables_stay)
 
     field_is_fixed = before.rounds.size() == 0 or names == before.names()
     tx.guard_rule("the field is fixed once round 1 is paired", field_is_fixed)
@@ -93,18 +99,23 @@ pub fn State.pair(edit self, number: Int) {
 
 // ## Games
 
-// Returns the game as it is afterward.
-pub fn State.begin(edit self, caller: Caller, number: Int, one: Name, other: Name) -> Game {
+pub fn State.begin(edit self, caller: Caller, number: Int, one: Name, other: Name) {
   var round = @round(number)
-  game = round.begin(caller, one, other)
+  round.begin(caller, one, other)
   @rounds.put(number, round)
-  game
 }
 
-// Returns the game as it is afterward.
-pub fn State.enter(edit self, caller: Caller, number: Int, report: Report) -> Game {
+// If this corrects an earlier round, the latest is repaired in the same change. No other round can
+// have a table that's waiting.
+pub fn State.enter(edit self, caller: Caller, number: Int, report: Report) {
   var round = @round(number)
-  game = round.enter(caller, report)
+  has_new_result = round.enter(caller, report)
   @rounds.put(number, round)
-  game
+  if has_new_result and number < @round_count() { @repair(@round_count()) }
+}
+
+fn State.repair(edit self, number: Int) {
+  var round = @round(number)
+  pairing.repair(edit round, @names(), @rounds.all().before(number).values())
+  @rounds.put(number, round)
 }

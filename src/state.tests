@@ -1,4 +1,5 @@
 // These tests break each rule in `State.rules` on purpose, which the commands never do.
+import ./game { Game }
 
 fn five_players_in_round_one() -> State {
   var state = State {}
@@ -34,4 +35,20 @@ test "the field can't change once there's a round" {
   expect not is_allowed(before, state => {
     state.players.put("femi", Player { seed: 6, token_hash: TokenHash("femi") })
   })
+}
+
+test "a table where play has begun can't get other players, be turned round, move or start over" {
+  var state = five_players_in_round_one()
+  state.begin(:director, 1, "ada", "bola")
+  expect may_save(state, Round([begun("ada", "bola"), Game("chidi", "efe")], "dayo"))
+  expect not may_save(state, Round([begun("ada", "efe"), Game("chidi", "dayo")], "bola"))
+  expect not may_save(state, Round([begun("bola", "ada"), Game("chidi", "dayo")], "efe"))
+  expect not may_save(state, Round([Game("chidi", "dayo"), begun("ada", "bola")], "efe"))
+  expect not may_save(state, Round([Game("ada", "bola"), Game("chidi", "dayo")], "efe"))
+}
+
+fn begun(first: Name, second: Name) -> Game {
+  var game = Game(first, second)
+  game.begin(:director)
+  game
 }
