@@ -8,6 +8,7 @@ import tasks
 import server/config
 import server/listener
 import server/saved_state
+import ./live
 import ./state { database }
 import ./talk
 
@@ -33,7 +34,8 @@ fn main() {
   options = cli.read<Options>("room")
   director = config.token_from_env("DIRECTOR_TOKEN", "director")
   folder: Path = options.data?.path() else "data"
-  with saved_state.Store = database.open_in(folder, saved_state.Options {}) {
+  with saved_state.Store = database.open_in(folder, saved_state.Options {}),
+      live.Mirrors = live.Latest() {
     database.upkeep().run(() => serve(options.listen, director))
   }
 }

@@ -1,6 +1,8 @@
 // These tests run the real main on a simulated network, disk and clock.
 import tasks
-import server/scenarios { checkpoint, power_loss, send_sigterm, start, write_bytes }
+import server/scenarios {
+  checkpoint, power_loss, send_sigterm, set_disk_fault, start, wait, write_bytes,
+}
 
 with scenarios
 
@@ -28,6 +30,10 @@ fn add_player(name: Str) {
 // Sends a request on the named connection, which stays open, and returns all that comes back.
 fn send(connection: Str, request: Str) -> Text {
   write_bytes(connection, "{request}\n", 10s).bytes().utf8_lossy().trim_end()
+}
+
+fn receive(connection: Str) -> Text {
+  write_bytes(connection, "", 1s).bytes().utf8_lossy().trim_end()
 }
 
 // Returns the word that says why the request was refused.
@@ -232,6 +238,64 @@ test "whatever fails, a correction is saved with its repair or not at all, and O
   })
 }
 
+test "a screen gets the sheet, and then a correction and its repair as one update" {
+  with_server(() => {
+    reach_round_two()
+    expect send("screen", "WATCH") == """
+      OK
+      SHEET 9
+      ROUND 2
+      PLAYER ada place=1 won=1 drawn=0 lost=0 spread=100
+      PLAYER chidi place=2 won=1 drawn=0 lost=0 spread=40
+      PLAYER dayo place=3 won=0 drawn=0 lost=1 spread=-40
+      PLAYER bola place=4 won=0 drawn=0 lost=1 spread=-100
+      TABLE 1 1 ada bola agreed 450:350
+      TABLE 1 2 chidi dayo agreed 420:380
+      TABLE 2 1 ada chidi waiting -
+      TABLE 2 2 dayo bola waiting -
+      """
+
+    wait(2h)
+    _ = send("director", reversal)
+    expect receive("screen") == """
+      UPDATE 5
+      PLAYER bola place=1 won=1 drawn=0 lost=0 spread=100
+      PLAYER ada place=4 won=0 drawn=0 lost=1 spread=-100
+      TABLE 1 1 ada bola ruled 350:450
+      TABLE 2 1 bola chidi waiting -
+      TABLE 2 2 dayo ada waiting -
+      """
+
+    _ = send("director", reversal)
+    expect receive("screen") == "" and send("screen", "PING") == "OK"
+  })
+}
+
+test "a phone can follow and play on one connection" {
+  with_server(() => {
+    pair_four_players()
+    _ = send("ada", "WATCH")
+    line = "TABLE 1 1 ada bola playing -"
+    expect send("ada", "START 1 ada bola") == "OK 1\n{line}\nUPDATE 1\n{line}"
+  })
+}
+
+test "a screen gets a new sheet when a player is removed, and sees nothing that wasn't saved" {
+  with_server(() => {
+    expect send("screen", "WATCH") == "OK\nSHEET 1\nROUND 0"
+    add_player("ada")
+    expect receive("screen") == "UPDATE 1\nPLAYER ada place=1 won=0 drawn=0 lost=0 spread=0"
+
+    set_disk_fault(:full)
+    expect refusal_of("director", "REMOVE ada") == "unsaved"
+    expect receive("screen") == ""
+
+    set_disk_fault(:ok)
+    expect send("director", "REMOVE ada") == "OK"
+    expect receive("screen") == "SHEET 1\nROUND 0"
+  })
+}
+
 test "a wrong token closes the connection" {
   with_server(() => {
     reply = write_bytes("guesser", "LOGIN guess\nLOGIN {director_token}\n", 1s)
@@ -249,9 +313,10 @@ test "a line that isn't a command closes the connection, and later lines aren't 
   })
 }
 
-test "a shutdown doesn't wait for an idle client" {
+test "a shutdown doesn't wait for an idle client or a screen" {
   with_server(() => {
     expect refusal_of("idler", "ADD") == "usage"
+    _ = send("screen", "WATCH")
     since = checkpoint()
     send_sigterm()
     expect since.exit_codes() == [0]

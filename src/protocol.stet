@@ -2,7 +2,13 @@
 import ./refusal { Refusal }
 import ./values { Name, Points, Report }
 
-pub type Request = login(token: Text) | standings | tables(round: Int?) | change(Command)
+pub type Request =
+  | login(token: Text)
+  | ping
+  | watch
+  | standings
+  | tables(round: Int?)
+  | change(Command)
 
 pub type Command =
   | add(name: Name)
@@ -12,7 +18,7 @@ pub type Command =
   | start(round: Int, one: Name, other: Name)
   | score(round: Int, report: Report)
 
-type Verb = login | standings | tables | add | token | remove | pair | start | score
+type Verb = login | ping | watch | standings | tables | add | token | remove | pair | start | score
 
 // Case matters only in a token, since a phone's keyboard changes it unasked.
 pub fn parse(line: [u8]) -> Request {
@@ -21,6 +27,8 @@ pub fn parse(line: [u8]) -> Request {
   verb = Verb.from_name(first.lower_ascii()) else fail Refusal.unknown
   match (verb, words[1..]) {
     (:login, [token]) => :login(token)
+    (:ping, []) => :ping
+    (:watch, []) => :watch
     (:standings, []) => :standings
     (:tables, []) => :tables(none)
     (:tables, [round]) => :tables(parse_number(round))

@@ -14,6 +14,14 @@ pub fn listing(heading: Str, lines: [Line]) -> Text {
   text
 }
 
+pub fn whole(state: State) -> List<Line> {
+  var lines: List<Line> = [Line { key: "ROUND", value: "{state.round_count()}" }]
+  lines.append(players(state))
+  for at, round in state.all_rounds() { lines.append(tables(at + 1, round)) }
+
+  lines
+}
+
 pub fn players(state: State) -> List<Line> {
   all = standings.after(state.names(), state.all_rounds())
   all.map(it => Line {

@@ -11,6 +11,7 @@ import ./values { Caller, max_players, max_rounds, Name, Report, TokenHash }
 data Player { seed: Int, token_hash: TokenHash }
 
 pub type State {
+  pub readonly revision: Int = 0,  // Counts the changes.
   players: store.Table<Name, Player> = store.Table(max_rows: max_players),
   rounds: store.Table<Int, Round> = store.Table(max_rows: max_rounds),  // Numbered from 1.
 }
@@ -20,6 +21,10 @@ pub State is store.Tables
 pub const database = saved_state.Database<State>.new()
 
 pub State is saved_state.Stored {
+  fn add_to_change(_before: State, edit after: State, edit _tx: saved_state.Tx) {
+    after.revision += 1
+  }
+
   // This runs after every change, and nothing is saved if a rule is broken.
   fn rules(before: State, after: State, edit tx: saved_state.Tx) {
     names = after.names()

@@ -6,6 +6,7 @@ import server/listener
 import server/rules
 import ./access { Credential }
 import ./commands
+import ./live { Follower }
 import ./protocol
 import ./refusal { Refusal }
 import ./sheet
@@ -15,16 +16,16 @@ const max_line_size = 512
 
 pub const options: listener.Options = listener.Options {
   files_per_connection: 0,
+  request_read_timeout: 30s,
   shutdown_timeout: 4s,
 }
 
-type Session { credential: Credential = :anonymous }
+type Session { credential: Credential = :anonymous, follower: Follower? = none }
 
 pub fn handle_connection(edit connection: listener.Connection, director: config.Tokens) {
   var session = Session {}
   loop {
-    connection.mark_idle()
-    line = connection.read_line(max_line_size)
+    line = session.read_line(edit connection)
     reply = session.respond(edit connection, line, director) catch e {
       match e {
         Refusal(reason) if ends_connection(reason) => return connection.send(refused(reason))
@@ -35,6 +36,12 @@ pub fn handle_connection(edit connection: listener.Connection, director: config.
 
     connection.send(reply)
   }
+}
+
+fn Session.read_line(edit self, edit connection: listener.Connection) -> List<u8> {
+  if edit @follower is some(follower) { return follower.read_line(edit connection, max_line_size) }
+  connection.mark_idle()
+  connection.read_line(max_line_size)
 }
 
 fn Session.respond(
@@ -52,6 +59,12 @@ fn Session.respond(
         :director => "OK director\n"
         :player(name) => "OK player {name}\n"
       }
+    }
+    :ping => "OK\n"
+    :watch => {
+      @follower = Follower()
+      connection.idle_timeout = forever  // A screen only listens.
+      "OK\n"
     }
     :standings => sheet.listing("OK", sheet.players(database.state()))
     :tables(wanted) => {
