@@ -2,7 +2,7 @@
 import ./game { Game }
 
 fn five_players_in_round_one() -> State {
-  var state = State {}
+  var state = State()
   for name in ["ada", "bola", "chidi", "dayo", "efe"] { state.add_player(name, TokenHash(name)) }
   state.pair(1)
   state
