@@ -15,6 +15,7 @@ import ./state { database }
 const max_line_size = 512
 
 pub const options: listener.Options = listener.Options {
+  evict_when_full: :any_idle,  // Spectators mustn't be able to keep the players out.
   files_per_connection: 0,
   request_read_timeout: 30s,
   shutdown_timeout: 4s,
@@ -55,6 +56,7 @@ fn Session.respond(
       state = database.state()
       @credential = access.sign_in(state, connection.socket, token, director)
       connection.idle_timeout = forever  // A phone is silent for the whole of a game.
+      connection.evict_when_full = :never
       match @credential.caller(state) {
         :director => "OK director\n"
         :player(name) => "OK player {name}\n"
