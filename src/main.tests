@@ -309,8 +309,13 @@ test "a line that isn't a command closes the connection, and later lines aren't 
     reply = write_bytes("stranger", "HELLO\nADD ada\n", 1s)
     expect reply.bytes() == "ERR unknown that isn't a command\n"
     expect reply.is_closed()
+    expect write_bytes("binary", [0xff, '\n'], 1s).is_closed()
     expect refusal_of("rambler", "ADD {"a".repeat(600)}") == "long"
   })
+}
+
+test "a blank line is ignored, and a line may end in CR LF" {
+  with_server(() => { expect send("typist", "\r\n \nping\r") == "OK" })
 }
 
 test "a shutdown doesn't wait for an idle client or a screen" {

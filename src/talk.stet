@@ -27,6 +27,7 @@ pub fn handle_connection(edit connection: listener.Connection, director: config.
   var session = Session {}
   loop {
     line = session.read_line(edit connection)
+    if line.trim().is_empty() { continue }
     reply = session.respond(edit connection, line, director) catch e {
       match e {
         Refusal(reason) if ends_connection(reason) => return connection.send(refused(reason))
