@@ -41,7 +41,8 @@ pub State is saved_state.Stored {
       (_, was, now) => was is not some(earlier)
         or (now is some(later) and audit.keeps_begun_tables(earlier, later)),
     )
-    tx.guard_rule("a table where play has begun never changes", begun_tables_stay)
+    kept = tx.keeps_rule("a table where play has begun never changes", begun_tables_stay)
+    proved require kept
 
     field_is_fixed = before.rounds.size() == 0 or names == before.names()
     tx.guard_rule("the field is fixed once round 1 is paired", field_is_fixed)
