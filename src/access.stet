@@ -20,7 +20,8 @@ pub fn sign_in(state: State, socket: net.Conn, token: Str, director: config.Toke
   if state.player_with_token(token_hash) is not none { return :player(token_hash) }
   match auth_throttle.verify_token_text(socket, token, director) {
     :valid(_) => :director
-    :invalid | :try_later => fail Refusal.bad_token
+    :invalid => fail Refusal.bad_token
+    :try_later => fail Refusal.throttled
   }
 }
 

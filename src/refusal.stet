@@ -4,6 +4,7 @@ pub table Refusal | explanation: Str {
   usage           | "that command takes other arguments"
   bad_name        | "a name is a letter and up to 31 more letters, digits, hyphens or dots"
   bad_token       | "that token wasn't accepted"
+  throttled       | "too many wrong tokens came from your address"
   sign_in         | "LOGIN first"
   forbidden       | "only the director may do that"
   not_yours       | "that isn't your game"

@@ -86,7 +86,7 @@ fn Session.respond(
 }
 
 // The client may be guessing tokens or speaking another protocol, so its later lines mustn't run.
-fn ends_connection(reason: Refusal) -> Bool { reason is :unknown | :bad_token }
+fn ends_connection(reason: Refusal) -> Bool { reason is :unknown | :bad_token | :throttled }
 
 fn refused(reason: Refusal) -> Text { "ERR {reason.name} {reason.explanation}\n" }
 
