@@ -116,7 +116,8 @@ fn Model.standings(self) -> List<Text> {
     margins = @margins(name, count)
     won = margins.count(margin => margin > 0)
     drawn = margins.count(margin => margin == 0)
-    "{name} place={place} won={won} drawn={drawn} lost={margins.size - won - drawn} spread={margins.sum()}"
+    lost = margins.count(margin => margin < 0)
+    "{name} place={place} won={won} drawn={drawn} lost={lost} spread={margins.sum()}"
   })
 }
 

@@ -296,6 +296,21 @@ test "a screen gets a new sheet when a player is removed, and sees nothing that 
   })
 }
 
+test "a screen that stops reading holds nobody up, and skips ahead when it reads again" {
+  with_server(() => {
+    for number in 0..50 { _ = send("director", "ADD player-{number}") }
+    _ = send("stalled", "WATCH")
+    for _ in 0..40 {
+      _ = send("director", "ADD typo")
+      expect send("director", "REMOVE typo") == "OK"
+    }
+
+    backlog = receive("stalled")
+    expect backlog.count("SHEET") < 40
+    expect backlog.ends_with(send("fresh", "WATCH").trim_prefix("OK\n"))
+  })
+}
+
 test "a wrong token closes the connection" {
   with_server(() => {
     reply = write_bytes("guesser", "LOGIN guess\nLOGIN {director_token}\n", 1s)

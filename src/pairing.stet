@@ -5,6 +5,7 @@ import ./round { Round }
 import ./standings
 import ./values { max_players, max_rounds, Name }
 
+// In rising order of a player's claim to go first next.
 type Turn = first | not_yet | second
 
 // What the earlier rounds say about one player.

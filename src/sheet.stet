@@ -24,9 +24,10 @@ pub fn whole(state: State) -> List<Line> {
 
 pub fn players(state: State) -> List<Line> {
   all = standings.after(state.names(), state.all_rounds())
-  all.map(it => Line {
-    key: "PLAYER {it.name}",
-    value: "place={standings.place_of(it, all)} won={it.wins} drawn={it.draws} lost={it.losses} spread={it.spread}",
+  all.map(standing => {
+    place = standings.place_of(standing, all)
+    record = "won={standing.wins} drawn={standing.draws} lost={standing.losses}"
+    Line { key: "PLAYER {standing.name}", value: "place={place} {record} spread={standing.spread}" }
   })
 }
 
