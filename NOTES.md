@@ -16,3 +16,15 @@
 5. Byes go round evenly, I get no rematch that the round could otherwise have avoided, and a correction moves no more tables than its repair needs.
 6. Nothing that the server answered with OK is lost, and a correction is never saved without its repair.
 7. A screen that follows the tournament shows what someone who has just connected would see.
+
+## Other rules
+- The director decides how many rounds to play. Each is paired without looking ahead, so a small field can be forced into a rematch before everyone has met.
+- Players who are level share a place, and are listed and paired in the order that they were added. So round 1 is the first against the second, and so on, and the last has the bye.
+- Of two opponents, the one whose firsts minus seconds is lower goes first. If they're level, it's the one who went second last time, and then the higher in the standings.
+- A bye can move in a repair, so it counts in the standings only once every table in its round has begun.
+- A repair uses the standings from before the round that it repairs. One player stays at each table that it changes.
+- A game is named by its round and its players, so a `START` or a `SCORE` for a pairing that has just been repaired is refused.
+- A dispute over a result that already counts doesn't hold up the next round.
+- A name is an ASCII letter and up to 31 more letters, digits, hyphens or dots. A score is from -9,999 to 9,999, and a line is up to 512 bytes.
+- A wrong token, a line that's too long or one that isn't a command closes the connection. A blank line is ignored.
+- A connection that has neither signed in nor sent `WATCH` is closed after a quiet minute. When the server is full, a quiet one that hasn't signed in gives way to a newcomer.
