@@ -18,3 +18,8 @@ pub fn keeps_begun_tables(before: Round, after: Round) -> Bool {
       or (now.progress is not :waiting and now.first == was.first and now.second == was.second)
   }
 }
+
+// Once every table has begun, the bye counts as a win.
+pub fn keeps_counted_bye(before: Round, after: Round) -> Bool {
+  after.bye == before.bye or before.games.any(game => game.progress is :waiting)
+}

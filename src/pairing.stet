@@ -167,6 +167,7 @@ pub fn next_round(names: [Name], earlier: [Round]) -> Round {
 pub fn repair(edit round: Round, names: [Name], earlier: [Round]) {
   claim round.games.size == old round.games.size
   claim every table, was in old round.games { not was.has_begun() or round.games[table] == was }
+  claim if (old round).is_settled() { round.bye == old round.bye }
 
   if round.is_settled() { return }
   waiting = round.games.filter(game => not game.has_begun())

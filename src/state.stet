@@ -41,11 +41,21 @@ pub State is saved_state.Stored {
       (_, was, now) => was is not some(earlier)
         or (now is some(later) and audit.keeps_begun_tables(earlier, later)),
     )
-    kept = tx.keeps_rule("a table where play has begun never changes", begun_tables_stay)
-    proved require kept
+    kept_tables = tx.keeps_rule("a table where play has begun never changes", begun_tables_stay)
+    proved require kept_tables
 
-    field_is_fixed = before.rounds.size() == 0 or names == before.names()
-    tx.guard_rule("the field is fixed once round 1 is paired", field_is_fixed)
+    counted_byes_stay = after.rounds.all_changes(
+      before.rounds,
+      (_, was, now) => was is not some(earlier)
+        or (now is some(later) and audit.keeps_counted_bye(earlier, later)),
+    )
+    kept_byes = tx.keeps_rule("a bye that counts stays with its player", counted_byes_stay)
+    proved require kept_byes
+
+    field_is_fixed = before.rounds.size() == 0
+      or after.players.all_changes(before.players, (_, was, now) => was?.seed == now?.seed)
+    kept_field = tx.keeps_rule("the field is fixed once round 1 is paired", field_is_fixed)
+    proved require kept_field
   }
 }
 

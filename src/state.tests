@@ -32,6 +32,7 @@ test "the field can't change once there's a round" {
   before = five_players_in_round_one()
   expect is_allowed(before, state => state.replace_token("ada", TokenHash("new")))
   expect not is_allowed(before, state => state.players.remove("ada"))
+  expect not is_allowed(before, state => _ = state.players.update("ada", it => { it.seed = 9 }))
   expect not is_allowed(before, state => {
     state.players.put("femi", Player { seed: 6, token_hash: TokenHash("femi") })
   })
@@ -45,6 +46,20 @@ test "a table where play has begun can't get other players, be turned round, mov
   expect not may_save(state, Round([begun("bola", "ada"), Game("chidi", "dayo")], "efe"))
   expect not may_save(state, Round([Game("chidi", "dayo"), begun("ada", "bola")], "efe"))
   expect not may_save(state, Round([Game("ada", "bola"), Game("chidi", "dayo")], "efe"))
+}
+
+test "the bye can't move once every table has begun" {
+  var state = five_players_in_round_one()
+  state.begin(:director, 1, "ada", "bola")
+  moved = Round([begun("ada", "bola"), Game("chidi", "efe")], "dayo")
+  expect audit.keeps_counted_bye(state.round(1), moved)
+
+  // The other rules would refuse these too, so this one is asked directly.
+  state.begin(:director, 1, "chidi", "dayo")
+  settled = state.round(1)
+  expect audit.keeps_counted_bye(settled, settled)
+  expect not audit.keeps_counted_bye(settled, Round(settled.games, none))
+  expect not audit.keeps_counted_bye(settled, Round(settled.games, "ada"))
 }
 
 fn begun(first: Name, second: Name) -> Game {
