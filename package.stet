@@ -5,3 +5,7 @@ limits src/main.stet
   may listen on $--listen
   may read $BACKUP_SENT
   may edit $--data, data
+
+  // Every change has to pass the rules about who may do what.
+  only src/changes may use saved_state.Database.change
+  nobody may use saved_state.Database.write, saved_state.Tx.skip_proof

@@ -1,7 +1,8 @@
 // The tests that a round has to pass before it's saved. They share no helpers with the code that
 // makes rounds, so that one slip can't be in both.
+import ./game { Game, Progress, Score }
 import ./round { Round }
-import ./values { Name }
+import ./values { Caller, Name }
 
 // `names` has no repeats.
 pub fn seats_everyone_once(round: Round, names: [Name]) -> Bool {
@@ -22,4 +23,47 @@ pub fn keeps_begun_tables(before: Round, after: Round) -> Bool {
 // Once every table has begun, the bye counts as a win.
 pub fn keeps_counted_bye(before: Round, after: Round) -> Bool {
   after.bye == before.bye or before.games.any(game => game.progress is :waiting)
+}
+
+// ## Who may do what
+
+// `before` is none for a round that has just been paired.
+pub fn is_within_rights(caller: Caller, before: Round?, after: Round) -> Bool {
+  every table, now in after.games {
+    was = if before is some(earlier) { earlier.games.get(table) } else { none }
+    may_progress(caller, was?.progress else :waiting, now)
+      and may_write(caller, now.first, entry_of(now.first, was), now.first_entry)
+      and may_write(caller, now.second, entry_of(now.second, was), now.second_entry)
+  }
+}
+
+// Play is begun by someone at the table or the director. A result is set or changed only by the
+// director, or by both entries where the director hasn't ruled, and is never erased.
+fn may_progress(caller: Caller, was: Progress, now: Game) -> Bool {
+  is_at_table = caller == :player(now.first) or caller == :player(now.second)
+  now.progress == was or match now.progress {
+    :waiting => false
+    :playing => was is :waiting and (is_at_table or caller is :director)
+    :agreed(score) => was is not :ruled(_)
+      and is_at_table
+      and now.first_entry == score
+      and now.second_entry == score
+    :ruled(_) => caller is :director
+  }
+}
+
+fn entry_of(name: Name, table: Game?) -> Score? {
+  game = try table
+  if game.first == name {
+    game.first_entry
+  } else if game.second == name {
+    game.second_entry
+  } else {
+    none
+  }
+}
+
+// Only its owner writes an entry. The director can clear it.
+fn may_write(caller: Caller, owner: Name, was: Score?, now: Score?) -> Bool {
+  now == was or caller == :player(owner) or (caller is :director and now is none)
 }

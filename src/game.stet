@@ -18,6 +18,8 @@ pub type Game {
   pub readonly first_entry: Score? = none,
   pub readonly second_entry: Score? = none,
 } where first != second
+  // Entering a score begins play, so a repair never replaces a game that has an entry.
+  claim if @progress is :waiting { @first_entry is none and @second_entry is none }
 
 pub Game is store.Row
 

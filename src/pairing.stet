@@ -1,9 +1,10 @@
 // Decides who plays whom. Every possible table has a cost, and the cheapest set of tables wins.
+import ./audit
 import ./game { Game }
 import ./matching
 import ./round { Round }
 import ./standings
-import ./values { max_players, max_rounds, Name }
+import ./values { Caller, max_players, max_rounds, Name }
 
 // In rising order of a player's claim to go first next.
 type Turn = first | not_yet | second
@@ -149,6 +150,9 @@ fn best_partners(entrants: [Entrant], former: [Size] = []) -> List<Size> {
 
 // Pairs the round that follows `earlier`. The leaders get the first tables.
 pub fn next_round(names: [Name], earlier: [Round]) -> Round {
+  claim every game in result.games { not game.has_begun() }
+  claim every caller: Caller { audit.is_within_rights(caller, none, result) }
+
   entrants = entrants_after(names, earlier)
   var games = List<Game>(), bye: Name? = none
   for high, low in best_partners(entrants) {
@@ -166,8 +170,12 @@ pub fn next_round(names: [Name], earlier: [Round]) -> Round {
 // as they can be in byes, rematches and wins, and as few of them change as that allows.
 pub fn repair(edit round: Round, names: [Name], earlier: [Round]) {
   claim round.games.size == old round.games.size
-  claim every table, was in old round.games { not was.has_begun() or round.games[table] == was }
+  claim every table, was in old round.games {
+    if was.has_begun() { round.games[table] == was } else { not round.games[table].has_begun() }
+  }
+
   claim if (old round).is_settled() { round.bye == old round.bye }
+  claim every caller: Caller { audit.is_within_rights(caller, old round, round) }
 
   if round.is_settled() { return }
   waiting = round.games.filter(game => not game.has_begun())

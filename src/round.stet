@@ -1,5 +1,6 @@
 // One round: its games, in the order of their tables, and the player who sits out.
 import server/store
+import ./audit
 import ./game { Game, Score }
 import ./refusal { Refusal }
 import ./values { Caller, Name, Report }
@@ -22,12 +23,16 @@ pub fn Round.find_game(self, one: Name, other: Name) -> Size {
 }
 
 pub fn Round.begin(edit self, caller: Caller, one: Name, other: Name) {
+  claim audit.is_within_rights(caller, old self, self)
+
   table = @find_game(one, other)
   @games[table].begin(caller)
 }
 
 // Returns whether the result that counts has changed.
 pub fn Round.enter(edit self, caller: Caller, report: Report) -> Bool {
+  claim audit.is_within_rights(caller, old self, self)
+
   edit game = @games[@find_game(report.one, report.other)]
   score = if game.first == report.one {
     Score { first: report.one_points, second: report.other_points }
@@ -47,6 +52,7 @@ pub fn Round.reseat(edit self, games: [Game], take bye: Name?) {
   // A table where play has begun stays exactly as it is.
   claim @games.size == old @games.size
   claim every table, was in old @games { not was.has_begun() or @games[table] == was }
+  claim every table, was in old @games { was.has_begun() or games.has(@games[table]) }
 
   var used = 0
   for edit game in @games {

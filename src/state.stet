@@ -59,6 +59,22 @@ pub State is saved_state.Stored {
   }
 }
 
+// The rules about who may do what, for a change that `caller` asked for.
+pub fn State.check_rights(self, before: State, caller: Caller, edit tx: saved_state.Tx) {
+  results_are_confirmed = @rounds.all_changes(
+    before.rounds,
+    (_, was, now) => now is some(round) and audit.is_within_rights(caller, was, round),
+  )
+  kept_results = tx.keeps_rule("a result needs both players or the director", results_are_confirmed)
+  proved require kept_results
+
+  director_manages = caller is :director
+    or (@players.all_changes(before.players, (_, _, _) => false)
+      and @rounds.all_changes(before.rounds, (_, was, _) => was is not none))
+  kept_managing = tx.keeps_rule("only the director manages players and pairs", director_manages)
+  proved require kept_managing
+}
+
 // ## Players
 
 // In the order that they were added.

@@ -1,5 +1,6 @@
-// These tests break each rule in `State.rules` on purpose, which the commands never do.
-import ./game { Game }
+// These tests break each rule in state.stet on purpose, which the commands never do.
+import ./game { Game, Score }
+import ./values { Points }
 
 fn five_players_in_round_one() -> State {
   var state = State()
@@ -66,4 +67,70 @@ fn begun(first: Name, second: Name) -> Game {
   var game = Game(first, second)
   game.begin(:director)
   game
+}
+
+// ## Who may do what
+
+const everyone: List<Caller> = [:director, :player("ada"), :player("bola"), :player("chidi")]
+
+// Returns those who could save this edit.
+fn who_may(before: State, make_edit: fn(edit State) fails Refusal) -> List<Caller> {
+  var after = copy before
+  make_edit(edit after)
+  everyone.filter(caller => {
+    var tx = saved_state.fake_tx("", Moment.epoch())
+    tx.skip_proof()
+    after.check_rights(before, caller, edit tx)
+    tx.broken_rule is none
+  })
+}
+
+// Each entry has who made it and ada's points.
+fn round_after(entries: [(Caller, Points)]) -> Round {
+  var game = begun("ada", "bola")
+  for (caller, first) in entries { game.enter(caller, Score { first, second: 400 }) }
+  Round([game, Game("chidi", "dayo")], "efe")
+}
+
+fn who_may_turn(was: [(Caller, Points)], now: [(Caller, Points)]) -> List<Caller> {
+  var before = five_players_in_round_one()
+  before.rounds.put(1, round_after(was))
+  later = round_after(now)
+  who_may(before, state => state.rounds.put(1, later))
+}
+
+const ada: Caller = :player("ada")
+const bola: Caller = :player("bola")
+
+test "only a player writes their own entry" {
+  expect who_may_turn([], [(ada, 1)]) == [ada]
+  expect who_may_turn([(bola, 1)], [(bola, 2)]) == [bola]
+  expect who_may_turn([(bola, 1)], []) == [:director, bola]
+  expect who_may_turn([(bola, 1)], [(ada, 1)]).is_empty()
+}
+
+test "nobody can agree a result alone, overrule the director or erase a result" {
+  agreed = [(ada, Points(1)), (bola, Points(1))]
+  expect who_may_turn([(ada, 1)], agreed) == [bola]
+  expect who_may_turn([], agreed).is_empty()
+  expect who_may_turn(agreed, [(ada, 2), (bola, 2)]).is_empty()
+  expect who_may_turn([(bola, 2)], agreed + [(bola, 2)]).is_empty()
+
+  expect who_may_turn(agreed, [(:director, 2)]) == [:director]
+  expect who_may_turn([(:director, 1)], [(:director, 2)]) == [:director]
+  expect who_may_turn([(:director, 1)], agreed).is_empty()
+  expect who_may_turn([(:director, 1)], []).is_empty()
+  expect who_may_turn(agreed + [(ada, 2)], [(ada, 2), (bola, 1)]).is_empty()
+}
+
+test "only those at a table, or the director, can begin its play" {
+  expect who_may(five_players_in_round_one(), state => state.begin(ada, 1, "ada", "bola"))
+    == [:director, ada, bola]
+}
+
+test "only the director changes a token or adds a round, which can't come with an entry" {
+  before = five_players_in_round_one()
+  expect who_may(before, state => state.replace_token("bola", TokenHash("new"))) == [:director]
+  expect who_may(before, state => state.rounds.put(2, round_after([]))) == [:director]
+  expect who_may(before, state => state.rounds.put(2, round_after([(ada, 1)]))).is_empty()
 }

@@ -3,9 +3,8 @@ import error
 import net
 import server/config
 import server/listener
-import server/rules
 import ./access { Credential }
-import ./commands
+import ./changes
 import ./live { Follower }
 import ./protocol
 import ./refusal { Refusal }
@@ -75,13 +74,7 @@ fn Session.respond(
       number = wanted else state.round_count()
       sheet.listing("OK", sheet.tables(number, state.round(number)))
     }
-    :change(command) => {
-      credential = @credential
-      database.change(
-        rules.no_caller(),
-        (state, _) => commands.run(edit state, credential.caller(state), command),
-      )
-    }
+    :change(command) => changes.save(@credential, command)
   }
 }
 

@@ -1,0 +1,18 @@
+// The only way to change the saved tournament, as package.stet ensures. The store's own rules can't
+// tell who asked for a change, so the rules about who may do what are applied here.
+import server/rules
+import ./access { Credential }
+import ./commands
+import ./protocol { Command }
+import ./state { database }
+
+// Returns the reply, once the change is on disk.
+pub fn save(credential: Credential, command: Command) -> Text {
+  database.change(rules.no_caller(), (state, tx) => {
+    caller = credential.caller(state)
+    before = copy state
+    reply = commands.run(edit state, caller, command)
+    state.check_rights(before, caller, edit tx)
+    reply
+  })
+}
