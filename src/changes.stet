@@ -4,11 +4,18 @@ import server/rules
 import ./access { Credential }
 import ./commands
 import ./protocol { Command }
-import ./state { database }
+import ./state { database, State }
 
 // Returns the reply, once the change is on disk.
 pub fn save(credential: Credential, command: Command) -> Text {
   database.change(rules.no_caller(), (state, tx) => {
+    // Every change is checked, for the caller that the credential stands for.
+    claim if succeeds {
+      any State.check_rights(_, _, checked, _) returned _ {
+        credential.caller(old state) returns sender and sender == checked
+      }
+    }
+
     caller = credential.caller(state)
     before = copy state
     reply = commands.run(edit state, caller, command)

@@ -105,7 +105,17 @@ pub fn State.replace_token(edit self, name: Name, token_hash: TokenHash) {
   if not exists { fail Refusal.no_player }
 }
 
+pub spec fn State.has_token(self, name: Name, token_hash: TokenHash) -> Bool {
+  @players.row(name)?.token_hash == token_hash
+}
+
 pub fn State.player_with_token(self, token_hash: TokenHash) -> Name? {
+  claim if result is some(owner) {
+    @has_token(owner, token_hash)
+  } else {
+    every name: Name { not @has_token(name, token_hash) }
+  }
+
   for row in @players.all() {
     if row.value().token_hash == token_hash { return row.key() }
   }

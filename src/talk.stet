@@ -20,7 +20,7 @@ pub const options: listener.Options = listener.Options {
   shutdown_timeout: 4s,
 }
 
-type Session { credential: Credential = :anonymous, follower: Follower? = none }
+type Session { credential: Credential = Credential.anonymous(), follower: Follower? = none }
 
 pub fn handle_connection(edit connection: listener.Connection, director: config.Tokens) {
   var session = Session {}
@@ -51,6 +51,13 @@ fn Session.respond(
   line: [u8],
   director: config.Tokens,
 ) -> Text {
+  // A change is the one that this line asks for, and is made for whoever signed in here.
+  claim before changes.save(credential, command) {
+    credential == old @credential
+      and protocol.parse(line) returns :change(asked)
+      and asked == command
+  }
+
   match protocol.parse(line) {
     :login(token) => {
       state = database.state()
