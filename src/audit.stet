@@ -2,7 +2,7 @@
 // makes rounds, so that one slip can't be in both.
 import ./game { Game, Progress, Score }
 import ./round { Round }
-import ./values { Caller, Name }
+import ./values { Caller, Name, Report }
 
 // `names` has no repeats.
 pub fn seats_everyone_once(round: Round, names: [Name]) -> Bool {
@@ -66,4 +66,33 @@ fn entry_of(name: Name, table: Game?) -> Score? {
 // Only its owner writes an entry. The director can clear it.
 fn may_write(caller: Caller, owner: Name, was: Score?, now: Score?) -> Bool {
   now == was or caller == :player(owner) or (caller is :director and now is none)
+}
+
+// Whether the report now stands as the director's ruling or as its sender's entry, with each
+// player's points under their own name.
+pub spec fn has_recorded(round: Round, caller: Caller, report: Report) -> Bool {
+  any game in round.games {
+    recorded = match caller {
+      :director => if game.progress is :ruled(score) { some(score) } else { none }
+      :player(name) => entry_of(name, game)
+    }
+
+    recorded is some(score)
+      and has_points(game, score, report.one, report.one_points)
+      and has_points(game, score, report.other, report.other_points)
+  }
+}
+
+spec fn has_points(game: Game, score: Score, name: Name, points: Int) -> Bool {
+  (game.first == name and score.first == points) or (game.second == name and score.second == points)
+}
+
+// Whether these two have a game in the round that `caller` is entitled to score.
+pub spec fn may_score(round: Round, caller: Caller, one: Name, other: Name) -> Bool {
+  is_player = caller == :player(one) or caller == :player(other)
+  (any game in round.games { game.is_between(one, other) }) and every game in round.games {
+    if game.is_between(one, other) {
+      caller is :director or (is_player and game.progress is not :ruled(_))
+    }
+  }
 }

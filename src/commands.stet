@@ -9,6 +9,11 @@ import ./values { Caller, Name, TokenHash }
 
 // Returns the reply.
 pub fn run(edit state: State, caller: Caller, command: Command) -> Text {
+  // A score that's accepted is recorded as it was sent.
+  claim if succeeds and command is :score(number, report) {
+    state.has_recorded(caller, number, report)
+  }
+
   if is_for_director(command) and caller is not :director { fail Refusal.forbidden }
   match command {
     :add(name) => with_new_token(token_hash => state.add_player(name, token_hash))

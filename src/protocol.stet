@@ -22,6 +22,17 @@ type Verb = login | ping | watch | standings | tables | add | token | remove | p
 
 // Case matters only in a token, since a phone's keyboard changes it unasked.
 pub fn parse(line: [u8]) -> Request {
+  // Each number in a score is the points of the player who is named just before it.
+  claim if succeeds and result is :change(:score(number, report)) {
+    spec sent = line.word_list()
+    sent.size == 6
+      and parsed_int(sent[1]) == number
+      and sent[2].lower_ascii() == report.one.bytes
+      and parsed_int(sent[3]) == Int(report.one_points)
+      and sent[4].lower_ascii() == report.other.bytes
+      and parsed_int(sent[5]) == Int(report.other_points)
+  }
+
   words = (line.utf8() else fail Refusal.unknown).words().list()
   first = words.first() else fail Refusal.unknown
   verb = Verb.from_name(first.lower_ascii()) else fail Refusal.unknown

@@ -32,6 +32,8 @@ pub fn Round.begin(edit self, caller: Caller, one: Name, other: Name) {
 // Returns whether the result that counts has changed.
 pub fn Round.enter(edit self, caller: Caller, report: Report) -> Bool {
   claim audit.is_within_rights(caller, old self, self)
+  claim if succeeds { audit.has_recorded(self, caller, report) }
+  claim if audit.may_score(old self, caller, report.one, report.other) { succeeds }
 
   edit game = @games[@find_game(report.one, report.other)]
   score = if game.first == report.one {

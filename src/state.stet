@@ -56,8 +56,21 @@ pub State is saved_state.Stored {
       or after.players.all_changes(before.players, (_, was, now) => was?.seed == now?.seed)
     kept_field = tx.keeps_rule("the field is fixed once round 1 is paired", field_is_fixed)
     proved require kept_field
+
+    if not tx.skips_proof {
+      proved require if before.is_valid() { after.is_valid() }
+    }
   }
 }
+
+// What's true of every tournament that the server can save.
+spec fn State.is_valid(self) -> Bool {
+  every number: Int {
+    (@rounds.row(number) is not none) == (1 <= number <= @rounds.size())
+  }
+}
+
+pub proof fn new_state_is_valid() { claim State {}.is_valid() }
 
 // The rules about who may do what, for a change that `caller` asked for.
 pub fn State.check_rights(self, before: State, caller: Caller, edit tx: saved_state.Tx) {
@@ -149,9 +162,20 @@ pub fn State.begin(edit self, caller: Caller, number: Int, one: Name, other: Nam
   @rounds.put(number, round)
 }
 
+pub spec fn State.may_score(self, caller: Caller, number: Int, report: Report) -> Bool {
+  @rounds.row(number) is some(round) and audit.may_score(round, caller, report.one, report.other)
+}
+
+pub spec fn State.has_recorded(self, caller: Caller, number: Int, report: Report) -> Bool {
+  @rounds.row(number) is some(round) and audit.has_recorded(round, caller, report)
+}
+
 // If this corrects an earlier round, the latest is repaired in the same change. No other round can
 // have a table that's waiting.
 pub fn State.enter(edit self, caller: Caller, number: Int, report: Report) {
+  claim if succeeds { @has_recorded(caller, number, report) }
+  claim if (old self).is_valid() and (old self).may_score(caller, number, report) { succeeds }
+
   var round = @round(number)
   has_new_result = round.enter(caller, report)
   @rounds.put(number, round)
