@@ -1,4 +1,5 @@
 // Ranks the players. Standings are never saved, so they can't disagree with the results.
+import ./game { Game }
 import ./round { Round }
 import ./values { Name }
 
@@ -22,39 +23,128 @@ fn Standing.add_game(edit self, margin: Int) {
 
 // Returns the standings after these rounds, best first. Players who are level stay in the order of
 // `names`.
-pub fn after(names: [Name], rounds: [Round]) -> List<Standing> { ranked(totals(names, rounds)) }
+pub fn after(names: [Name], rounds: [Round]) -> List<Standing> {
+  claim if names.all_distinct(name => name) { is_permutation(result.map(it => it.name), names) }
+  claim every standing in result { adds_up(standing, margins(standing.name, rounds)) }
+  claim is_in_order(result)
+
+  ranked(totals(names, rounds))
+}
 
 fn totals(names: [Name], rounds: [Round]) -> List<Standing> {
-  var by_name = Map.of(names, name => (name, Standing { name }))
-  for round in rounds {
-    for game in round.games {
-      score = game.result() else continue
-      by_name[game.first].add_game(score.first - score.second)
-      by_name[game.second].add_game(score.second - score.first)
-    }
+  claim if names.all_distinct(name => name) { result.map(it => it.name) == names }
+  claim every standing in result { adds_up(standing, margins(standing.name, rounds)) }
 
-    if round.bye is some(name) and round.is_settled() { by_name[name].add_game(bye_margin) }
+  var by_name = Map.of(names, name => (name, Standing { name }))
+  spec blank = by_name
+  for done, round in rounds {
+    invariant has_gained(by_name, blank, name => margins(name, rounds[..done]))
+
+    add_round(edit by_name, round)
   }
 
   by_name.values()
 }
 
+fn add_round(edit by_name: Map<Name, Standing>, round: Round) {
+  claim has_gained(by_name, old by_name, name => round_margins(name, round))
+
+  for done, game in round.games {
+    invariant has_gained(by_name, old by_name, name => game_margins(name, round.games[..done]))
+
+    add_result(edit by_name, game)
+  }
+
+  if round.bye is some(name) and round.is_settled() { by_name[name].add_game(bye_margin) }
+}
+
+fn add_result(edit by_name: Map<Name, Standing>, game: Game) {
+  claim has_gained(by_name, old by_name, name => margin_in(name, game))
+
+  score = game.result() else return
+  by_name[game.first].add_game(score.first - score.second)
+  by_name[game.second].add_game(score.second - score.first)
+}
+
 fn ranked(standings: [Standing]) -> List<Standing> {
   claim is_permutation(result, standings)
-
-  // Nobody is listed above a player with more wins, or with as many wins and a larger spread.
-  claim every below in 0..result.size {
-    every above in 0..below {
-      spec lead =
-        2 * (result[above].wins - result[below].wins) + result[above].draws - result[below].draws
-      lead > 0 or (lead == 0 and result[above].spread >= result[below].spread)
-    }
-  }
+  claim is_in_order(result)
 
   standings.sorted_by(standing => (-standing.half_wins(), -standing.spread))
 }
 
 // Players who are level share a place.
 pub fn place_of(standing: Standing, standings: [Standing]) -> Int {
+  claim result == 1 + standings.count(other => outranks(other, standing))
+
   1 + standings.count(other => other.is_ahead_of(standing))
+}
+
+// ## What the claims mean
+
+// A player's margin in each result that counts, and 50 for each bye that can no longer move.
+pub spec fn margins(name: Name, rounds: [Round]) -> [Int] {
+  rounds.flat_map(round => round_margins(name, round))
+}
+
+spec fn round_margins(name: Name, round: Round) -> [Int] {
+  game_margins(name, round.games) + bye_margins(name, round)
+}
+
+spec fn game_margins(name: Name, games: [Game]) -> [Int] {
+  games.flat_map(game => margin_in(name, game))
+}
+
+spec fn margin_in(name: Name, game: Game) -> [Int] {
+  match game.progress {
+    :agreed(score) | :ruled(score) if game.first == name => [score.first - score.second]
+    :agreed(score) | :ruled(score) if game.second == name => [score.second - score.first]
+    else => []
+  }
+}
+
+spec fn bye_margins(name: Name, round: Round) -> [Int] {
+  has_begun = every game in round.games { game.progress is not :waiting }
+  if round.bye == name and has_begun { [50] } else { [] }
+}
+
+pub spec fn adds_up(standing: Standing, margins: [Int]) -> Bool {
+  standing.wins == margins.count(margin => margin > 0)
+    and standing.draws == margins.count(margin => margin == 0)
+    and standing.losses == margins.count(margin => margin < 0)
+    and standing.spread == margins.sum()
+}
+
+spec fn has_gained(
+  now: Map<Name, Standing>,
+  was: Map<Name, Standing>,
+  gain: fn(Name) -> [Int],
+) -> Bool {
+  now.size == was.size and every at, entry in was.entry_list() {
+    later = now.entry_list()[at]
+    later.key == entry.key
+      and later.value.name == entry.value.name
+      and later.value.wins == entry.value.wins + gain(entry.key).count(margin => margin > 0)
+      and later.value.draws == entry.value.draws + gain(entry.key).count(margin => margin == 0)
+      and later.value.losses == entry.value.losses + gain(entry.key).count(margin => margin < 0)
+      and later.value.spread == entry.value.spread + gain(entry.key).sum()
+  }
+}
+
+// Whether `one` has more wins, or as many and a larger spread. A draw is half a win.
+spec fn outranks(one: Standing, other: Standing) -> Bool {
+  lead = 2 * (one.wins - other.wins) + one.draws - other.draws
+  lead > 0 or (lead == 0 and one.spread > other.spread)
+}
+
+spec fn is_in_order(standings: [Standing]) -> Bool {
+  every below in 0..standings.size {
+    every above in 0..below { not outranks(standings[below], standings[above]) }
+  }
+}
+
+// A better record always gets a better place, and only a better record does.
+pub proof fn places_follow_records(one: Standing, other: Standing, standings: [Standing]) {
+  require standings.has(one) and standings.has(other)
+  claim (place_of(one, standings) < place_of(other, standings)) == outranks(one, other)
 }
