@@ -5,6 +5,7 @@
 // ever negative, and only edges with none are matched, so the finished matching is the cheapest.
 // The search grows a tree of such edges from an unmatched vertex, changing prices whenever it's
 // stuck, until it reaches another. An odd cycle in the tree is shrunk to one node, a blossom.
+import ./pairs { is_pairing, Pairs }
 
 data Edge { from: Size, to: Size }
 
@@ -34,7 +35,8 @@ type Search {
   nodes: List<Node>,
   top: List<Size>,  // The outermost node that each vertex is in.
   prices: List<i128>,
-  mates: List<Size?>,
+  pairs: Pairs,  // The unmatched vertices are paired anyhow, until the search reaches them.
+  is_matched: List<Bool>,
   // For each vertex, the outer one in another node with the least slack.
   nearest: List<Size?> = [],
 }
@@ -43,6 +45,14 @@ type Search {
 pub fn cheapest(count: Size, costs: [i128]) -> List<Size> {
   require count % 2 == 0 and costs.size == count * count
   require every cost in costs { cost >= 0 }
+  claim result.size == count and is_pairing(result)
+
+  finished_search(count, costs).pairs.partners
+}
+
+fn finished_search(count: Size, costs: [i128]) -> Search {
+  require count % 2 == 0
+  claim result.pairs.partners.size == count
 
   var search = Search {
     count,
@@ -50,14 +60,15 @@ pub fn cheapest(count: Size, costs: [i128]) -> List<Size> {
     nodes: List.filled_by(count, vertex => Node { base: vertex, vertices: [vertex] }),
     top: List.filled_by(count, vertex => vertex),
     prices: List.filled(count, i128(0)),
-    mates: List.filled(count, none),
+    pairs: Pairs.in_order(count),
+    is_matched: List.filled(count, false),
   }
 
   for root in 0..count {
-    if search.mates[root] is none { search.match_root(root) }
+    if not search.is_matched[root] { search.match_root(root) }
   }
 
-  search.mates.map(mate => mate else panic("every vertex has been matched"))
+  search
 }
 
 fn Search.match_root(edit self, root: Size) {
@@ -72,7 +83,8 @@ fn Search.match_root(edit self, root: Size) {
       :follow(edge) => {
         reached = @top[edge.to]
         base = @nodes[reached].base
-        mate = @mates[base] else return @augment(edge)
+        if not @is_matched[base] { return @augment(edge) }
+        mate = @pairs.partners[base]
         @attach(reached, :inner, edge.flipped())
         @attach(@top[mate], :outer, Edge { from: mate, to: base })
       }
@@ -101,7 +113,7 @@ fn Search.next_step(self) -> (Step, i128) {
     }
 
     // Reaching an unmatched vertex ends the search, so that wins a tie.
-    if candidate.1 == 0 and candidate.0 is :follow(_) and @mates[to] is none { return candidate }
+    if candidate.1 == 0 and candidate.0 is :follow(_) and not @is_matched[to] { return candidate }
     if best is not some((_, least)) or candidate.1 < least { best = candidate }
   }
 
@@ -164,8 +176,9 @@ fn Search.augment(edit self, edge: Edge) {
 fn Search.join(edit self, edge: Edge, from_node: Size, to_node: Size) {
   @move_base(from_node, edge.from)
   @move_base(to_node, edge.to)
-  @mates[edge.from] = edge.to
-  @mates[edge.to] = edge.from
+  @pairs.join(edge.from, edge.to)
+  @is_matched[edge.from] = true
+  @is_matched[edge.to] = true
 }
 
 // ## Blossoms

@@ -77,3 +77,45 @@ test "at the largest size, the least cost doesn't depend on the order of the ver
   shuffled = symmetric(count, (a, b) => Int(costs[order[a] * count + order[b]]))
   expect cost_of_answer(count, costs) == cost_of_answer(count, shuffled)
 }
+
+// The search's prices are evidence that needs no trust in the search. Every node has an odd number
+// of vertices, so any matching has an edge that leaves it, and exactly one if it's a single vertex.
+// So if no edge costs less than the prices of the nodes that it leaves, no matching costs less than
+// all of the prices together.
+fn lower_bound(search: Search) -> i128 {
+  var owed = List.filled(search.costs.size, i128(0))
+  for node in search.nodes {
+    inside = Set.of(node.vertices)
+    expect inside.size % 2 == 1 and (inside.size == 1 or node.price >= 0)
+    if node.price == 0 { continue }
+    outside =
+      List.filled_by(search.count, vertex => vertex).filter(vertex => not inside.has(vertex))
+    for one in inside {
+      for other in outside {
+        owed[min(one, other) * search.count + max(one, other)] += node.price
+      }
+    }
+  }
+
+  expect every edge, price in owed { price <= 2 * search.costs[edge] }
+  var total = i128(0)
+  for node in search.nodes { total += node.price }
+
+  total / 2
+}
+
+test "up to the largest size, no set of pairs could cost less" {
+  count = each(18, 40, 100, 256)
+  shape = each("ties", "spread out", "clusters")
+  var rng = random.new(count)
+  for _ in 0..(if count > 100 { 1 } else { 1_000 / count }) {
+    points = List.filled_by(count, _ => (rng.below(6).pow(3) + rng.below(6), rng.below(40)))
+    costs = symmetric(count, (a, b) => match shape {
+      "ties" => rng.below(count)
+      "spread out" => rng.below(1_000_000)
+      else => (points[a].0 - points[b].0).abs() + (points[a].1 - points[b].1).abs()
+    })
+
+    expect cost_of_answer(count, costs) == lower_bound(finished_search(count, costs))
+  }
+}
