@@ -1,6 +1,8 @@
 // Plays random tournaments through the commands, beside a model that's written from the rules in
-// NOTES.md. It knows the server only by its text, and tries every possible pairing.
+// NOTES.md. It knows the server only by its text.
 import random
+import ./matching
+import ./values { max_players, max_rounds }
 
 const bye = "(bye)"
 
@@ -39,35 +41,99 @@ fn Model.record(self, name: Str, count: Int) -> (Int, Int) {
   (margins.sum(margin => margin.sign() + 1), margins.sum())
 }
 
-fn Model.extra_firsts(self, name: Str, count: Int) -> Int {
-  games = @rounds[..count].flat_map(round => round.filter(table => table.second != bye))
-  games.count(table => table.first == name) - games.count(table => table.second == name)
+// What the rounds before the latest say about one player.
+data Past {
+  rank: Int,
+  half_wins: Int,
+  opponents: List<Text> = [],
+  extra_firsts: Int = 0,
+  went_second_last: Bool = false,
 }
 
-// How bad these tables would be in the latest round, most serious first. `was` is what they
-// replace.
-fn Model.faults(self, tables: [Table], was: [Table]) -> List<Int> {
-  count = @rounds.size - 1
-  var faults = List.filled(6, 0)
-  for table in tables {
-    repeats = @rounds[..count].count(round => round.any(other => same_players(table, other)))
-    wins = @record(table.first, count).0
-    firsts = @extra_firsts(table.first, count)
-    if table.second == bye {
-      faults[0] += repeats
-      faults[2] += wins
-    } else {
-      faults[1] += repeats
-      faults[3] += (wins - @record(table.second, count).0).pow(2)
-      faults[5] -= (firsts - @extra_firsts(table.second, count)).abs()
-    }
+type History { players: Map<Text, Past> }
 
-    if not was.any(other => same_players(table, other)) { faults[4] += 1 }
+fn Model.history(self) -> History {
+  count = @rounds.size - 1
+  var players = Map<Text, Past>()
+  for rank, (name, record) in @ranking(count) { players[name] = Past { rank, half_wins: record.0 } }
+
+  for table in @rounds[..count].flat_map(round => round) {
+    players[table.first].opponents.push(table.second)
+    if table.second == bye { continue }
+    players[table.second].opponents.push(table.first)
+    players[table.first].extra_firsts += 1
+    players[table.second].extra_firsts -= 1
+    players[table.first].went_second_last = false
+    players[table.second].went_second_last = true
   }
 
-  // Who gets a bye is settled before who goes first.
-  if @names.size % 2 == 1 { faults[5] = 0 }
-  faults
+  History { players }
+}
+
+// Each name with its record, best first.
+fn Model.ranking(self, count: Int) -> List<(Text, (Int, Int))> {
+  @names
+    .map(name => (name, @record(name, count)))
+    .sorted_by(((_, record)) => (-record.0, -record.1))
+}
+
+// How badly a table does on each of README.md's eight points.
+fn History.faults_at(self, first: Str, second: Str, is_new: Bool) -> [Int; 8] {
+  one = @players[first]
+  repeats = one.opponents.count(opponent => opponent == second)
+  other = @players.get(second)
+    else return [repeats, 0, one.half_wins, 0, Int(is_new), @players.size - one.rank, 0, 0]
+  win_gap = (one.half_wins - other.half_wins).pow(2)
+
+  // The further apart two players are on firsts, the more their game evens those out.
+  likeness = -(one.extra_firsts - other.extra_firsts).abs()
+  [0, repeats, 0, win_gap, Int(is_new), 0, likeness, (one.rank - other.rank).pow(2)]
+}
+
+// The totals for these tables. `was` is what they replace.
+fn History.faults(self, tables: [Table], was: [Table]) -> List<Int> {
+  var totals = List.filled(8, 0)
+  for table in tables {
+    is_new = not was.any(other => same_players(table, other))
+    for point, fault in @faults_at(table.first, table.second, is_new) { totals[point] += fault }
+  }
+
+  totals
+}
+
+// A field of more than 10 has too many pairings to try. So this asks `matching`, which has tests of
+// its own, with weights that are scaled to the faults in hand.
+fn History.best_pairing(self, names: [Text], was: [Table]) -> List<Table> {
+  size = names.size
+  former = Map.of_pairs(was.flat_map(it => [(it.first, it.second), (it.second, it.first)]))
+  edges = List.filled_by(size * size, edge => {
+    (one, other) = (min(edge / size, edge % size), max(edge / size, edge % size))
+    if one == other { return [0; 8] }
+    @faults_at(names[one], names[other], former.get(names[one]) != names[other])
+  })
+
+  var weights = List.filled(edges.size, i128(0))
+  for point in 0..8 {
+    faults = edges.map(edge => edge[point])
+    (least, most) = (faults.min() else 0, faults.max() else 0)
+    room = size / 2 * (most - least) + 1
+    for edge, fault in faults { weights[edge] = weights[edge] * room + (fault - least) }
+  }
+
+  var tables = List<Table>()
+  for one, other in matching.cheapest(size, weights) {
+    if one < other {
+      tables.push(Table { first: names[one], second: names[other] })
+    }
+  }
+
+  tables
+}
+
+// The lower of two players' turns goes first.
+fn History.turn(self, name: Str) -> (Int, Bool, Int) {
+  past = @players[name]
+  (past.extra_firsts, not past.went_second_last, past.rank)
 }
 
 fn same_players(one: Table, other: Table) -> Bool { one.has(other.first) and one.has(other.second) }
@@ -96,24 +162,34 @@ fn Model.check_pairing(edit self, now: [Table], was: [Table]) {
     if table.has_begun or now.any(other => same_players(table, other)) {
       expect now[at].first == table.first and now[at].second == table.second
       adopted[at] = table
+    } else {
+      expect now[at].has(table.first) or now[at].has(table.second)  // One player stays.
     }
   }
 
+  history = @history()
   open = adopted.filter(table => not table.has_begun)
   free = everyone.filter(name => open.any(table => table.has(name)))
-  expect @faults(open, was) == all_pairings(free).map(tables => @faults(tables, was)).min()
-  for table in open.filter(table => table.second != bye) {
-    expect @extra_firsts(table.first, latest) <= @extra_firsts(table.second, latest)
+  rivals = if free.size <= 10 { all_pairings(free) } else { [history.best_pairing(free, was)] }
+  expect history.faults(open, was) == rivals.map(tables => history.faults(tables, was)).min()
+
+  games = open.filter(table => table.second != bye)
+  for table in games {
+    (first, second) = (history.turn(table.first), history.turn(table.second))
+    expect first.0 <= second.0
+    expect first < second or was.any(other => same_players(table, other))
   }
 
+  leaders = games.map(it => min(history.players[it.first].rank, history.players[it.second].rank))
+  expect leaders.is_sorted() or not was.is_empty()
   @rounds[latest] = adopted
 }
 
 fn Model.standings(self) -> List<Text> {
-  count = @rounds.size
-  @names.sorted_by(name => (-@record(name, count).0, -@record(name, count).1)).map(name => {
-    place = 1 + @names.count(other => @record(other, count) > @record(name, count))
-    margins = @margins(name, count)
+  ranking = @ranking(@rounds.size)
+  ranking.map(((name, record)) => {
+    place = 1 + ranking.count(other => other.1 > record)
+    margins = @margins(name, @rounds.size)
     won = margins.count(margin => margin > 0)
     drawn = margins.count(margin => margin == 0)
     lost = margins.count(margin => margin < 0)
@@ -154,21 +230,35 @@ fn latest_tables(state: State) -> List<Table> {
   })
 }
 
-// Returns how many corrections changed a table.
-fn play_tournament(size: Int, seed: Int) -> Int {
-  var rng = random.new(seed), state = State(), repairs = 0
+const scores = [(400, 400), (450, 400), (400, 410)]
+
+// Returns how many corrections changed a table. After `patience` requests in one round, the
+// director enters all of its missing results.
+fn play_tournament(size: Int, rounds: Int, seed: Int, patience: Int? = none) -> Int {
+  var rng = random.new(seed), state = State(), repairs = 0, requests = 0
   var model = Model { names: List.filled_by(size, i => "p{i}") }
   for name in model.names { expect send(edit state, none, "ADD {name}") }
 
-  while model.rounds.size < 7 {
+  while model.rounds.size < rounds {
+    if requests == patience {
+      number = model.rounds.size
+      for edit table in model.rounds[number - 1] {
+        if table.result is not none or table.second == bye { continue }
+        score = scores[rng.below(3)]
+        expect send(edit state, none, table.report(number, score)) and table.enter(none, score)
+      }
+    }
+
     is_finished =
       model.rounds.all(round => round.all(it => it.result is not none or it.second == bye))
     expect send(edit state, none, "PAIR {model.rounds.size + 1}") == is_finished
     if is_finished {
       model.rounds.push([])
       model.check_pairing(latest_tables(state), [])
+      requests = 0
     }
 
+    requests += 1
     latest = model.rounds.size - 1
     round = if rng.below(2) == 0 { rng.below(max(latest, 1)) } else { latest }
     edit table = model.rounds[round][rng.below(size / 2)]
@@ -179,9 +269,8 @@ fn play_tournament(size: Int, seed: Int) -> Int {
       expect send(edit state, by, "START {round + 1} {table.second} {table.first}") == may_start
       if may_start { table.has_begun = true }
     } else {
-      score = [(400, 400), (450, 400), (400, 410)][rng.below(3)]
-      request = "SCORE {round + 1} {table.second} {score.1} {table.first} {score.0}"
-      expect send(edit state, by, request) == table.enter(by, score)
+      score = scores[rng.below(3)]
+      expect send(edit state, by, table.report(round + 1, score)) == table.enter(by, score)
     }
 
     was = copy model.rounds[latest]
@@ -194,8 +283,26 @@ fn play_tournament(size: Int, seed: Int) -> Int {
   repairs
 }
 
+fn Table.report(self, round: Int, score: (Int, Int)) -> Text {
+  "SCORE {round} {@second} {score.1} {@first} {score.0}"
+}
+
 test "standings, pairings and repairs are the best that the model can find" {
   size = each(2..=10)
-  repairs = List.filled_by(if size > 8 { 3 } else { 20 }, seed => play_tournament(size, seed)).sum()
-  expect size == 2 or repairs > 0
+  repairs = List.filled_by(if size > 8 { 3 } else { 20 }, seed => play_tournament(size, 7, seed))
+  expect size == 2 or repairs.sum() > 0
+}
+
+test "a small field agrees with the model through the most rounds" {
+  size = each(2..=7)
+  repairs = List.filled_by(3, seed => play_tournament(size, max_rounds, seed, patience: 4))
+
+  // Three players soon drift too far apart for one result to move their bye.
+  expect size <= 3 or repairs.sum() > 0
+}
+
+test "a field too large to try every pairing agrees with the model" {
+  set_time_limit(120s)
+  (size, rounds) = each((13, 30), (20, 30), (33, 15), (64, 8), (max_players - 1, 3))
+  expect play_tournament(size, rounds, size, patience: 12) > 0
 }
