@@ -4,10 +4,30 @@ import ./game { Game, Progress, Score }
 import ./round { Round }
 import ./values { Caller, Name, Report }
 
+// How many of these games a player is in, plus 1 if they have the bye.
+pub spec fn seats(games: [Game], bye: Name?, name: Name) -> Int {
+  games.count(game => game.first == name)
+    + games.count(game => game.second == name)
+    + Int(bye == name)
+}
+
+// Each of `names` has exactly one opponent or the bye, and nobody else has either.
+pub spec fn is_complete(round: Round, names: [Name]) -> Bool {
+  every name: Name { seats(round.games, round.bye, name) == Int(names.has(name)) }
+}
+
 // `names` has no repeats.
 pub fn seats_everyone_once(round: Round, names: [Name]) -> Bool {
-  var seated = round.games.flat_map(game => [game.first, game.second])
+  claim if names.all_distinct(name => name) { result == is_complete(round, names) }
+
+  var seated = round.games.map(game => game.first) + round.games.map(game => game.second)
   if round.bye is some(name) { seated.push(name) }
+  prove every name: Name { seated.count_of(name) == seats(round.games, round.bye, name) }
+  prove if names.all_distinct(name => name) {
+    every name: Name { names.count_of(name) == Int(names.has(name)) }
+  }
+
+  prove (seated.sorted() == names.sorted()) == is_permutation(seated, names)
   seated.sorted() == names.sorted()
 }
 

@@ -2,6 +2,7 @@
 import ./audit
 import ./game { Game }
 import ./matching
+import ./pairs { is_pairing }
 import ./round { Round }
 import ./standings
 import ./values { Caller, max_players, max_rounds, Name }
@@ -22,20 +23,43 @@ type Entrant {
 
 // Returns the players, best first.
 fn entrants_after(names: [Name], earlier: [Round]) -> List<Entrant> {
+  claim if names.all_distinct(name => name) { is_permutation(result.map(it => it.name), names) }
+
+  ranking = standings.after(names, earlier)
   var by_name = Map<Name, Entrant>()
-  for rank, standing in standings.after(names, earlier) {
+  for rank, standing in ranking {
+    invariant if ranking.all_distinct(it => it.name) {
+      lists(by_name, ranking[..rank].map(it => it.name))
+    }
+
     by_name[standing.name] = Entrant { name: standing.name, rank, half_wins: standing.half_wins() }
   }
 
   for round in earlier {
+    invariant if ranking.all_distinct(it => it.name) { lists(by_name, ranking.map(it => it.name)) }
+
     if round.bye is some(name) { by_name[name].byes += 1 }
     for game in round.games {
+      invariant if ranking.all_distinct(it => it.name) {
+        lists(by_name, ranking.map(it => it.name))
+      }
+
       by_name[game.first].add_game(game.second, :first)
       by_name[game.second].add_game(game.first, :second)
     }
   }
 
+  prove if ranking.all_distinct(it => it.name) {
+    by_name.values().map(it => it.name) == ranking.map(it => it.name)
+  }
+
   by_name.values()
+}
+
+spec fn lists(by_name: Map<Name, Entrant>, names: [Name]) -> Bool {
+  by_name.size == names.size and every at, entry in by_name.entry_list() {
+    entry.key == names[at] and entry.value.name == names[at]
+  }
 }
 
 fn Entrant.add_game(edit self, opponent: Name, turn: Turn) {
@@ -127,6 +151,8 @@ fn Cost.weight(self) -> i128 {
 // Returns the position of each entrant's partner. If their number is odd, the position after the
 // last stands for the bye. In a repair, `former` has the partners that they have now.
 fn best_partners(entrants: [Entrant], former: [Size] = []) -> List<Size> {
+  claim result.size == entrants.size + entrants.size % 2 and is_pairing(result)
+
   count = entrants.size.round_up(2)
   var weights = List.filled(count * count, i128(0))
   for low in 0..count {
@@ -152,10 +178,24 @@ fn best_partners(entrants: [Entrant], former: [Size] = []) -> List<Size> {
 pub fn next_round(names: [Name], earlier: [Round]) -> Round {
   claim every game in result.games { not game.has_begun() }
   claim every caller: Caller { audit.is_within_rights(caller, none, result) }
+  claim if names.all_distinct(name => name) { audit.is_complete(result, names) }
 
   entrants = entrants_after(names, earlier)
   var games = List<Game>(), bye: Name? = none
-  for high, low in best_partners(entrants) {
+  partners = best_partners(entrants)
+  for high, low in partners {
+    invariant if entrants.all_distinct(it => it.name) {
+      every at, entrant in entrants {
+        audit.seats(games, bye, entrant.name) == Int(min(at, partners[at]) < high)
+      }
+    }
+
+    invariant every name: Name {
+      audit.seats(games, bye, name) == 0 or entrants.any(it => it.name == name)
+    }
+
+    invariant bye is none or (entrants.size < partners.size and partners[entrants.size] < high)
+
     if low < high { continue }
     match entrants.get(low) {
       some(lower) => games.push(new_game(entrants[high], lower))
