@@ -216,6 +216,9 @@ pub fn repair(edit round: Round, names: [Name], earlier: [Round]) {
 
   claim if (old round).is_settled() { round.bye == old round.bye }
   claim every caller: Caller { audit.is_within_rights(caller, old round, round) }
+  claim every name: Name {
+    audit.seats(round.games, round.bye, name) == audit.seats(old round.games, old round.bye, name)
+  }
 
   if round.is_settled() { return }
   waiting = round.games.filter(game => not game.has_begun())
@@ -224,46 +227,106 @@ pub fn repair(edit round: Round, names: [Name], earlier: [Round]) {
       or waiting.any(game => game.first == entrant.name or game.second == entrant.name)
   })
 
-  // The bye is treated as one more table, where its player sits with the last position.
-  var tables =
-    waiting.map(game => (position(entrants, game.first), position(entrants, game.second)))
-  if round.bye is some(name) { tables.push((entrants.size, position(entrants, name))) }
+  was = seats_of(entrants, waiting, round.bye)
+  var former = List.filled(was.size, Size(0))
+  for seat, player in was { former[player] = was[opposite(seat)] }
 
-  var former = List.filled(2 * tables.size, Size(0))
-  for (one, other) in tables {
-    former[one] = other
-    former[other] = one
+  now = moved(was, best_partners(entrants, former))
+  var games = List<Game>()
+  for table, game in waiting {
+    invariant games.size == table and every each in games { not each.has_begun() }
+    invariant every name: Name {
+      audit.seats(games, none, name) == taken(entrants, now[..2 * table], name)
+    }
+
+    (one, other) = (now[2 * table], now[2 * table + 1])
+    (higher, lower) = (entrants[min(one, other)], entrants[max(one, other)])
+    games.push(
+      if game.is_between(higher.name, lower.name) { game } else { new_game(higher, lower) }
+    )
   }
 
-  partners = best_partners(entrants, former)
-  stayers = choose_stayers(tables, former, partners)
-  games = List.filled_by(waiting.size, table => {
-    (one, other) = (stayers[table], partners[stayers[table]])
-    if other == former[one] { return waiting[table] }
-    new_game(entrants[min(one, other)], entrants[max(one, other)])
-  })
+  bye = round.bye.map(_ => entrants[now[now.size - 1]].name)
+  prove every name: Name {
+    taken(entrants, now[2 * waiting.size..], name) == Int(bye == name)
+  }
 
-  bye = round.bye.map(_ => entrants[partners[entrants.size]].name)
+  prove every name: Name { taken(entrants, now, name) == taken(entrants, was, name) }
+  prove every name: Name { taken(entrants, now, name) == audit.seats(games, bye, name) }
+  prove every name: Name {
+    audit.seats(games, bye, name) == audit.seats(waiting, round.bye, name)
+  }
+
   round.reseat(games, bye)
+}
+
+// Returns the position in `entrants` of the player in each seat, two seats to a table. The bye is
+// one more table, whose first seat has the position after the last.
+fn seats_of(entrants: [Entrant], games: [Game], bye: Name?) -> List<Size> {
+  claim result.size == 2 * (games.size + Int(bye is not none))
+  claim bye is none or result[2 * games.size] == entrants.size
+  claim every name: Name {
+    taken(entrants, result, name) == audit.seats(games, bye, name)
+  }
+
+  var seats = List<Size>()
+  for table, game in games {
+    invariant seats.size == 2 * table
+    invariant every name: Name {
+      taken(entrants, seats, name) == audit.seats(games[..table], none, name)
+    }
+
+    seats.push(position(entrants, game.first))
+    seats.push(position(entrants, game.second))
+  }
+
+  if bye is some(name) {
+    seats.push(entrants.size)
+    seats.push(position(entrants, name))
+  }
+
+  seats
+}
+
+// How many of these seats a player is in.
+spec fn taken(entrants: [Entrant], seats: [Size], name: Name) -> Int {
+  seats.count(player => entrants.get(player)?.name == name)
 }
 
 fn position(entrants: [Entrant], name: Name) -> Size {
   entrants.find_where(entrant => entrant.name == name) else panic("they were kept by the filter")
 }
 
-// Picks one player to stay at each table, whose new opponent comes over. That leaves the opponent's
-// old partner as the one who stays at the next table, and so on around a cycle. It starts from the
-// last table, since that may be the bye, whose empty seat can't move.
-fn choose_stayers(tables: [(Size, Size)], former: [Size], partners: [Size]) -> List<Size> {
-  var stays = List.filled(former.size, false)
-  for (start, other) in reverse tables {
-    if stays[other] { continue }
-    var stayer = start
-    while not stays[stayer] {
-      stays[stayer] = true
-      stayer = former[partners[stayer]]
+fn opposite(seat: Size) -> Size {
+  if seat % 2 == 0 { seat + 1 } else { seat - 1 }
+}
+
+// Moves players until each sits opposite their partner. One player stays at each table, whose new
+// opponent comes over. That leaves the opponent's old partner as the one who stays at the next
+// table, and so on around a cycle. It starts from the last table, since that may be the bye, whose
+// empty seat can't move.
+fn moved(was: [Size], partners: [Size]) -> List<Size> {
+  require was.size % 2 == 0
+  claim is_permutation(result, was)
+  claim was.is_empty() or result[was.size - 2] == was[was.size - 2]
+
+  var seats = copy was
+  for table in reverse 0..seats.size / 2 {
+    invariant is_permutation(seats, was)
+      and (was.is_empty() or seats[was.size - 2] == was[was.size - 2])
+
+    var stayer: Size = 2 * table
+    while seats[opposite(stayer)] != partners[seats[stayer]] {
+      invariant is_permutation(seats, was)
+        and seats[was.size - 2] == was[was.size - 2]
+        and stayer <= 2 * table
+
+      from =
+        seats[..2 * table].find(partners[seats[stayer]]) else panic("the later tables are done")
+      seats.swap(opposite(stayer), from)
+      stayer = opposite(from)
     }
   }
 
-  tables.map(((one, other)) => if stays[one] { one } else { other })
+  seats
 }

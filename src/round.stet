@@ -55,13 +55,44 @@ pub fn Round.reseat(edit self, games: [Game], take bye: Name?) {
   claim @games.size == old @games.size
   claim every table, was in old @games { not was.has_begun() or @games[table] == was }
   claim every table, was in old @games { was.has_begun() or games.has(@games[table]) }
-
-  var used = 0
-  for edit game in @games {
-    if game.has_begun() { continue }
-    game = games[used]
-    used += 1
+  claim @bye == bye
+  claim every name: Name {
+    if audit.seats(games, bye, name)
+        == audit.seats((old @games).filter(game => not game.has_begun()), old @bye, name) {
+      audit.seats(@games, @bye, name) == audit.seats(old @games, old @bye, name)
+    }
   }
 
+  var seated = List<Game>(), used = 0
+  for table, game in @games {
+    invariant seated.size == table and used == @games[..table].count(it => not it.has_begun())
+    invariant every at, now in seated {
+      if @games[at].has_begun() { now == @games[at] } else { games.has(now) }
+    }
+
+    invariant is_permutation(seated, @games[..table].filter(it => it.has_begun()) + games[..used])
+
+    if game.has_begun() {
+      seated.push(game)
+    } else {
+      seated.push(games[used])
+      used += 1
+    }
+  }
+
+  spec begun = @games.filter(it => it.has_begun())
+  spec waiting = @games.filter(it => not it.has_begun())
+  prove is_permutation(seated, begun + games)
+  prove every name: Name {
+    audit.seats(seated, none, name)
+      == audit.seats(begun, none, name) + audit.seats(games, none, name)
+  }
+
+  prove every name: Name {
+    audit.seats(@games, none, name)
+      == audit.seats(begun, none, name) + audit.seats(waiting, none, name)
+  }
+
+  @games = seated
   @bye = bye
 }
