@@ -16,6 +16,12 @@ pub spec fn is_complete(round: Round, names: [Name]) -> Bool {
   every name: Name { seats(round.games, round.bye, name) == Int(names.has(name)) }
 }
 
+pub spec fn has_same_players(before: Round, after: Round) -> Bool {
+  every name: Name {
+    seats(after.games, after.bye, name) == seats(before.games, before.bye, name)
+  }
+}
+
 // `names` has no repeats.
 pub fn seats_everyone_once(round: Round, names: [Name]) -> Bool {
   claim if names.all_distinct(name => name) { result == is_complete(round, names) }

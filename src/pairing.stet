@@ -216,9 +216,7 @@ pub fn repair(edit round: Round, names: [Name], earlier: [Round]) {
 
   claim if (old round).is_settled() { round.bye == old round.bye }
   claim every caller: Caller { audit.is_within_rights(caller, old round, round) }
-  claim every name: Name {
-    audit.seats(round.games, round.bye, name) == audit.seats(old round.games, old round.bye, name)
-  }
+  claim audit.has_same_players(old round, round)
 
   if round.is_settled() { return }
   waiting = round.games.filter(game => not game.has_begun())

@@ -24,6 +24,7 @@ pub fn Round.find_game(self, one: Name, other: Name) -> Size {
 
 pub fn Round.begin(edit self, caller: Caller, one: Name, other: Name) {
   claim audit.is_within_rights(caller, old self, self)
+  claim audit.has_same_players(old self, self)
 
   table = @find_game(one, other)
   @games[table].begin(caller)
@@ -32,6 +33,7 @@ pub fn Round.begin(edit self, caller: Caller, one: Name, other: Name) {
 // Returns whether the result that counts has changed.
 pub fn Round.enter(edit self, caller: Caller, report: Report) -> Bool {
   claim audit.is_within_rights(caller, old self, self)
+  claim audit.has_same_players(old self, self)
   claim if succeeds { audit.has_recorded(self, caller, report) }
   claim if audit.may_score(old self, caller, report.one, report.other) { succeeds }
 

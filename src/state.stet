@@ -59,6 +59,7 @@ pub State is saved_state.Stored {
 
     if not tx.skips_proof {
       proved require if before.is_valid() { after.is_valid() }
+      proved require if before.is_valid() { everyone_is_seated }
     }
   }
 }
@@ -67,6 +68,14 @@ pub State is saved_state.Stored {
 spec fn State.is_valid(self) -> Bool {
   every number: Int {
     (@rounds.row(number) is not none) == (1 <= number <= @rounds.size())
+      and if @rounds.row(number) is some(round) { @is_seated_in(round) }
+  }
+}
+
+// Each player has exactly one opponent or the bye, and nobody else has either.
+spec fn State.is_seated_in(self, round: Round) -> Bool {
+  every name: Name {
+    audit.seats(round.games, round.bye, name) == Int(@players.row(name) is not none)
   }
 }
 
@@ -92,6 +101,9 @@ pub fn State.check_rights(self, before: State, caller: Caller, edit tx: saved_st
 
 // In the order that they were added.
 pub fn State.names(self) -> List<Name> {
+  claim result.all_distinct(name => name)
+  claim every name: Name { result.has(name) == (@players.row(name) is not none) }
+
   @players.all().to_list().sorted_by(((_, player)) => player.seed).map(((name, _)) => name)
 }
 
@@ -146,6 +158,12 @@ pub fn State.all_rounds(self) -> List<Round> { @rounds.all().values() }
 
 // The caller gives the number, so that a request which is sent twice pairs only one round.
 pub fn State.pair(edit self, number: Int) {
+  // The next round is never refused once every game has a result.
+  spec is_due =
+    number == old @rounds.size() + 1 and number <= max_rounds and old @players.size() >= 2
+  spec is_finished = every (_, round) in (old @rounds).entries() { round.has_every_result() }
+  claim if is_due and is_finished { succeeds and @rounds.row(number) is not none }
+
   if number != @round_count() + 1 { fail Refusal.not_next }
   if number > max_rounds { fail Refusal.limit }
   if @players.size() < 2 { fail Refusal.too_few }
