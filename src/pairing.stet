@@ -1,11 +1,12 @@
 // Decides who plays whom. Every possible table has a cost, and the cheapest set of tables wins.
 import ./audit
+import ./cost { Cost }
 import ./game { Game }
 import ./matching
 import ./pairs { is_pairing }
 import ./round { Round }
 import ./standings
-import ./values { Caller, max_players, max_rounds, Name }
+import ./values { Caller, Name }
 
 // In rising order of a player's claim to go first next.
 type Turn = first | not_yet | second
@@ -96,20 +97,9 @@ fn new_game(higher: Entrant, lower: Entrant) -> Game {
 
 // ## Costs
 
-// What's wrong with a table or a bye, most serious first. Gaps are squared, so that two small ones
-// are better than one large one.
-data Cost {
-  earlier_byes: Int = 0,
-  earlier_meetings: Int = 0,
-  bye_half_wins: Int = 0,
-  win_gap: Int = 0,
-  is_new: Bool = false,  // Whether a repair would be changing it.
-  ranks_below_bye: Int = 0,
-  uneven_firsts: Int,
-  rank_gap: Int = 0,
-}
-
 fn table_cost(higher: Entrant, lower: Entrant) -> Cost {
+  claim result.bye_half_wins == 0 and result.ranks_below_bye == 0
+
   turn = if goes_first(higher, lower) { 1 } else { -1 }
   Cost {
     earlier_meetings: higher.meetings.get(lower.name) else 0,
@@ -126,26 +116,6 @@ fn bye_cost(entrant: Entrant, last_rank: Size) -> Cost {
     ranks_below_bye: last_rank - entrant.rank,
     uneven_firsts: entrant.extra_firsts.pow(2),
   }
-}
-
-// Packs the parts as the digits of one number. Each digit has room for its total over a whole
-// round, so no amount of a lesser fault outweighs a greater one.
-fn Cost.weight(self) -> i128 {
-  tables = max_players / 2
-  var weight = i128(@earlier_byes)
-  for (digit, largest_total) in [
-    (@earlier_meetings, tables * max_rounds),
-    (@bye_half_wins, 2 * max_rounds),
-    (@win_gap, tables * (2 * max_rounds).pow(2)),
-    (Int(@is_new), tables),
-    (@ranks_below_bye, max_players),
-    (@uneven_firsts, max_players * max_rounds.pow(2)),
-    (@rank_gap, tables * max_players.pow(2)),
-  ] {
-    weight = weight * (largest_total + 1) + digit
-  }
-
-  weight
 }
 
 // Returns the position of each entrant's partner. If their number is odd, the position after the

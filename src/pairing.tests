@@ -1,5 +1,5 @@
 import random
-import ./values { Points, Report }
+import ./values { max_players, max_rounds, Points, Report }
 
 fn field(size: Int) -> List<Name> { List.filled_by(size, i => "p{i}") }
 
@@ -74,6 +74,43 @@ test "a weekend's tournament has no rematches, and nearly even firsts" {
     expect entrant.byes <= 1 and entrant.meetings.size == 14 - entrant.byes
     expect entrant.extra_firsts.abs() <= 2
   }
+}
+
+test "the most one-sided tournament can be paired to its last round" {
+  names = field(each(2, 3))
+  var rounds = List<Round>()
+  for _ in 0..max_rounds {
+    var round = next_round(names, rounds)
+    rule(edit round, 0, if round.games[0].first < round.games[0].second { 9_999 } else { -9_999 })
+    rounds.push(round)
+  }
+
+  expect entrants_after(names, rounds)[0].half_wins == 2 * max_rounds
+}
+
+// No real history is this bad. Half of the players have always won and gone first, and half have
+// always lost and gone second. Each has met all but one of the others in every round.
+test "the worst faults that the limits allow still lose to one rematch" {
+  earlier = max_rounds - 1
+  size = each(max_players - 1, max_players)
+  names = field(size)
+  entrants = List.filled_by(size, rank => {
+    is_leader = 2 * rank < size
+    Entrant {
+      name: names[rank],
+      rank,
+      half_wins: if is_leader { 2 * earlier } else { 0 },
+      meetings: Map.of(
+        names,
+        name => (name, if name == names[size - 1 - rank] { earlier - 1 } else { earlier }),
+      ),
+      byes: earlier,
+      extra_firsts: if is_leader { earlier } else { -earlier },
+    }
+  })
+
+  partners = best_partners(entrants)
+  expect every rank in 0..size / 2 { partners[rank] == size - 1 - rank }
 }
 
 // ## Repairs
