@@ -3,6 +3,8 @@
 import ./access
 import ./protocol { Command }
 import ./refusal { Refusal }
+import ./round { Round }
+import ./schedule { Repair }
 import ./sheet { Line }
 import ./state { State }
 import ./values { Caller, Name, TokenHash }
@@ -24,17 +26,15 @@ pub fn run(edit state: State, caller: Caller, command: Command) -> Text {
     }
     :pair(number) => {
       state.pair(number)
-      sheet.listing("OK", sheet.tables(number, state.round(number)))
+      sheet.list_tables(state, number)
     }
     :start(number, one, other) => {
       state.begin(caller, number, one, other)
-      sheet.listing("OK", [game_line(state, number, one, other)])
+      list_game(number, state.round(number), one, other, none)
     }
     :score(number, report) => {
-      earlier = later_lines(state, number)
-      state.enter(caller, number, report)
-      repaired = later_lines(state, number).filter(line => not earlier.has(line))
-      sheet.listing("OK", [game_line(state, number, report.one, report.other)] + repaired)
+      repair = state.enter(caller, number, report)
+      list_game(number, state.round(number), report.one, report.other, repair)
     }
   }
 }
@@ -53,13 +53,13 @@ fn with_new_token(save: fn(TokenHash) fails Refusal) -> Text {
   "OK {token}\n"
 }
 
-fn game_line(state: State, number: Int, one: Name, other: Name) -> Line {
-  round = state.round(number)
-  sheet.tables(number, round)[round.find_game(one, other)]
-}
+// Lists the game's table, and then whatever was repaired.
+fn list_game(number: Int, round: Round, one: Name, other: Name, repair: Repair?) -> Text {
+  var lines: List<Line> = [sheet.tables(number, round)[round.find_game(one, other)]]
+  if repair is some(latest) {
+    earlier = sheet.tables(latest.number, latest.was)
+    lines.append(sheet.tables(latest.number, latest.now).filter(line => not earlier.has(line)))
+  }
 
-// The tables that a correction to this round could repair.
-fn later_lines(state: State, number: Int) -> List<Line> {
-  latest = state.round_count()
-  if 1 <= number < latest { sheet.tables(latest, state.round(latest)) } else { [] }
+  sheet.listing("OK", lines)
 }

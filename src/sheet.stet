@@ -14,16 +14,31 @@ pub fn listing(heading: Str, lines: [Line]) -> Text {
   text
 }
 
+pub fn list_players(state: State) -> Text { listing("OK", players(state)) }
+
+// Lists the latest round if none is wanted.
+pub fn list_tables(state: State, wanted: Int?) -> Text {
+  number = wanted else state.round_count()
+  listing("OK", tables(number, state.round(number)))
+}
+
 pub fn whole(state: State) -> List<Line> {
-  var lines: List<Line> = [Line { key: "ROUND", value: "{state.round_count()}" }]
-  lines.append(players(state))
-  for at, round in state.all_rounds() { lines.append(tables(at + 1, round)) }
+  heading: List<Line> = [Line { key: "ROUND", value: "{state.round_count()}" }]
+  heading + players(state) + all_tables(state.all_rounds())
+}
+
+fn all_tables(rounds: [Round]) -> List<Line> {
+  var lines = List<Line>()
+  for at, round in rounds { lines.append(tables(at + 1, round)) }
 
   lines
 }
 
 pub fn players(state: State) -> List<Line> {
-  all = standings.after(state.names(), state.all_rounds())
+  player_lines(standings.after(state.names(), state.all_rounds()))
+}
+
+fn player_lines(all: [standings.Standing]) -> List<Line> {
   all.map(standing => {
     place = standings.place_of(standing, all)
     record = "won={standing.wins} drawn={standing.draws} lost={standing.losses}"

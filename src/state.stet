@@ -2,9 +2,9 @@
 import server/saved_state
 import server/store
 import ./audit
-import ./pairing
 import ./refusal { Refusal }
 import ./round { Round }
+import ./schedule
 import ./values { Caller, max_players, max_rounds, Name, Report, TokenHash }
 
 // `seed` rises in the order that players were added.
@@ -101,10 +101,39 @@ pub fn State.check_rights(self, before: State, caller: Caller, edit tx: saved_st
 
 // In the order that they were added.
 pub fn State.names(self) -> List<Name> {
-  claim result.all_distinct(name => name)
+  claim result.size == @players.size() and result.all_distinct(name => name)
   claim every name: Name { result.has(name) == (@players.row(name) is not none) }
 
-  @players.all().to_list().sorted_by(((_, player)) => player.seed).map(((name, _)) => name)
+  @seeds().sorted_by(((_, seed)) => seed).map(((name, _)) => name)
+}
+
+fn State.seeds(self) -> List<(Name, Int)> {
+  claim result == seeds_in(@players.entries())
+
+  @players.all().to_list().map(((name, player)) => (name, player.seed))
+}
+
+spec fn seeds_in(players: [(Name, Player)]) -> [(Name, Int)] {
+  players.map(((name, player)) => (name, player.seed))
+}
+
+pub spec fn State.is_same_but_for_tokens(self, other: State) -> Bool {
+  @revision == other.revision
+    and identical(@rounds, other.rounds)
+    and every name: Name { @players.row(name)?.seed == other.players.row(name)?.seed }
+}
+
+pub proof fn tokens_change_no_names(one: State, other: State) {
+  require one.is_same_but_for_tokens(other)
+  claim seeds_in(one.players.entries()) == seeds_in(other.players.entries())
+  claim one.players.size() == other.players.size()
+  claim one.names() == other.names()
+
+  same_members_sorted(
+    seeds_in(one.players.entries()),
+    seeds_in(other.players.entries()),
+    (a, b) => a.0 < b.0,
+  )
 }
 
 fn State.check_field_is_open(self) {
@@ -115,7 +144,7 @@ pub fn State.add_player(edit self, name: Name, token_hash: TokenHash) {
   @check_field_is_open()
   if @players.has(name) { fail Refusal.taken }
   if @players.size() >= max_players { fail Refusal.limit }
-  last_seed = @players.all().values().map(player => player.seed).max() else 0
+  last_seed = @seeds().map(((_, seed)) => seed).max() else 0
   @players.insert(name, Player { seed: last_seed + 1, token_hash })
 }
 
@@ -126,6 +155,9 @@ pub fn State.remove_player(edit self, name: Name) {
 }
 
 pub fn State.replace_token(edit self, name: Name, token_hash: TokenHash) {
+  claim @is_same_but_for_tokens(old self)
+  claim if succeeds { @has_token(name, token_hash) }
+
   exists = @players.update(name, player => { player.token_hash = token_hash })
   if not exists { fail Refusal.no_player }
 }
@@ -152,11 +184,10 @@ pub fn State.player_with_token(self, token_hash: TokenHash) -> Name? {
 
 pub fn State.round_count(self) -> Size { @rounds.size() }
 
-pub fn State.round(self, number: Int) -> Round { @rounds.get(number) else fail Refusal.no_round }
+pub fn State.round(self, number: Int) -> Round { schedule.get(@rounds, number) }
 
 pub fn State.all_rounds(self) -> List<Round> { @rounds.all().values() }
 
-// The caller gives the number, so that a request which is sent twice pairs only one round.
 pub fn State.pair(edit self, number: Int) {
   // The next round is never refused once every game has a result.
   spec is_due =
@@ -164,20 +195,13 @@ pub fn State.pair(edit self, number: Int) {
   spec is_finished = every (_, round) in (old @rounds).entries() { round.has_every_result() }
   claim if is_due and is_finished { succeeds and @rounds.row(number) is not none }
 
-  if number != @round_count() + 1 { fail Refusal.not_next }
-  if number > max_rounds { fail Refusal.limit }
-  if @players.size() < 2 { fail Refusal.too_few }
-  earlier = @all_rounds()
-  if earlier.last() is some(last) and not last.has_every_result() { fail Refusal.unfinished }
-  @rounds.insert(number, pairing.next_round(@names(), earlier))
+  schedule.pair(edit @rounds, @names(), number)
 }
 
 // ## Games
 
 pub fn State.begin(edit self, caller: Caller, number: Int, one: Name, other: Name) {
-  var round = @round(number)
-  round.begin(caller, one, other)
-  @rounds.put(number, round)
+  schedule.begin(edit @rounds, caller, number, one, other)
 }
 
 pub spec fn State.may_score(self, caller: Caller, number: Int, report: Report) -> Bool {
@@ -188,20 +212,9 @@ pub spec fn State.has_recorded(self, caller: Caller, number: Int, report: Report
   @rounds.row(number) is some(round) and audit.has_recorded(round, caller, report)
 }
 
-// If this corrects an earlier round, the latest is repaired in the same change. No other round can
-// have a table that's waiting.
-pub fn State.enter(edit self, caller: Caller, number: Int, report: Report) {
+pub fn State.enter(edit self, caller: Caller, number: Int, report: Report) -> schedule.Repair? {
   claim if succeeds { @has_recorded(caller, number, report) }
   claim if (old self).is_valid() and (old self).may_score(caller, number, report) { succeeds }
 
-  var round = @round(number)
-  has_new_result = round.enter(caller, report)
-  @rounds.put(number, round)
-  if has_new_result and number < @round_count() { @repair(@round_count()) }
-}
-
-fn State.repair(edit self, number: Int) {
-  var round = @round(number)
-  pairing.repair(edit round, @names(), @rounds.all().before(number).values())
-  @rounds.put(number, round)
+  schedule.enter(edit @rounds, @names(), caller, number, report)
 }

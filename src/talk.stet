@@ -75,12 +75,8 @@ fn Session.respond(
       connection.idle_timeout = forever  // A screen only listens.
       "OK\n"
     }
-    :standings => sheet.listing("OK", sheet.players(database.state()))
-    :tables(wanted) => {
-      state = database.state()
-      number = wanted else state.round_count()
-      sheet.listing("OK", sheet.tables(number, state.round(number)))
-    }
+    :standings => sheet.list_players(database.state())
+    :tables(wanted) => sheet.list_tables(database.state(), wanted)
     :change(command) => changes.save(@credential, command)
   }
 }

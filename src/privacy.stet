@@ -1,0 +1,57 @@
+// Proves that what clients are sent doesn't depend on the players' tokens. Nothing calls this code.
+import ./commands
+import ./protocol { Command }
+import ./refusal { Refusal }
+import ./sheet
+import ./state { State }
+import ./values { Caller }
+
+type Outcome = replied(Text) | refused(Refusal)
+
+fn outcome(reply: fn() -> Text fails Refusal) -> Outcome {
+  :replied(reply() catch reason { return :refused(reason) })
+}
+
+// STANDINGS, TABLES and the sheet that WATCH follows.
+pub fn tokens_change_no_listing(one: State, other: State, round: Int?) -> ProofOnly<Bool>
+    fails nothing {
+  proved require one.is_same_but_for_tokens(other)
+  claim result
+
+  proof state.tokens_change_no_names(one, other)
+  is_same = sheet.whole(one) == sheet.whole(other)
+    and sheet.list_players(one) == sheet.list_players(other)
+    and outcome(() => sheet.list_tables(one, round))
+      == outcome(() => sheet.list_tables(other, round))
+  proof_only(is_same)
+}
+
+// The reply or the refusal is the same, unless it hands the director a new token. The two still
+// differ only in their tokens afterward, so nothing that's sent later can tell them apart either.
+pub fn tokens_change_no_reply(
+  edit one: State,
+  edit other: State,
+  caller: Caller,
+  command: Command,
+) -> ProofOnly<Bool> fails nothing {
+  proved require one.is_same_but_for_tokens(other)
+  claim result
+
+  proof state.tokens_change_no_names(one, other)
+  prove identical(one.names(), other.names())
+  first = reply_to(edit one, caller, command)
+  second = reply_to(edit other, caller, command)
+  prove one.is_same_but_for_tokens(other) by { cases command }
+  prove (first is :replied(_)) == (second is :replied(_)) by { cases command }
+  prove if first is :refused(_) { first == second } by { cases command }
+  prove if command is not :add(_) | :token(_) { first == second } by { cases command }
+  hands_out_token = caller is :director
+    and command is :add(_) | :token(_)
+    and first is :replied(_)
+    and second is :replied(_)
+  proof_only((first == second or hands_out_token) and one.is_same_but_for_tokens(other))
+}
+
+inline fn reply_to(edit state: State, caller: Caller, command: Command) -> Outcome {
+  :replied(commands.run(edit state, caller, command) catch reason { return :refused(reason) })
+}

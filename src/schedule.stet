@@ -1,0 +1,56 @@
+// The rounds, numbered from 1. This code is given the players' names and never their tokens, which
+// is why privacy.stet can prove that the tokens make no difference to it.
+import server/store
+import ./pairing
+import ./refusal { Refusal }
+import ./round { Round }
+import ./values { Caller, max_rounds, Name, Report }
+
+pub type Rounds = store.Table<Int, Round>
+
+pub data Repair { number: Int, was: Round, now: Round }
+
+pub fn get(rounds: Rounds, number: Int) -> Round { rounds.get(number) else fail Refusal.no_round }
+
+// The caller gives the number, so that a request which is sent twice pairs only one round.
+pub fn pair(edit rounds: Rounds, names: [Name], number: Int) {
+  if number != rounds.size() + 1 { fail Refusal.not_next }
+  if number > max_rounds { fail Refusal.limit }
+  if names.size < 2 { fail Refusal.too_few }
+  earlier = rounds.all().values()
+  if earlier.last() is some(last) and not last.has_every_result() { fail Refusal.unfinished }
+  rounds.insert(number, pairing.next_round(names, earlier))
+}
+
+pub fn begin(edit rounds: Rounds, caller: Caller, number: Int, one: Name, other: Name) {
+  var round = get(rounds, number)
+  round.begin(caller, one, other)
+  rounds.put(number, round)
+}
+
+// If this corrects an earlier round, the latest is repaired in the same change. No other round can
+// have a table that's waiting.
+pub fn enter(
+  edit rounds: Rounds,
+  names: [Name],
+  caller: Caller,
+  number: Int,
+  report: Report,
+) -> Repair? {
+  var round = get(rounds, number)
+  has_new_result = round.enter(caller, report)
+  rounds.put(number, round)
+  if has_new_result and number < rounds.size() {
+    repair(edit rounds, names, rounds.size())
+  } else {
+    none
+  }
+}
+
+fn repair(edit rounds: Rounds, names: [Name], number: Int) -> Repair {
+  was = get(rounds, number)
+  var now = copy was
+  pairing.repair(edit now, names, rounds.all().before(number).values())
+  rounds.put(number, now)
+  Repair { number, was, now }
+}
