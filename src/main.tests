@@ -1,8 +1,11 @@
 // These tests run the real main on a simulated network, disk and clock.
+import codec
 import tasks
 import server/scenarios {
-  checkpoint, power_loss, send_sigterm, set_disk_fault, start, wait, write_bytes,
+  checkpoint, count_writes_containing, power_loss, send_sigterm, set_disk_fault, start, wait,
+  write_bytes,
 }
+import ./access
 
 with scenarios
 
@@ -308,6 +311,72 @@ test "a screen that stops reading holds nobody up, and skips ahead when it reads
     backlog = receive("stalled")
     expect backlog.count("SHEET") < 40
     expect backlog.ends_with(send("fresh", "WATCH").trim_prefix("OK\n"))
+  })
+}
+
+// Plays a tournament in which each player's token is replaced `reissues` times before they sign in.
+// Returns all that was sent to anyone, apart from the replies that hand out a token.
+fn transcript(secret: Str, reissues: Int) -> List<Text> {
+  var sent = List<Text>(), tokens: List<Text> = [secret]
+  scenarios.run(main, settings: ["DIRECTOR_TOKEN={secret}", "--listen", "127.0.0.1:8090"], () => {
+    since = checkpoint()
+    sent.push(send("screen", "WATCH"))
+    sent.push(send("director", "LOGIN {secret}"))
+    for name in ["chidi", "ada", "efe", "bola", "dayo", "femi"] {
+      for request in ["ADD"] + List.filled(reissues, "TOKEN") {
+        token = send("director", "{request} {name}").trim_prefix("OK ")
+        expect codec.from_hex(token)?.size == 16
+        tokens.push_unique(token)
+      }
+
+      sent.push(send(name, "LOGIN {tokens[tokens.size - 1]}"))
+    }
+
+    expect tokens.size == 1 + 6 * (1 + reissues)
+    for request in [
+      "ADD ada",
+      "TOKEN gbenga",
+      "REMOVE femi",
+      "TABLES",
+      "PAIR 1",
+      "START 1 chidi ada",
+      "SCORE 1 chidi 400 ada 300",
+      "SCORE 1 efe 1 bola 2",
+      "PAIR 2",
+      "SCORE 1 efe 2 bola 1",
+      "STANDINGS",
+      "TABLES",
+      "PING",
+    ] {
+      for sender in ["stranger", "femi", "ada", "chidi", "director"] {
+        sent.push(send(sender, request))
+      }
+
+      sent.push(receive("screen"))
+    }
+
+    sent.push(send("guesser", "LOGIN guess"))
+    sent.push(send("late screen", "WATCH"))
+    for token in tokens {
+      expect count_writes_containing(token) == 0
+      expect since.places_reached(token).is_empty()
+      expect since.places_reached(Text(access.hash(token))).is_empty()
+    }
+  })
+
+  sent
+}
+
+test "no reply or update depends on a token, and none is saved or logged" {
+  one = transcript(director_token, 0)
+  expect one == transcript("a-longer-token-for-another-director", 2)
+  expect one.last()?.contains("TABLE 2 2") == true
+}
+
+test "a token's hash is no use as a token" {
+  with_server(() => {
+    token = send("director", "ADD ada").trim_prefix("OK ")
+    expect refusal_of("thief", "LOGIN {Text(access.hash(token))}") == "bad_token"
   })
 }
 
