@@ -2,6 +2,7 @@
 // NOTES.md. It knows the server only by its text.
 import random
 import ./matching
+import ./mirror { Mirror }
 import ./values { max_players, max_rounds }
 
 const bye = "(bye)"
@@ -205,6 +206,7 @@ fn Table.enter(edit self, by: Text?, score: (Int, Int)) -> Bool {
     if @entries.values() == [score, score] { @result = score }
   } else {
     @is_ruled = true
+    @entries.clear()
     @result = score
   }
 
@@ -212,15 +214,75 @@ fn Table.enter(edit self, by: Text?, score: (Int, Int)) -> Bool {
   true
 }
 
-// Returns whether the request is accepted.
-fn send(edit state: State, by: Text?, request: Str) -> Bool {
+// The table's line on the sheet, as README.md describes it.
+fn Table.line(self, round: Int, number: Int) -> Text {
+  if @second == bye { return "BYE {round} {@first}" }
+  status = if Set.of(@entries.values()).size > 1 {
+    "disputed"
+  } else if @is_ruled {
+    "ruled"
+  } else if @result is not none {
+    "agreed"
+  } else if @has_begun {
+    "playing"
+  } else {
+    "waiting"
+  }
+
+  counted = @result.map(((first, second)) => "{first}:{second}") else "-"
+  var line = "TABLE {round} {number} {@first} {@second} {status} {counted}"
+  for name in [@first, @second] {
+    if @entries.get(name) is some(entry) and entry != @result {
+      line.add(" {name}={entry.0}:{entry.1}")
+    }
+  }
+
+  line
+}
+
+fn Model.lines_of(self, round: Int) -> List<Text> {
+  List.filled_by(@rounds[round].size, at => @rounds[round][at].line(round + 1, at + 1))
+}
+
+fn Model.sheet(self) -> List<Text> {
+  var lines: List<Text> = ["ROUND {@rounds.size}"]
+  lines.append(@standings().map(line => "PLAYER {line}"))
+  for round in 0..@rounds.size { lines.append(@lines_of(round)) }
+
+  lines
+}
+
+// A client that has sent WATCH, and the server's side of it.
+type Screen { mirror: Mirror = Mirror.empty(), shown: Map<Text, Text> = Map() }
+
+fn Screen.catch_up(edit self, state: State) {
+  seen = @mirror.revision
+  @mirror = @mirror.advanced_to(max(seen, 0) + 1, sheet.whole(state))
+  for line in @mirror.news(seen).lines() {
+    words = line.words().list()
+    match words[0] {
+      "SHEET" => @shown.clear()
+      "UPDATE" => {}
+      "ROUND" => @shown["ROUND"] = line
+      "TABLE" => @shown[words[..3].join(" ")] = line
+      else => @shown[words[..2].join(" ")] = line
+    }
+  }
+}
+
+// Returns the reply, or none if the request is refused.
+fn reply_to(edit state: State, by: Text?, request: Str) -> Text? {
   :change(command) =
     (protocol.parse(request) catch e { panic("{request}: {e}") }) else panic("it isn't a change")
   caller: Caller = if by is some(name) { :player(name) } else { :director }
   var draft = copy state
-  _ = run(edit draft, caller, command) catch _ { return false }
+  reply = run(edit draft, caller, command) catch _ { return none }
   state = draft
-  true
+  reply
+}
+
+fn send(edit state: State, by: Text?, request: Str) -> Bool {
+  reply_to(edit state, by, request) is not none
 }
 
 fn latest_tables(state: State) -> List<Table> {
@@ -235,7 +297,7 @@ const scores = [(400, 400), (450, 400), (400, 410)]
 // Returns how many corrections changed a table. After `patience` requests in one round, the
 // director enters all of its missing results.
 fn play_tournament(size: Int, rounds: Int, seed: Int, patience: Int? = none) -> Int {
-  var rng = random.new(seed), state = State(), repairs = 0, requests = 0
+  var rng = random.new(seed), state = State(), screen = Screen {}, repairs = 0, requests = 0
   var model = Model { names: List.filled_by(size, i => "p{i}") }
   for name in model.names { expect send(edit state, none, "ADD {name}") }
 
@@ -261,23 +323,38 @@ fn play_tournament(size: Int, rounds: Int, seed: Int, patience: Int? = none) -> 
     requests += 1
     latest = model.rounds.size - 1
     round = if rng.below(2) == 0 { rng.below(max(latest, 1)) } else { latest }
-    edit table = model.rounds[round][rng.below(size / 2)]
+    at = rng.below(size / 2)
+    edit table = model.rounds[round][at]
     senders: List<Text?> = [none, table.first, table.second, model.names[rng.below(size)]]
     by = senders[rng.below(senders.size)]
+    var reply: Text? = none
     if rng.below(5) == 0 {
       may_start = by is not some(name) or table.has(name)
-      expect send(edit state, by, "START {round + 1} {table.second} {table.first}") == may_start
+      reply = reply_to(edit state, by, "START {round + 1} {table.second} {table.first}")
+      expect (reply is not none) == may_start
       if may_start { table.has_begun = true }
     } else {
       score = scores[rng.below(3)]
-      expect send(edit state, by, table.report(round + 1, score)) == table.enter(by, score)
+      reply = reply_to(edit state, by, table.report(round + 1, score))
+      expect (reply is not none) == table.enter(by, score)
     }
 
     was = copy model.rounds[latest]
+    earlier = model.lines_of(latest)
     model.check_pairing(latest_tables(state), was)
     if model.rounds[latest] != was { repairs += 1 }
+    if reply is some(text) {
+      listed =
+        [model.lines_of(round)[at]] + model.lines_of(latest).filter(line => not earlier.has(line))
+      expect text == "OK {listed.size}\n{listed.join("\n")}\n"
+    }
+
     expect sheet.players(state).map(line => "{line.key.trim_prefix("PLAYER ")} {line.value}")
       == model.standings()
+    if requests % 4 == 0 {
+      screen.catch_up(state)
+      expect screen.shown.values().sorted() == model.sheet().sorted()
+    }
   }
 
   repairs
