@@ -9,3 +9,6 @@ limits src/main.stet
   // Every change has to pass the rules about who may do what.
   only src/changes may use saved_state.Database.change
   nobody may use saved_state.Database.write, saved_state.Tx.skip_proof
+
+  // Only sign-in can learn anything about a token.
+  only src/access may use src/state.State.player_with_token

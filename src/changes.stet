@@ -9,10 +9,13 @@ import ./state { database, State }
 // Returns the reply, once the change is on disk.
 pub fn save(credential: Credential, command: Command) -> Text {
   database.change(rules.no_caller(), (state, tx) => {
-    // Every change is checked, for the caller that the credential stands for.
+    // The whole change is checked, for the caller that the credential stands for.
     claim if succeeds {
-      any State.check_rights(_, _, checked, _) returned _ {
-        credential.caller(old state) returns sender and sender == checked
+      any State.check_rights(now, was, checked, _) returned _ {
+        identical(was, old state)
+          and identical(now, state)
+          and credential.caller(old state) returns sender
+          and sender == checked
       }
     }
 
