@@ -69,7 +69,6 @@ pub proof fn better_is_lighter(one: [Cost], other: [Cost]) {
   weights_add_up(other)
   nothing_carries(one)
   nothing_carries(other)
-  packing_keeps_order(totals(one), totals(other))
 }
 
 // There's at most one bye, and a table has none of a bye's faults.

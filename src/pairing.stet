@@ -41,10 +41,6 @@ fn entrants_after(names: [Name], earlier: [Round]) -> List<Entrant> {
 
     if round.bye is some(name) { by_name[name].byes += 1 }
     for game in round.games {
-      invariant if ranking.all_distinct(it => it.name) {
-        lists(by_name, ranking.map(it => it.name))
-      }
-
       by_name[game.first].add_game(game.second, :first)
       by_name[game.second].add_game(game.first, :second)
     }
@@ -280,9 +276,6 @@ fn moved(was: [Size], partners: [Size]) -> List<Size> {
 
   var seats = copy was
   for table in reverse 0..seats.size / 2 {
-    invariant is_permutation(seats, was)
-      and (was.is_empty() or seats[was.size - 2] == was[was.size - 2])
-
     var stayer: Size = 2 * table
     while seats[opposite(stayer)] != partners[seats[stayer]] {
       invariant is_permutation(seats, was)

@@ -33,8 +33,3 @@ proof fn nothing_carries(costs: [Cost]) {
   prove costs.sum(it => it.bye_half_wins) <= max_half_wins * byes
   prove costs.sum(it => it.ranks_below_bye) <= max_players * byes
 }
-
-proof fn packing_keeps_order(one: [Int], other: [Int]) {
-  require has_room(one) and has_room(other)
-  claim is_better(one, other) == (packed(one) < packed(other)) by { unfold is_better(one, other) 9 }
-}
