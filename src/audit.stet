@@ -116,9 +116,13 @@ spec fn has_points(game: Game, score: Score, name: Name, points: Int) -> Bool {
 // Whether these two have a game in the round that `caller` is entitled to score.
 pub spec fn may_score(round: Round, caller: Caller, one: Name, other: Name) -> Bool {
   is_player = caller == :player(one) or caller == :player(other)
-  (any game in round.games { game.is_between(one, other) }) and every game in round.games {
-    if game.is_between(one, other) {
+  (any game in round.games { has_both(game, one, other) }) and every game in round.games {
+    if has_both(game, one, other) {
       caller is :director or (is_player and game.progress is not :ruled(_))
     }
   }
+}
+
+spec fn has_both(game: Game, one: Name, other: Name) -> Bool {
+  (game.first, game.second) == (one, other) or (game.first, game.second) == (other, one)
 }

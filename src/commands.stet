@@ -16,6 +16,15 @@ pub fn run(edit state: State, caller: Caller, command: Command) -> Text {
     state.has_recorded(caller, number, report)
   }
 
+  // A fair request to score or to pair is never refused.
+  claim if command is :score(number, report) and (old state).may_score(caller, number, report) {
+    succeeds
+  }
+
+  claim if command is :pair(number) and caller is :director and (old state).is_due(number) {
+    succeeds
+  }
+
   if is_for_director(command) and caller is not :director { fail Refusal.forbidden }
   match command {
     :add(name) => with_new_token(token_hash => state.add_player(name, token_hash))

@@ -41,10 +41,15 @@ pub fn tokens_change_no_reply(
   prove identical(one.names(), other.names())
   first = reply_to(edit one, caller, command)
   second = reply_to(edit other, caller, command)
+
+  // Without a step for each part, the search is slow.
   prove one.is_same_but_for_tokens(other) by { cases command }
   prove (first is :replied(_)) == (second is :replied(_)) by { cases command }
   prove if first is :refused(_) { first == second } by { cases command }
-  prove if command is not :add(_) | :token(_) { first == second } by { cases command }
+  prove if command is :remove(_) { first == second }
+  prove if command is :pair(_) { first == second }
+  prove if command is :start(_, _, _) { first == second }
+  prove if command is :score(_, _) { first == second }
   hands_out_token = caller is :director
     and command is :add(_) | :token(_)
     and first is :replied(_)

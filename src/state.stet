@@ -188,12 +188,18 @@ pub fn State.round(self, number: Int) -> Round { schedule.get(@rounds, number) }
 
 pub fn State.all_rounds(self) -> List<Round> { @rounds.all().values() }
 
+// Whether this is the next round, within the limits, and every game so far has a result.
+pub spec fn State.is_due(self, number: Int) -> Bool {
+  number == @rounds.size() + 1
+    and number <= max_rounds
+    and @players.size() >= 2
+    and every (_, round) in @rounds.entries() {
+      every game in round.games { game.progress is :agreed(_) | :ruled(_) }
+    }
+}
+
 pub fn State.pair(edit self, number: Int) {
-  // The next round is never refused once every game has a result.
-  spec is_due =
-    number == old @rounds.size() + 1 and number <= max_rounds and old @players.size() >= 2
-  spec is_finished = every (_, round) in (old @rounds).entries() { round.has_every_result() }
-  claim if is_due and is_finished { succeeds and @rounds.row(number) is not none }
+  claim if (old self).is_due(number) { succeeds and @rounds.row(number) is not none }
 
   schedule.pair(edit @rounds, @names(), number)
 }
@@ -205,7 +211,9 @@ pub fn State.begin(edit self, caller: Caller, number: Int, one: Name, other: Nam
 }
 
 pub spec fn State.may_score(self, caller: Caller, number: Int, report: Report) -> Bool {
-  @rounds.row(number) is some(round) and audit.may_score(round, caller, report.one, report.other)
+  @is_valid()
+    and @rounds.row(number) is some(round)
+    and audit.may_score(round, caller, report.one, report.other)
 }
 
 pub spec fn State.has_recorded(self, caller: Caller, number: Int, report: Report) -> Bool {
@@ -214,7 +222,7 @@ pub spec fn State.has_recorded(self, caller: Caller, number: Int, report: Report
 
 pub fn State.enter(edit self, caller: Caller, number: Int, report: Report) -> schedule.Repair? {
   claim if succeeds { @has_recorded(caller, number, report) }
-  claim if (old self).is_valid() and (old self).may_score(caller, number, report) { succeeds }
+  claim if (old self).may_score(caller, number, report) { succeeds }
 
   schedule.enter(edit @rounds, @names(), caller, number, report)
 }
