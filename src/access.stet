@@ -13,7 +13,11 @@ type Evidence = no_token | director_token | player_token(TokenHash)
 // What a connection has shown. Only `sign_in` can make one that speaks for anyone.
 pub type Credential { evidence: Evidence }
 
-pub fn Credential.anonymous() -> Credential { Credential { evidence: :no_token } }
+pub fn Credential.anonymous() -> Credential {
+  claim result.evidence is :no_token
+
+  Credential { evidence: :no_token }
+}
 
 pub fn new_token() -> Text { codec.hex(Random.bytes(16)) }
 

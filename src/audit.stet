@@ -1,5 +1,5 @@
-// The tests that a round has to pass before it's saved. They share no helpers with the code that
-// makes rounds, so that one slip can't be in both.
+// The tests that a round has to pass before it's saved, and the terms that claims about rounds use.
+// They share no helpers with the code that makes rounds, so that one slip can't be in both.
 import ./game { Game, Progress, Score }
 import ./round { Round }
 import ./values { Caller, Name, Report }

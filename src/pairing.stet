@@ -53,6 +53,7 @@ fn entrants_after(names: [Name], earlier: [Round]) -> List<Entrant> {
   by_name.values()
 }
 
+// Whether it has just these players, in this order.
 spec fn lists(by_name: Map<Name, Entrant>, names: [Name]) -> Bool {
   by_name.size == names.size and every at, entry in by_name.entry_list() {
     entry.key == names[at] and entry.value.name == names[at]

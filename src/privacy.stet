@@ -43,7 +43,12 @@ pub fn tokens_change_no_reply(
   second = reply_to(edit other, caller, command)
 
   // Without a step for each part, the search is slow.
-  prove one.is_same_but_for_tokens(other) by { cases command }
+  prove if command is :add(_) { one.is_same_but_for_tokens(other) }
+  prove if command is :token(_) { one.is_same_but_for_tokens(other) }
+  prove if command is :remove(_) { one.is_same_but_for_tokens(other) }
+  prove if command is :pair(_) { one.is_same_but_for_tokens(other) }
+  prove if command is :start(_, _, _) { one.is_same_but_for_tokens(other) }
+  prove if command is :score(_, _) { one.is_same_but_for_tokens(other) }
   prove (first is :replied(_)) == (second is :replied(_)) by { cases command }
   prove if first is :refused(_) { first == second } by { cases command }
   prove if command is :remove(_) { first == second }

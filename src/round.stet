@@ -58,6 +58,8 @@ pub fn Round.reseat(edit self, games: [Game], take bye: Name?) {
   claim every table, was in old @games { not was.has_begun() or @games[table] == was }
   claim every table, was in old @games { was.has_begun() or games.has(@games[table]) }
   claim @bye == bye
+
+  // If the new games and bye have the same players as those they replace, so does the round.
   claim every name: Name {
     if audit.seats(games, bye, name)
         == audit.seats((old @games).filter(game => not game.has_begun()), old @bye, name) {

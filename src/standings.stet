@@ -115,6 +115,7 @@ pub spec fn adds_up(standing: Standing, margins: [Int]) -> Bool {
     and standing.spread == margins.sum()
 }
 
+// Whether the same players are in the same order, each with the margins of `gain` added.
 spec fn has_gained(
   now: Map<Name, Standing>,
   was: Map<Name, Standing>,

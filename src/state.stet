@@ -57,6 +57,7 @@ pub State is saved_state.Stored {
     kept_field = tx.keeps_rule("the field is fixed once round 1 is paired", field_is_fixed)
     proved require kept_field
 
+    // The first rule above only holds of a tournament that was valid, so it's proved with that.
     if not tx.skips_proof {
       proved require if before.is_valid() { after.is_valid() }
       proved require if before.is_valid() { everyone_is_seated }
