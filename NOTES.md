@@ -9,16 +9,18 @@
 - **Which is worse, a rematch or a second bye?** The second bye, since it's a free win. Nobody gets one until everyone has had one, even if that forces a rematch.
 
 ## Rules that must always hold
-1. A result counts only when both players have entered the same score, or the director has.
+1. A result counts only when both players have entered the same score, or the director has. Nobody else can make or change my entry, and only the director can clear it.
 2. In each round I have exactly one opponent, or a bye.
-3. Once play has begun at my table, no correction changes who sits there, who goes first or its number.
+3. Once play has begun at my table, no correction changes who sits there, who goes first or its number. Once my bye counts, it stays mine.
 4. I'm ranked by my wins, and then by my total margin, from the results that count now.
 5. Byes go round evenly, I get no rematch that the round could otherwise have avoided, and a correction moves no more tables than its repair needs.
 6. Nothing that the server answered with OK is lost, and a correction is never saved without its repair.
 7. A screen that follows the tournament shows what someone who has just connected would see.
+8. Nothing that anyone is sent depends on a token, apart from the replies that hand one out or test one.
 
 ## Other rules
 - The director decides how many rounds to play. Each is paired without looking ahead, so a small field can be forced into a rematch before everyone has met.
+- Pairing two players who have already met twice counts as two rematches, and so on.
 - Players who are level share a place, and are listed and paired in the order that they were added. So round 1 is the first against the second, and so on, and the last has the bye.
 - Of two opponents, the one whose firsts minus seconds is lower goes first. If they're level, it's the one who went second last time, and then the higher in the standings.
 - A bye can move in a repair, so it counts in the standings only once every table in its round has begun.

@@ -75,23 +75,33 @@ The server finds the best pairing for the whole round. Each of these counts for 
 8. Opponents are close in the standings.
 
 ## What's proved, checked and tested
-**Proved:**
-- No command gives a table where play has begun other players, another number or another player going first, or sets it back to waiting. The proof takes the store library on trust.
-- Entering a score in a game changes its result only if the director enters it, or a player whose opponent's last entry is the same. Then that score is the result. Nobody else can enter one, and players can't overrule the director. Knowing who sent a request, and finding its game, are only tested.
-- Given the players' totals, the standings list them all, by wins and then by spread. Adding up the totals and numbering the places are only tested.
+The proofs take the store library on trust. They say nothing about a request that panics or never ends, so it's only tested that pairing a round always finishes.
+
+**Proved of every command,** including any that's added later, and also checked before each save:
+- A result is set or changed only by the director, or by one of its players when both have entered that score and the director hasn't ruled. It's never erased.
+- Only a player makes or changes their own entry, though the director can clear it. Only a table's players or the director begin its play, and only the director changes the players or their tokens, or adds a round.
+- Each player has exactly one opponent or a bye in each round, and the field is fixed once round 1 is paired. So that check never refuses a pairing or a repair.
+- A table where play has begun keeps its players, its number and who goes first, and never goes back to waiting. Once every table of a round has begun, its bye stays with its player.
+
+**Also proved:**
+- A change is made for the director only if the token that was signed in with was verified as theirs, and for a player only if that token's hash is theirs now. Hashing, verifying the director's token, and that each connection keeps its own sign-in, are only tested.
+- If `SCORE` is accepted, each player is recorded with the points that follow their name. The command refuses no score from the director or, until the director has ruled, from the game's players. Nor does it refuse the director's `PAIR` for a round that's due. That a valid line is parsed and saved is only tested.
+- Given the players and the rounds, the standings list each player once, with the wins, draws, losses and spread of the results and byes that count, in order of wins and then spread. A player's place is 1 more than the number who are ahead of them. Fetching the rounds and writing the lines are only tested.
+- The players' tokens make no difference to the sheet, to `STANDINGS` or `TABLES`, or to a caller's reply to any command, apart from the new token in an accepted `ADD` or `TOKEN`. That leaves out `LOGIN`, timing, the director's token, and the code that sends replies and works out updates.
+- Of two ways to pair a round, the one that does better on the first of the eight points where they differ weighs less, for up to 256 players. Working out a table's faults is only tested. That each fault is within the limit that this proof needs is checked whenever one is worked out, and tested with the worst that 100 rounds allow.
 - Given how often two players have gone first and second, the choice of who goes first never favors the one who is further ahead on firsts. Counting those and seating the players are only tested.
 
-**Checked on every change,** which isn't saved otherwise: each player has exactly one opponent or a bye in each round.
-
 **Only tested:**
-- That pairings are the best and repairs the smallest. Random tournaments of up to 10 players are compared with a model that tries every pairing, on points 1 to 5, and on 7 when there's no bye. Points 6 and 8 have examples.
+- That pairings are the best and repairs the smallest, on all eight points, with the right player going first and one player staying at each repaired table. Random tournaments of up to 255 players, and small ones of 100 rounds, are compared with a model. It tries every pairing of up to 10 players. For more, it gives its own weights to the server's matching code, whose answers are checked against a lower bound in tests of up to 256.
 - That what was answered with `OK` survives a crash, a power failure or a bad disk, and that a correction is saved with its repair.
-- Sign-in, requests that race, and that screens match the sheet.
+- Requests that race, the text of each reply, and that screens match the sheet.
+- That the whole server sends the same replies and updates when every token is different, and never saves or logs a token.
 - The largest tournament, of 256 players and 100 rounds. Pairing one of its rounds holds the server up for about half a second.
 
 ## The code
-- **game**, **round** and **standings** have the tournament's rules.
-- **pairing** prices each possible table, and **matching** finds the cheapest set.
-- **state** is what's saved, and **audit** has the tests that it must pass first.
+- **game**, **round**, **schedule** and **standings** have the tournament's rules.
+- **pairing** finds each possible table's faults, and **cost** weighs them. **matching** finds the cheapest set, which it keeps in **pairs**.
+- **state** is what's saved, and **audit** has the tests that it must pass first. Every command is saved through **changes**, which checks the caller's rights.
 - **talk** handles a connection, with **protocol**, **access** and **commands**.
 - **sheet** writes the lines, and **mirror** and **live** send the changes to screens.
+- **privacy** has the proofs about tokens, and never runs.
