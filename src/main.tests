@@ -2,7 +2,7 @@
 import codec
 import tasks
 import server/scenarios {
-  checkpoint, count_writes_containing, power_loss, send_sigterm, set_disk_fault, start, wait,
+  checkpoint, close, count_writes_containing, power_loss, send_sigterm, set_disk_fault, start, wait,
   write_bytes,
 }
 import ./access
@@ -225,19 +225,41 @@ test "when a start races a correction, either the table stays or the start is re
   })
 }
 
+// A save can finish after its connection has gone, and so between two requests for tables. The
+// sheet has both rounds as of one moment.
+fn check_reversal_is_whole(reply: Str) {
+  for reader in ["prompt reader", "later reader"] {
+    (sheet, _) = send(reader, "WATCH").cut_text("\nUPDATE")
+    if sheet.contains("TABLE 1 1 ada bola ruled 350:450") {
+      expect sheet.ends_with(repaired.trim_prefix("OK 2"))
+      expect not reply.starts_with("ERR unsaved")
+    } else {
+      expect sheet.ends_with(unrepaired.trim_prefix("OK 2"))
+      expect not reply.starts_with("OK")
+    }
+
+    wait(1s)
+  }
+}
+
 // This runs many times, with a crash, a power loss or a bad disk at each write in turn.
 test "whatever fails, a correction is saved with its repair or not at all, and OK means saved" {
   with_server(() => {
     reach_round_two()
-    reply = simulate(() => send("director", reversal))
+    check_reversal_is_whole(simulate(() => send("director", reversal)))
+  })
+}
 
-    if send("reader", "TABLES 1").contains("ada bola ruled 350:450") {
-      expect send("reader", "TABLES") == repaired
-      expect not reply.starts_with("ERR unsaved")
-    } else {
-      expect send("reader", "TABLES") == unrepaired
-      expect not reply.starts_with("OK")
-    }
+test "a correction and its repair appear together when a slow save outlasts its connection" {
+  with_server(() => {
+    reach_round_two()
+    set_disk_fault(:slow(500ms))
+    reply = write_bytes("director", "{reversal}\n", 10ms).bytes().utf8_lossy()
+    close("director")
+    expect reply == "" and send("reader", "TABLES") == unrepaired
+
+    check_reversal_is_whole(reply)
+    expect send("reader", "TABLES") == repaired
   })
 }
 
