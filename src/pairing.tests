@@ -158,3 +158,18 @@ test "the bye moves to the player who is now last, until every table has begun" 
   repair(edit begun, field(3), rounds)
   expect seating(second) == "p1-p2 (p0)" and seating(begun) == "p2-p0 (p1)"
 }
+
+// Either way the wins are as close as they can be, but keeping the bye would change every table.
+test "a repair moves the bye if that saves changing a table" {
+  var rounds = List<Round>()
+  for margins in [[10, -30, -60], [10, -80, 80], [30, 40, -90]] {
+    play(field(7), edit rounds, margins.map(margin => Points(margin)))
+  }
+
+  var fourth = next_round(field(7), rounds)
+  expect seating(fourth) == "p6-p0 p1-p4 p5-p2 (p3)"
+
+  rule(edit rounds[0], 2, 60)
+  repair(edit fourth, field(7), rounds)
+  expect seating(fourth) == "p6-p3 p4-p0 p5-p2 (p1)"
+}
