@@ -78,22 +78,22 @@ fn Model.ranking(self, count: Int) -> List<(Text, (Int, Int))> {
     .sorted_by(((_, record)) => (-record.0, -record.1))
 }
 
-// How badly a table does on each of README.md's eight points.
-fn History.faults_at(self, first: Str, second: Str, is_new: Bool) -> [Int; 8] {
+// How badly a table does on each of README.md's nine points.
+fn History.faults_at(self, first: Str, second: Str, is_new: Bool) -> [Int; 9] {
   one = @players[first]
   repeats = one.opponents.count(opponent => opponent == second)
   other = @players.get(second)
-    else return [repeats, 0, one.half_wins, 0, Int(is_new), @players.size - one.rank, 0, 0]
+    else return [repeats, 0, one.half_wins, 0, 0, Int(is_new), @players.size - one.rank, 0, 0]
   win_gap = (one.half_wins - other.half_wins).pow(2)
 
   // The further apart two players are on firsts, the more their game evens those out.
   likeness = -(one.extra_firsts - other.extra_firsts).abs()
-  [0, repeats, 0, win_gap, Int(is_new), 0, likeness, (one.rank - other.rank).pow(2)]
+  [0, repeats, 0, win_gap, Int(is_new), 0, 0, likeness, (one.rank - other.rank).pow(2)]
 }
 
 // The totals for these tables. `was` is what they replace.
 fn History.faults(self, tables: [Table], was: [Table]) -> List<Int> {
-  var totals = List.filled(8, 0)
+  var totals = List.filled(9, 0)
   for table in tables {
     is_new = not was.any(other => same_players(table, other))
     for point, fault in @faults_at(table.first, table.second, is_new) { totals[point] += fault }
@@ -109,12 +109,12 @@ fn History.best_pairing(self, names: [Text], was: [Table]) -> List<Table> {
   former = Map.of_pairs(was.flat_map(it => [(it.first, it.second), (it.second, it.first)]))
   edges = List.filled_by(size * size, edge => {
     (one, other) = (min(edge / size, edge % size), max(edge / size, edge % size))
-    if one == other { return [0; 8] }
+    if one == other { return [0; 9] }
     @faults_at(names[one], names[other], former.get(names[one]) != names[other])
   })
 
   var weights = List.filled(edges.size, i128(0))
-  for point in 0..8 {
+  for point in 0..9 {
     faults = edges.map(edge => edge[point])
     (least, most) = (faults.min() else 0, faults.max() else 0)
     room = size / 2 * (most - least) + 1
@@ -303,11 +303,10 @@ fn play_tournament(size: Int, rounds: Int, seed: Int, patience: Int? = none) -> 
 
   while model.rounds.size < rounds {
     if requests == patience {
-      number = model.rounds.size
-      for edit table in model.rounds[number - 1] {
-        if table.result is not none or table.second == bye { continue }
-        score = scores[rng.below(3)]
-        expect send(edit state, none, table.report(number, score)) and table.enter(none, score)
+      last = model.rounds.size - 1
+      for at in 0..size / 2 {
+        if model.rounds[last][at].result is not none { continue }
+        model.rule(edit state, last, at, scores[rng.below(3)])
       }
     }
 
@@ -382,4 +381,30 @@ test "a field too large to try every pairing agrees with the model" {
   set_time_limit(120s)
   (size, rounds) = each((13, 30), (20, 30), (33, 15), (64, 8), (max_players - 1, 3))
   expect play_tournament(size, rounds, size, patience: 12) > 0
+}
+
+// A repair has the most to choose from while every table is waiting, which is rare in the tests
+// above.
+test "corrections before a round begins change the fewest tables, with or without a bye" {
+  size = each(5..=9)
+  var rng = random.new(each(0..12)), state = State()
+  var model = Model { names: List.filled_by(size, i => "p{i}") }
+  for name in model.names { expect send(edit state, none, "ADD {name}") }
+
+  for latest in 0..6 {
+    expect send(edit state, none, "PAIR {latest + 1}")
+    model.rounds.push([])
+    model.check_pairing(latest_tables(state), [])
+    for _ in 0..4 * latest {
+      model.rule(edit state, rng.below(latest), rng.below(size / 2), scores[rng.below(3)])
+      model.check_pairing(latest_tables(state), copy model.rounds[latest])
+    }
+
+    for at in 0..size / 2 { model.rule(edit state, latest, at, scores[rng.below(3)]) }
+  }
+}
+
+fn Model.rule(edit self, edit state: State, round: Int, at: Int, score: (Int, Int)) {
+  edit table = @rounds[round][at]
+  expect send(edit state, none, table.report(round + 1, score)) and table.enter(none, score)
 }
