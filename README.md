@@ -70,9 +70,10 @@ The server finds the best pairing for the whole round. Each of these counts for 
 3. The bye goes to a player with the fewest wins.
 4. Opponents are close in wins.
 5. In a repair, as few tables change as possible.
-6. The bye goes to the lowest in the standings.
-7. Firsts and seconds even out.
-8. Opponents are close in the standings.
+6. In a repair, the bye stays with its player.
+7. The bye goes to the lowest in the standings.
+8. Firsts and seconds even out.
+9. Opponents are close in the standings.
 
 ## What's proved, checked and tested
 The proofs take the store library on trust. They say nothing about a request that panics or never ends, so it's only tested that pairing a round always finishes.
@@ -88,11 +89,11 @@ The proofs take the store library on trust. They say nothing about a request tha
 - If `SCORE` is accepted, each player is recorded with the points that follow their name. The command refuses no score from the director or, until the director has ruled, from the game's players. Nor does it refuse the director's `PAIR` for a round that's due. That a valid line is parsed and saved is only tested.
 - Given the players and the rounds, the standings list each player once, with the wins, draws, losses and spread of the results and byes that count, in order of wins and then spread. A player's place is 1 more than the number who are ahead of them. Fetching the rounds and writing the lines are only tested.
 - The players' tokens make no difference to the sheet, to `STANDINGS` or `TABLES`, or to a caller's reply to any command, apart from the new token in an accepted `ADD` or `TOKEN`. That leaves out `LOGIN`, timing, the director's token, and the code that sends replies and works out updates.
-- Of two ways to pair a round, the one that does better on the first of the eight points where they differ weighs less, for up to 256 players. Working out a table's faults is only tested. That each fault is within the limit that this proof needs is checked whenever one is worked out, and tested with the worst that 100 rounds allow.
+- Of two ways to pair a round, the one that does better on the first of the nine points where they differ weighs less, for up to 256 players. Working out a table's faults is only tested. That each fault is within the limit that this proof needs is checked whenever one is worked out, and tested with the worst that 100 rounds allow.
 - Given how often two players have gone first and second, the choice of who goes first never favors the one who is further ahead on firsts. Counting those and seating the players are only tested.
 
 **Only tested:**
-- That pairings are the best and repairs the smallest, on all eight points, with the right player going first and one player staying at each repaired table. Random tournaments of up to 255 players, and small ones of 100 rounds, are compared with a model. It tries every pairing of up to 10 players. For more, it gives its own weights to the server's matching code, whose answers are checked against a lower bound in tests of up to 256.
+- That pairings are the best and repairs the smallest, on all nine points, with the right player going first and one player staying at each repaired table. Random tournaments of up to 255 players, and small ones of 100 rounds, are compared with a model. It tries every pairing of up to 10 players. For more, it gives its own weights to the server's matching code, whose answers are checked against a lower bound in tests of up to 256.
 - That what was answered with `OK` survives a crash, a power failure or a bad disk, and that a correction is saved with its repair.
 - Requests that race, the text of each reply, and that screens match the sheet.
 - That the whole server sends the same replies and updates when every token is different, and never saves or logs a token.

@@ -20,7 +20,8 @@ pub data Cost {
   earlier_meetings: Int = 0,
   bye_half_wins: Int = 0,
   win_gap: Int = 0,
-  is_new: Bool = false,  // Whether a repair would be changing it.
+  is_new_table: Bool = false,  // Whether a repair would be changing it.
+  is_new_bye: Bool = false,
   ranks_below_bye: Int = 0,
   uneven_firsts: Int,
   rank_gap: Int = 0,
@@ -37,7 +38,8 @@ pub data Cost {
 const meetings_base = max_tables * max_rounds + 1
 const bye_wins_base = max_half_wins + 1
 const win_gap_base = max_tables * max_win_gap + 1
-const changes_base = max_tables + 1
+const new_tables_base = max_tables + 1
+const new_bye_base = 2
 const bye_rank_base = max_players + 1
 const firsts_base = max_tables * max_uneven_firsts + 1
 const rank_gap_base = max_tables * max_rank_gap + 1
@@ -52,7 +54,8 @@ pub fn Cost.weight(self) -> i128 {
   weight = weight * meetings_base + @earlier_meetings
   weight = weight * bye_wins_base + @bye_half_wins
   weight = weight * win_gap_base + @win_gap
-  weight = weight * changes_base + Int(@is_new)
+  weight = weight * new_tables_base + Int(@is_new_table)
+  weight = weight * new_bye_base + Int(@is_new_bye)
   weight = weight * bye_rank_base + @ranks_below_bye
   weight = weight * firsts_base + @uneven_firsts
   weight * rank_gap_base + @rank_gap
@@ -74,17 +77,18 @@ pub proof fn better_is_lighter(one: [Cost], other: [Cost]) {
 // There's at most one bye, and a table has none of a bye's faults.
 spec fn fits_a_round(costs: [Cost]) -> Bool {
   2 * costs.size <= max_players + 1
-    and costs.count(it => it.bye_half_wins > 0 or it.ranks_below_bye > 0) <= 1
+    and costs.count(it => it.bye_half_wins > 0 or it.is_new_bye or it.ranks_below_bye > 0) <= 1
 }
 
-// In the order of README.md's eight points.
+// In the order of README.md's nine points.
 spec fn totals(costs: [Cost]) -> [Int] {
   [
     costs.sum(it => it.earlier_byes),
     costs.sum(it => it.earlier_meetings),
     costs.sum(it => it.bye_half_wins),
     costs.sum(it => it.win_gap),
-    costs.sum(it => Int(it.is_new)),
+    costs.sum(it => Int(it.is_new_table)),
+    costs.sum(it => Int(it.is_new_bye)),
     costs.sum(it => it.ranks_below_bye),
     costs.sum(it => it.uneven_firsts),
     costs.sum(it => it.rank_gap),

@@ -94,22 +94,24 @@ fn new_game(higher: Entrant, lower: Entrant) -> Game {
 
 // ## Costs
 
-fn table_cost(higher: Entrant, lower: Entrant) -> Cost {
-  claim result.bye_half_wins == 0 and result.ranks_below_bye == 0
+fn table_cost(higher: Entrant, lower: Entrant, is_new: Bool) -> Cost {
+  claim result.bye_half_wins == 0 and not result.is_new_bye and result.ranks_below_bye == 0
 
   turn = if goes_first(higher, lower) { 1 } else { -1 }
   Cost {
     earlier_meetings: higher.meetings.get(lower.name) else 0,
     win_gap: (higher.half_wins - lower.half_wins).pow(2),
+    is_new_table: is_new,
     uneven_firsts: (higher.extra_firsts + turn).pow(2) + (lower.extra_firsts - turn).pow(2),
     rank_gap: (higher.rank - lower.rank).pow(2),
   }
 }
 
-fn bye_cost(entrant: Entrant, last_rank: Size) -> Cost {
+fn bye_cost(entrant: Entrant, last_rank: Size, is_new: Bool) -> Cost {
   Cost {
     earlier_byes: entrant.byes,
     bye_half_wins: entrant.half_wins,
+    is_new_bye: is_new,
     ranks_below_bye: last_rank - entrant.rank,
     uneven_firsts: entrant.extra_firsts.pow(2),
   }
@@ -124,12 +126,12 @@ fn best_partners(entrants: [Entrant], former: [Size] = []) -> List<Size> {
   var weights = List.filled(count * count, i128(0))
   for low in 0..count {
     for high in 0..low {
-      var cost = match entrants.get(low) {
-        some(lower) => table_cost(entrants[high], lower)
-        none => bye_cost(entrants[high], entrants[low - 1].rank)
+      is_new = former.get(high) != low
+      cost = match entrants.get(low) {
+        some(lower) => table_cost(entrants[high], lower, is_new)
+        none => bye_cost(entrants[high], entrants[low - 1].rank, is_new)
       }
 
-      cost.is_new = former.get(high) != low
       weight = cost.weight()
       weights[high * count + low] = weight
       weights[low * count + high] = weight
