@@ -7,6 +7,7 @@
 - **May players join late or withdraw?** Every player has an opponent or a bye in each round, so the field is fixed once round 1 is paired. For an absent player, the director enters a forfeit's score.
 - **What are a draw and a bye worth?** A draw is half a win. A bye is a win by 50 points, as is usual in Scrabble.
 - **Which is worse, a rematch or a second bye?** The second bye, since it's a free win. Nobody gets one until everyone has had one, even if that forces a rematch.
+- **Does each device have its own address?** I took it that they do, and limited each address so that one device can't fill the server. If the whole room comes through one router or proxy, it can use only three quarters of the server, and then nobody gives way to a newcomer.
 
 ## Rules that must always hold
 1. A result counts only when both players have entered the same score, or the director has. Nobody else can make or change my entry, and only the director can clear it.
@@ -30,3 +31,4 @@
 - A name is an ASCII letter and up to 31 more letters, digits, hyphens or dots. A score is from -9,999 to 9,999, and a line is up to 512 bytes.
 - A wrong token, a line that's too long or one that isn't a command closes the connection. A blank line is ignored.
 - A connection that has neither signed in nor sent `WATCH` is closed after a quiet minute. When the server is full, a quiet one that hasn't signed in gives way to a newcomer.
+- Once the server is three quarters full, an address that has 8 connections gets no more.

@@ -15,6 +15,7 @@ const max_line_size = 512
 
 pub const options: listener.Options = listener.Options {
   evict_when_full: :any_idle,  // Spectators mustn't be able to keep the players out.
+  max_per_address: 8,          // Nor must one device. This applies once the server is 3/4 full.
   files_per_connection: 0,
   request_read_timeout: 30s,
   shutdown_timeout: 4s,

@@ -61,7 +61,7 @@ def fill(devices, request):
 
 # A quiet spectator gives way.
 with new_server() as director:
-    spectators = fill([1] * FILE_LIMIT, "WATCH")
+    spectators = fill(range(2, 2 + FILE_LIMIT), "WATCH")
     time.sleep(11)  # A connection has to have been quiet for a while before it gives way.
     sign_in_director()
     assert ask(director, "PING") == ["OK"]
