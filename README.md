@@ -86,6 +86,7 @@ The proofs take the store library on trust. They say nothing about a request tha
 
 **Also proved:**
 - A change is made for the director only if the token that was signed in with was verified as theirs, and for a player only if that token's hash is theirs now. Hashing, verifying the director's token, and that each connection keeps its own sign-in, are only tested.
+- If `START` or `SCORE` is accepted, play has begun at that table.
 - If `SCORE` is accepted, each player is recorded with the points that follow their name. The command refuses no score from the director or, until the director has ruled, from the game's players. Nor does it refuse the director's `PAIR` for a round that's due. That a valid line is parsed and saved is only tested.
 - Given the players and the rounds, the standings list each player once, with the wins, draws, losses and spread of the results and byes that count, in order of wins and then spread. A player's place is 1 more than the number who are ahead of them. Fetching the rounds and writing the lines are only tested.
 - The players' tokens make no difference to the sheet, to `STANDINGS` or `TABLES`, or to a caller's reply to any command, apart from the new token in an accepted `ADD` or `TOKEN`. That leaves out `LOGIN`, timing, the director's token, and the code that sends replies and works out updates.

@@ -113,6 +113,10 @@ spec fn has_points(game: Game, score: Score, name: Name, points: Int) -> Bool {
   (game.first == name and score.first == points) or (game.second == name and score.second == points)
 }
 
+pub spec fn has_begun(round: Round, one: Name, other: Name) -> Bool {
+  any game in round.games { has_both(game, one, other) and game.progress is not :waiting }
+}
+
 // Whether these two have a game in the round that `caller` is entitled to score.
 pub spec fn may_score(round: Round, caller: Caller, one: Name, other: Name) -> Bool {
   is_player = caller == :player(one) or caller == :player(other)

@@ -16,6 +16,15 @@ pub fn run(edit state: State, caller: Caller, command: Command) -> Text {
     state.has_recorded(caller, number, report)
   }
 
+  // A start or a score begins play, which is what keeps a correction away from the table.
+  claim if succeeds and command is :start(number, one, other) {
+    state.has_begun(number, one, other)
+  }
+
+  claim if succeeds and command is :score(number, report) {
+    state.has_begun(number, report.one, report.other)
+  }
+
   // A fair request to score or to pair is never refused.
   claim if command is :score(number, report) and (old state).may_score(caller, number, report) {
     succeeds

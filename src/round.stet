@@ -25,6 +25,7 @@ pub fn Round.find_game(self, one: Name, other: Name) -> Size {
 pub fn Round.begin(edit self, caller: Caller, one: Name, other: Name) {
   claim audit.is_within_rights(caller, old self, self)
   claim audit.has_same_players(old self, self)
+  claim if succeeds { audit.has_begun(self, one, other) }
 
   table = @find_game(one, other)
   @games[table].begin(caller)

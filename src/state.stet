@@ -207,7 +207,13 @@ pub fn State.pair(edit self, number: Int) {
 
 // ## Games
 
+pub spec fn State.has_begun(self, number: Int, one: Name, other: Name) -> Bool {
+  @rounds.row(number) is some(round) and audit.has_begun(round, one, other)
+}
+
 pub fn State.begin(edit self, caller: Caller, number: Int, one: Name, other: Name) {
+  claim if succeeds { @has_begun(number, one, other) }
+
   schedule.begin(edit @rounds, caller, number, one, other)
 }
 
