@@ -2,7 +2,7 @@
 A TCP server for one word game tournament. Both players enter each game's score, and the server ranks them by wins and then by spread (total margin), pairs each round and keeps phones and wall screens up to date. When a result is corrected, it changes as few of the unstarted tables as it has to.
 
 ## Running it
-Build it with `stet build`, and give the director a long random token:
+Build it with `stet build`, and give the director a long random token, with no spaces in it:
 
     export DIRECTOR_TOKEN=$(od -An -N16 -tx1 /dev/urandom | tr -d ' ')
     tmp/main --listen 127.0.0.1:7000 --data data
@@ -59,7 +59,7 @@ These are the lines of the sheet:
 
 A `TABLE` line has the round, the table's number, who goes first, who goes second, a status, the score that counts or `-`, and any player's entry that differs from that. The status is `waiting`, `playing`, `disputed`, `agreed` (by both players) or `ruled` (by the director).
 
-After `WATCH`, the server sends `SHEET n` and the whole sheet, which replaces all that the client had. Then each `UPDATE n` has the lines that changed. A line replaces the one with the same key, which is `ROUND`, `PLAYER name`, `TABLE round number` or `BYE round`. A correction, its standings and its repair come in one update. The connection still takes requests, and an update never interrupts a reply.
+After `WATCH`, the server sends `SHEET n` and the whole sheet, which replaces all that the client had. Then each `UPDATE n` has the lines that changed. A line replaces the one with the same key, which is `ROUND`, `PLAYER name`, `TABLE round number` or `BYE round`. An update doesn't move lines, so sort the players by `place`. A correction, its standings and its repair come in one update. The connection still takes requests, and an update never interrupts a reply.
 
 src/refusal.stet lists the reasons for refusing a request. After `ERR unsaved` nothing changed, and after `ERR unsure` or no reply the change may have been saved. It's safe to send it again. If the reply to an `ADD` was lost, get the player a token with `TOKEN`.
 
@@ -95,8 +95,9 @@ The proofs take the store library on trust. They say nothing about a request tha
 
 **Only tested:**
 - That pairings are the best and repairs the smallest, on all nine points, with the right player going first and one player staying at each repaired table. Random tournaments of up to 255 players, and small ones of 100 rounds, are compared with a model. It tries every pairing of up to 10 players. For more, it gives its own weights to the server's matching code, whose answers are checked against a lower bound in tests of up to 256.
+- That a correction repairs the latest round, that nothing else moves a waiting table, and that the director's score for one game leaves the other results alone.
 - That what was answered with `OK` survives a crash, a power failure or a bad disk, and that a correction is saved with its repair.
-- Requests that race, the text of each reply, and that screens match the sheet.
+- Requests that race, the text of each reply, that screens match the sheet, and that one device can't fill the server.
 - That the whole server sends the same replies and updates when every token is different, and never saves or logs a token.
 - The largest tournament, of 256 players and 100 rounds. Pairing one of its rounds holds the server up for about half a second.
 
