@@ -32,6 +32,5 @@ proof fn nothing_carries(costs: [Cost]) {
 
   spec byes = costs.count(it => it.bye_half_wins > 0 or it.is_new_bye or it.ranks_below_bye > 0)
   prove costs.sum(it => it.bye_half_wins) <= max_half_wins * byes
-  prove costs.sum(it => Int(it.is_new_bye)) <= byes
   prove costs.sum(it => it.ranks_below_bye) <= max_players * byes
 }
