@@ -39,11 +39,14 @@ pub fn seats_everyone_once(round: Round, names: [Name]) -> Bool {
 
 // Each keeps its number, its players and who goes first, and never goes back to waiting.
 pub fn keeps_begun_tables(before: Round, after: Round) -> Bool {
-  before.games.size == after.games.size and every table, was in before.games {
-    now = after.games[table]
-    was.progress is :waiting
-      or (now.progress is not :waiting and now.first == was.first and now.second == was.second)
-  }
+  before.games.all(was => {
+    was.progress is :waiting or after.games.any(now => {
+      now.table == was.table
+        and now.progress is not :waiting
+        and now.first == was.first
+        and now.second == was.second
+    })
+  })
 }
 
 // Once every table has begun, the bye counts as a win.
@@ -55,12 +58,12 @@ pub fn keeps_counted_bye(before: Round, after: Round) -> Bool {
 
 // `before` is none for a round that has just been paired.
 pub fn is_within_rights(caller: Caller, before: Round?, after: Round) -> Bool {
-  every table, now in after.games {
-    was = if before is some(earlier) { earlier.games.get(table) } else { none }
+  after.games.all(now => {
+    was = before?.games.first_where(game => game.table == now.table)
     may_progress(caller, was?.progress else :waiting, now)
       and may_write(caller, now.first, entry_of(now.first, was), now.first_entry)
       and may_write(caller, now.second, entry_of(now.second, was), now.second_entry)
-  }
+  })
 }
 
 // Play is begun by someone at the table or the director. A result is set or changed only by the

@@ -17,6 +17,7 @@ pub type Game {
   pub readonly progress: Progress = :waiting,
   pub readonly first_entry: Score? = none,
   pub readonly second_entry: Score? = none,
+  pub readonly table: Int = 0,  // From 1, once a round has seated it.
 } where first != second
   // Entering a score begins play, so a repair never replaces a game that has an entry.
   claim if @progress is :waiting { @first_entry is none and @second_entry is none }
@@ -28,6 +29,8 @@ pub fn Game.new(first: Name, second: Name) -> Game {
 
   Game { first, second }
 }
+
+pub fn Game.at_table(self, table: Int) -> Game { Game { ..self, table } }
 
 pub fn Game.has_begun(self) -> Bool { @progress is not :waiting }
 
@@ -55,7 +58,7 @@ pub fn Game.begin(edit self, caller: Caller) {
   claim succeeds
     == (caller is :director or caller == :player(old @first) or caller == :player(old @second))
   claim @has_begun() == (succeeds or old @has_begun())
-  claim @first == old @first and @second == old @second
+  claim @first == old @first and @second == old @second and @table == old @table
   claim @progress == old @progress or (old @progress is :waiting and @progress is :playing)
   claim @first_entry == old @first_entry and @second_entry == old @second_entry
 
@@ -92,7 +95,7 @@ pub fn Game.enter(edit self, caller: Caller, score: Score) {
   }
 
   claim if succeeds { @has_begun() }
-  claim @first == old @first and @second == old @second
+  claim @first == old @first and @second == old @second and @table == old @table
 
   @check_may_act(caller)
   match caller {

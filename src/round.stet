@@ -6,10 +6,25 @@ import ./refusal { Refusal }
 import ./values { Caller, Name, Report }
 
 pub type Round { pub readonly games: List<Game>, pub readonly bye: Name? }
+  // No two games share a table.
+  // allow(slow-guard): a round has at most 128 games.
+  claim every later, game in @games {
+    every earlier in 0..later { @games[earlier].table != game.table }
+  }
 
-pub Round is store.Row
+pub Round is store.Row {
+  version = 2
+  fn upgrade(take old: RoundV1) -> Round { Round(old.games, old.bye) }
+}
 
-pub fn Round.new(take games: List<Game>, take bye: Name?) -> Round { Round { games, bye } }
+// A game had no number of its own, and was at the table of its position.
+data RoundV1 { games: List<Game>, bye: Name? }
+pub RoundV1 is store.Row
+
+// Seats the games in order, from table 1.
+pub fn Round.new(games: [Game], take bye: Name?) -> Round {
+  Round { games: List.filled_by(games.size, at => games[at].at_table(at + 1)), bye }
+}
 
 pub fn Round.has_every_result(self) -> Bool { @games.all(game => game.result() is not none) }
 
@@ -80,7 +95,7 @@ pub fn Round.reseat(edit self, games: [Game], take bye: Name?) {
     if game.has_begun() {
       seated.push(game)
     } else {
-      seated.push(games[used])
+      seated.push(games[used].at_table(game.table))
       used += 1
     }
   }

@@ -48,8 +48,8 @@ fn player_lines(all: [standings.Standing]) -> List<Line> {
 
 pub fn tables(number: Int, round: Round) -> List<Line> {
   var lines = List<Line>()
-  for at, game in round.games {
-    lines.push(Line { key: "TABLE {number} {at + 1}", value: describe(game) })
+  for game in round.games {
+    lines.push(Line { key: "TABLE {number} {game.table}", value: describe(game) })
   }
 
   if round.bye is some(name) { lines.push(Line { key: "BYE {number}", value: name }) }
