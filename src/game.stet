@@ -34,6 +34,8 @@ pub fn Game.at_table(self, table: Int) -> Game { Game { ..self, table } }
 
 pub fn Game.has_begun(self) -> Bool { @progress is not :waiting }
 
+pub fn Game.has(self, name: Name) -> Bool { @first == name or @second == name }
+
 pub fn Game.is_between(self, one: Name, other: Name) -> Bool {
   (@first == one and @second == other) or (@first == other and @second == one)
 }

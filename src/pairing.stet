@@ -119,14 +119,14 @@ fn bye_cost(entrant: Entrant, last_rank: Size, is_new: Bool) -> Cost {
 
 // Returns the position of each entrant's partner. If their number is odd, the position after the
 // last stands for the bye. In a repair, `former` has the partners that they have now.
-fn best_partners(entrants: [Entrant], former: [Size] = []) -> List<Size> {
+fn best_partners(entrants: [Entrant], former: [Size?] = []) -> List<Size> {
   claim result.size == entrants.size + entrants.size % 2 and is_pairing(result)
 
   count = entrants.size.round_up(2)
   var weights = List.filled(count * count, i128(0))
   for low in 0..count {
     for high in 0..low {
-      is_new = former.get(high) != low
+      is_new = former.is_empty() or former[high] != low
       cost = match entrants.get(low) {
         some(lower) => table_cost(entrants[high], lower, is_new)
         none => bye_cost(entrants[high], entrants[low - 1].rank, is_new)
@@ -141,17 +141,17 @@ fn best_partners(entrants: [Entrant], former: [Size] = []) -> List<Size> {
   matching.cheapest(count, weights)
 }
 
-// ## Rounds
+// Returns the best games for these entrants, with the leaders' first, and who has the bye.
+fn best_games(entrants: [Entrant], former: [Size?] = []) -> (List<Game>, Name?) {
+  claim every game in result.0 { not game.has_begun() }
+  claim if entrants.all_distinct(it => it.name) {
+    every name: Name {
+      audit.seats(result.0, result.1, name) == Int(entrants.any(it => it.name == name))
+    }
+  }
 
-// Pairs the round that follows `earlier`. The leaders get the first tables.
-pub fn next_round(names: [Name], earlier: [Round]) -> Round {
-  claim every game in result.games { not game.has_begun() }
-  claim every caller: Caller { audit.is_within_rights(caller, none, result) }
-  claim if names.all_distinct(name => name) { audit.is_complete(result, names) }
-
-  entrants = entrants_after(names, earlier)
   var games = List<Game>(), bye: Name? = none
-  partners = best_partners(entrants)
+  partners = best_partners(entrants, former)
   for high, low in partners {
     invariant if entrants.all_distinct(it => it.name) {
       every at, entrant in entrants {
@@ -172,125 +172,41 @@ pub fn next_round(names: [Name], earlier: [Round]) -> Round {
     }
   }
 
+  (games, bye)
+}
+
+// ## Rounds
+
+// Pairs the round that follows `earlier`. The leaders get the first tables.
+pub fn next_round(names: [Name], earlier: [Round]) -> Round {
+  claim every game in result.games { not game.has_begun() }
+  claim every caller: Caller { audit.is_within_rights(caller, none, result) }
+  claim if names.all_distinct(name => name) { audit.is_complete(result, names) }
+
+  (games, bye) = best_games(entrants_after(names, earlier))
   Round(games, bye)
 }
 
 // Brings `round` into line with corrected results in `earlier`. Its waiting tables become as good
 // as they can be in byes, rematches and wins, and as few of them change as that allows.
 pub fn repair(edit round: Round, names: [Name], earlier: [Round]) {
-  claim round.games.size == old round.games.size
-  claim every table, was in old round.games {
-    if was.has_begun() { round.games[table] == was } else { not round.games[table].has_begun() }
-  }
-
-  claim if (old round).is_settled() { round.bye == old round.bye }
+  claim every was in old round.games { not was.has_begun() or round.games.has(was) }
+  claim every now in round.games { not now.has_begun() or (old round.games).has(now) }
+  claim if (old round).is_settled() { round == old round }
   claim every caller: Caller { audit.is_within_rights(caller, old round, round) }
-  claim audit.has_same_players(old round, round)
+  claim if names.all_distinct(name => name) and audit.is_complete(old round, names) {
+    audit.is_complete(round, names)
+  }
 
   if round.is_settled() { return }
-  waiting = round.games.filter(game => not game.has_begun())
-  entrants = entrants_after(names, earlier).filter(entrant => {
-    round.bye == entrant.name
-      or waiting.any(game => game.first == entrant.name or game.second == entrant.name)
-  })
-
-  was = seats_of(entrants, waiting, round.bye)
-  var former = List.filled(was.size, Size(0))
-  for seat, player in was { former[player] = was[opposite(seat)] }
-
-  now = moved(was, best_partners(entrants, former))
-  var games = List<Game>()
-  for table, game in waiting {
-    invariant games.size == table and every each in games { not each.has_begun() }
-    invariant every name: Name {
-      audit.seats(games, none, name) == taken(entrants, now[..2 * table], name)
-    }
-
-    (one, other) = (now[2 * table], now[2 * table + 1])
-    (higher, lower) = (entrants[min(one, other)], entrants[max(one, other)])
-    games.push(
-      if game.is_between(higher.name, lower.name) { game } else { new_game(higher, lower) }
-    )
-  }
-
-  bye = round.bye.map(_ => entrants[now[now.size - 1]].name)
-  prove every name: Name {
-    taken(entrants, now[2 * waiting.size..], name) == Int(bye == name)
-  }
-
-  prove every name: Name { taken(entrants, now, name) == taken(entrants, was, name) }
-  prove every name: Name { taken(entrants, now, name) == audit.seats(games, bye, name) }
-  prove every name: Name {
-    audit.seats(games, bye, name) == audit.seats(waiting, round.bye, name)
-  }
-
+  entrants = entrants_after(names, earlier).filter(it => not round.has_begun_for(it.name))
+  (games, bye) = best_games(entrants, entrants.map(it => partner_in(round, entrants, it.name)))
   round.reseat(games, bye)
 }
 
-// Returns the position in `entrants` of the player in each seat, two seats to a table. The bye is
-// one more table, whose first seat has the position after the last.
-fn seats_of(entrants: [Entrant], games: [Game], bye: Name?) -> List<Size> {
-  claim result.size == 2 * (games.size + Int(bye is not none))
-  claim bye is none or result[2 * games.size] == entrants.size
-  claim every name: Name {
-    taken(entrants, result, name) == audit.seats(games, bye, name)
-  }
-
-  var seats = List<Size>()
-  for table, game in games {
-    invariant seats.size == 2 * table
-    invariant every name: Name {
-      taken(entrants, seats, name) == audit.seats(games[..table], none, name)
-    }
-
-    seats.push(position(entrants, game.first))
-    seats.push(position(entrants, game.second))
-  }
-
-  if bye is some(name) {
-    seats.push(entrants.size)
-    seats.push(position(entrants, name))
-  }
-
-  seats
-}
-
-// How many of these seats a player is in.
-spec fn taken(entrants: [Entrant], seats: [Size], name: Name) -> Int {
-  seats.count(player => entrants.get(player)?.name == name)
-}
-
-fn position(entrants: [Entrant], name: Name) -> Size {
-  entrants.find_where(entrant => entrant.name == name) else panic("they were kept by the filter")
-}
-
-fn opposite(seat: Size) -> Size {
-  if seat % 2 == 0 { seat + 1 } else { seat - 1 }
-}
-
-// Moves players until each sits opposite their partner. One player stays at each table, whose new
-// opponent comes over. That leaves the opponent's old partner as the one who stays at the next
-// table, and so on around a cycle. It starts from the last table, since that may be the bye, whose
-// empty seat can't move.
-fn moved(was: [Size], partners: [Size]) -> List<Size> {
-  require was.size % 2 == 0
-  claim is_permutation(result, was)
-  claim was.is_empty() or result[was.size - 2] == was[was.size - 2]
-
-  var seats = copy was
-  for table in reverse 0..seats.size / 2 {
-    var stayer: Size = 2 * table
-    while seats[opposite(stayer)] != partners[seats[stayer]] {
-      invariant is_permutation(seats, was)
-        and seats[was.size - 2] == was[was.size - 2]
-        and stayer <= 2 * table
-
-      from =
-        seats[..2 * table].find(partners[seats[stayer]]) else panic("the later tables are done")
-      seats.swap(opposite(stayer), from)
-      stayer = opposite(from)
-    }
-  }
-
-  seats
+// The position in `entrants` of a player's opponent, or the one after the last for the bye.
+fn partner_in(round: Round, entrants: [Entrant], name: Name) -> Size? {
+  if round.bye == name { return entrants.size }
+  game = try round.games.first_where(game => game.has(name))
+  entrants.find_where(other => game.is_between(name, other.name))
 }

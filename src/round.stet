@@ -3,6 +3,7 @@ import server/store
 import ./audit
 import ./game { Game, Score }
 import ./refusal { Refusal }
+import ./seating
 import ./values { Caller, Name, Report }
 
 pub type Round { pub readonly games: List<Game>, pub readonly bye: Name? }
@@ -30,6 +31,10 @@ pub fn Round.has_every_result(self) -> Bool { @games.all(game => game.result() i
 
 // A repair can give the bye to someone else for as long as any table is waiting.
 pub fn Round.is_settled(self) -> Bool { @games.all(game => game.has_begun()) }
+
+pub fn Round.has_begun_for(self, name: Name) -> Bool {
+  @games.any(game => game.has_begun() and game.has(name))
+}
 
 // A game is named by its players and not by its table. So a request that was sent just before a
 // repair is refused, and never lands on the table's new game.
@@ -65,54 +70,39 @@ pub fn Round.enter(edit self, caller: Caller, report: Report) -> Bool {
   game.result() != counted
 }
 
-// Puts these games at the tables that are waiting, in order, and gives out the bye again.
+// Replaces the games that are waiting with these, and gives out the bye again. A table that none of
+// them takes over is closed.
 pub fn Round.reseat(edit self, games: [Game], take bye: Name?) {
-  require games.size == @games.count(game => not game.has_begun())
+  require games.all(game => not game.has_begun())
 
   // A table where play has begun stays exactly as it is.
-  claim @games.size == old @games.size
-  claim every table, was in old @games { not was.has_begun() or @games[table] == was }
-  claim every table, was in old @games { was.has_begun() or games.has(@games[table]) }
+  claim every was in old @games { not was.has_begun() or @games.has(was) }
+  claim every now in @games { not now.has_begun() or (old @games).has(now) }
   claim @bye == bye
-
-  // If the new games and bye have the same players as those they replace, so does the round.
   claim every name: Name {
-    if audit.seats(games, bye, name)
-        == audit.seats((old @games).filter(game => not game.has_begun()), old @bye, name) {
-      audit.seats(@games, @bye, name) == audit.seats(old @games, old @bye, name)
-    }
-  }
-
-  var seated = List<Game>(), used = 0
-  for table, game in @games {
-    invariant seated.size == table and used == @games[..table].count(it => not it.has_begun())
-    invariant every at, now in seated {
-      if @games[at].has_begun() { now == @games[at] } else { games.has(now) }
-    }
-
-    invariant is_permutation(seated, @games[..table].filter(it => it.has_begun()) + games[..used])
-
-    if game.has_begun() {
-      seated.push(game)
-    } else {
-      seated.push(games[used].at_table(game.table))
-      used += 1
-    }
-  }
-
-  spec begun = @games.filter(it => it.has_begun())
-  spec waiting = @games.filter(it => not it.has_begun())
-  prove is_permutation(seated, begun + games)
-  prove every name: Name {
-    audit.seats(seated, none, name)
-      == audit.seats(begun, none, name) + audit.seats(games, none, name)
-  }
-
-  prove every name: Name {
     audit.seats(@games, none, name)
-      == audit.seats(begun, none, name) + audit.seats(waiting, none, name)
+      == audit.seats((old @games).filter(game => game.has_begun()), none, name)
+        + audit.seats(games, none, name)
   }
 
-  @games = seated
+  var seated = @games.filter(game => game.has_begun()), extra = List<Game>()
+  inherited = seating.inherited_tables(@games.filter(game => not game.has_begun()), games)
+  for at, game in games {
+    match inherited[at] {
+      some(was) if was.is_between(game.first, game.second) => seat(edit seated, was, was.table)
+      some(was) => seat(edit seated, game, was.table)
+      none => extra.push(game)
+    }
+  }
+
+  for game in extra { seat(edit seated, game, seating.lowest_free_table(seated)) }
+
+  @games = seated.sorted_by(game => game.table)
   @bye = bye
+}
+
+fn seat(edit seated: List<Game>, game: Game, table: Int) {
+  require seated.all(other => other.table != table)
+
+  seated.push(game.at_table(table))
 }

@@ -1,0 +1,34 @@
+// Decides which table each game of a repair is played at.
+import ./game { Game }
+import ./values { Name }
+
+// Returns the waiting table, if any, that each of `games` takes over. One of a table's players has
+// to stay at it, and as many tables are kept as that allows.
+pub fn inherited_tables(waiting: [Game], games: [Game]) -> List<Game?> {
+  claim result.size == games.size
+
+  var unseated = Map<Name, Size>()
+  for at, game in games {
+    unseated[game.first] = at
+    unseated[game.second] = at
+  }
+
+  var inherited: List<Game?> = List.filled(games.size, none), vacant = copy waiting
+  loop {
+    choices = vacant.map(it => [it.first, it.second].filter_map(name => unseated.get(name)))
+
+    // A table with one player left goes first, since another could take that player's game.
+    next = choices.find_where(it => it.size == 1) else choices.find_last_where(it => it.size == 2)
+    table = next else return inherited
+    at = choices[table][0]
+    inherited[at] = vacant.remove(table)
+    _ = unseated.swap_remove(games[at].first)
+    _ = unseated.swap_remove(games[at].second)
+  }
+}
+
+pub fn lowest_free_table(games: [Game]) -> Int {
+  var table = 1
+  while games.any(game => game.table == table) { table += 1 }
+  table
+}
