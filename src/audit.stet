@@ -11,13 +11,18 @@ pub spec fn seats(games: [Game], bye: Name?, name: Name) -> Int {
     + Int(bye == name)
 }
 
-// Each of `names` has exactly one opponent or the bye, and nobody else has either.
+// How many opponents, byes and absences a player has in the round.
+pub spec fn parts(round: Round, name: Name) -> Int {
+  seats(round.games, round.bye, name) + round.absent.count_of(name)
+}
+
+// Each of `names` has exactly one opponent, the bye or an absence, and nobody else has any.
 pub spec fn is_complete(round: Round, names: [Name]) -> Bool {
-  every name: Name { seats(round.games, round.bye, name) == Int(names.has(name)) }
+  every name: Name { parts(round, name) == Int(names.has(name)) }
 }
 
 pub spec fn has_same_players(before: Round, after: Round) -> Bool {
-  every name: Name {
+  after.absent == before.absent and every name: Name {
     seats(after.games, after.bye, name) == seats(before.games, before.bye, name)
   }
 }
@@ -28,7 +33,8 @@ pub fn seats_everyone_once(round: Round, names: [Name]) -> Bool {
 
   var seated = round.games.map(game => game.first) + round.games.map(game => game.second)
   if round.bye is some(name) { seated.push(name) }
-  prove every name: Name { seated.count_of(name) == seats(round.games, round.bye, name) }
+  seated.extend(round.absent)
+  prove every name: Name { seated.count_of(name) == parts(round, name) }
   prove if names.all_distinct(name => name) {
     every name: Name { names.count_of(name) == Int(names.has(name)) }
   }
@@ -52,6 +58,12 @@ pub fn keeps_begun_tables(before: Round, after: Round) -> Bool {
 // Once every table has begun, the bye counts as a win.
 pub fn keeps_counted_bye(before: Round, after: Round) -> Bool {
   after.bye == before.bye or before.games.any(game => game.progress is :waiting)
+}
+
+// From then on, an absence counts as a loss.
+pub fn keeps_counted_absences(before: Round, after: Round) -> Bool {
+  before.games.any(game => game.progress is :waiting)
+    or before.absent.all(name => after.absent.has(name))
 }
 
 // ## Who may do what

@@ -91,7 +91,7 @@ test "a token that's replaced or removed stops working, even on an open connecti
   })
 }
 
-test "the director pairs round 1, which fixes the field, and anyone can read the sheet" {
+test "the director pairs round 1, after which nobody is removed, and anyone can read the sheet" {
   with_server(() => {
     add_player("chidi")
     expect refusal_of("director", "PAIR 1") == "too_few"
@@ -112,7 +112,6 @@ test "the director pairs round 1, which fixes the field, and anyone can read the
 
     expect refusal_of("director", "PAIR 1") == "not_next"
     expect refusal_of("director", "PAIR 2") == "unfinished"
-    expect refusal_of("director", "ADD dayo") == "closed"
     expect refusal_of("director", "REMOVE ada") == "closed"
   })
 }
@@ -333,6 +332,27 @@ test "a screen that stops reading holds nobody up, and skips ahead when it reads
     backlog = receive("stalled")
     expect backlog.count("SHEET") < 40
     expect backlog.ends_with(send("fresh", "WATCH").trim_prefix("OK\n"))
+  })
+}
+
+test "a latecomer is absent from every round so far, moves no table and plays in the next" {
+  with_server(() => {
+    reach_round_two()
+    _ = send("screen", "WATCH")
+    add_player("efe")
+    expect receive("screen") == """
+      UPDATE 4
+      PLAYER efe place=4 won=0 drawn=0 lost=1 spread=-50
+      PLAYER bola place=5 won=0 drawn=0 lost=1 spread=-100
+      ABSENT 1 efe
+      ABSENT 2 efe
+      """
+
+    _ = send("director", reversal)
+    expect send("efe", "TABLES") == "{repaired.replace("OK 2", "OK 3")}\nABSENT 2 efe"
+    for game in ["bola 1 chidi 0", "dayo 1 ada 0"] { _ = send("director", "SCORE 2 {game}") }
+    expect send("efe", "STANDINGS").contains("PLAYER efe place=4 won=0 drawn=0 lost=2 spread=-100")
+    expect send("director", "PAIR 3").contains(" efe")
   })
 }
 

@@ -192,6 +192,7 @@ pub fn next_round(names: [Name], earlier: [Round]) -> Round {
 pub fn repair(edit round: Round, names: [Name], earlier: [Round]) {
   claim every was in old round.games { not was.has_begun() or round.games.has(was) }
   claim every now in round.games { not now.has_begun() or (old round.games).has(now) }
+  claim round.absent == old round.absent
   claim if (old round).is_settled() { round == old round }
   claim every caller: Caller { audit.is_within_rights(caller, old round, round) }
   claim if names.all_distinct(name => name) and audit.is_complete(old round, names) {
@@ -199,7 +200,8 @@ pub fn repair(edit round: Round, names: [Name], earlier: [Round]) {
   }
 
   if round.is_settled() { return }
-  entrants = entrants_after(names, earlier).filter(it => not round.has_begun_for(it.name))
+  entrants = entrants_after(names, earlier)
+    .filter(it => not round.absent.has(it.name) and not round.has_begun_for(it.name))
   (games, bye) = best_games(entrants, entrants.map(it => partner_in(round, entrants, it.name)))
   round.reseat(games, bye)
 }

@@ -1,4 +1,5 @@
-// One round: its games, in the order of their tables, and the player who sits out.
+// One round: its games, in the order of their tables, the player who sits out and those who miss
+// it.
 import server/store
 import ./audit
 import ./game { Game, Score }
@@ -6,7 +7,11 @@ import ./refusal { Refusal }
 import ./seating
 import ./values { Caller, Name, Report }
 
-pub type Round { pub readonly games: List<Game>, pub readonly bye: Name? }
+pub type Round {
+  pub readonly games: List<Game>,
+  pub readonly bye: Name?,
+  pub readonly absent: List<Name> = [],  // In the order that they were added to the tournament.
+}
   // No two games share a table.
   // allow(slow-guard): a round has at most 128 games.
   claim every later, game in @games {
@@ -29,7 +34,7 @@ pub fn Round.new(games: [Game], take bye: Name?) -> Round {
 
 pub fn Round.has_every_result(self) -> Bool { @games.all(game => game.result() is not none) }
 
-// A repair can give the bye to someone else for as long as any table is waiting.
+// The bye and the absences can change for as long as any table is waiting.
 pub fn Round.is_settled(self) -> Bool { @games.all(game => game.has_begun()) }
 
 pub fn Round.has_begun_for(self, name: Name) -> Bool {
@@ -70,6 +75,8 @@ pub fn Round.enter(edit self, caller: Caller, report: Report) -> Bool {
   game.result() != counted
 }
 
+pub fn Round.add_latecomer(edit self, name: Name) { @absent.push(name) }
+
 // Replaces the games that are waiting with these, and gives out the bye again. A table that none of
 // them takes over is closed.
 pub fn Round.reseat(edit self, games: [Game], take bye: Name?) {
@@ -78,7 +85,7 @@ pub fn Round.reseat(edit self, games: [Game], take bye: Name?) {
   // A table where play has begun stays exactly as it is.
   claim every was in old @games { not was.has_begun() or @games.has(was) }
   claim every now in @games { not now.has_begun() or (old @games).has(now) }
-  claim @bye == bye
+  claim @bye == bye and @absent == old @absent
   claim every name: Name {
     audit.seats(@games, none, name)
       == audit.seats((old @games).filter(game => game.has_begun()), none, name)

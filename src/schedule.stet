@@ -22,6 +22,12 @@ pub fn pair(edit rounds: Rounds, names: [Name], number: Int) {
   rounds.insert(number, pairing.next_round(names, earlier))
 }
 
+pub fn add_latecomer(edit rounds: Rounds, name: Name) {
+  for number in 1..=rounds.size() {
+    _ = rounds.update(number, round => round.add_latecomer(name))
+  }
+}
+
 pub fn begin(edit rounds: Rounds, caller: Caller, number: Int, one: Name, other: Name) {
   var round = get(rounds, number)
   round.begin(caller, one, other)

@@ -4,12 +4,18 @@ import ./round { Round }
 import ./standings
 import ./state { State }
 
-// The key is the start of the line, and says what it's about.
+// The key is the start of the line, and says what it's about. It may be the whole line.
 pub data Line { key: Text, value: Text }
 
 pub fn listing(heading: Str, lines: [Line]) -> Text {
   var text = "{heading} {lines.size}\n"
-  for line in lines { text.add("{line.key} {line.value}\n") }
+  for line in lines {
+    if line.value.is_empty() {
+      text.add("{line.key}\n")
+    } else {
+      text.add("{line.key} {line.value}\n")
+    }
+  }
 
   text
 }
@@ -53,6 +59,10 @@ pub fn tables(number: Int, round: Round) -> List<Line> {
   }
 
   if round.bye is some(name) { lines.push(Line { key: "BYE {number}", value: name }) }
+  for name in round.absent {
+    lines.push(Line { key: "ABSENT {number} {name}", value: "" })
+  }
+
   lines
 }
 

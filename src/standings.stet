@@ -55,7 +55,20 @@ fn add_round(edit by_name: Map<Name, Standing>, round: Round) {
     add_result(edit by_name, game)
   }
 
-  if round.bye is some(name) and round.is_settled() { by_name[name].add_game(bye_margin) }
+  if not round.is_settled() { return }
+  if round.bye is some(name) { by_name[name].add_game(bye_margin) }
+  add_absences(edit by_name, round.absent)
+}
+
+// An absence is a bye that's lost.
+fn add_absences(edit by_name: Map<Name, Standing>, absent: [Name]) {
+  claim has_gained(by_name, old by_name, name => absence_margins(name, absent))
+
+  for done, absentee in absent {
+    invariant has_gained(by_name, old by_name, name => absence_margins(name, absent[..done]))
+
+    by_name[absentee].add_game(-bye_margin)
+  }
 }
 
 fn add_result(edit by_name: Map<Name, Standing>, game: Game) {
@@ -82,13 +95,20 @@ pub fn place_of(standing: Standing, standings: [Standing]) -> Int {
 
 // ## What the claims mean
 
-// A player's margin in each result that counts, and 50 for each bye that can no longer move.
+// A player's margin in each result that counts. Once every table of a round has begun, its bye adds
+// 50 and an absence adds -50.
 pub spec fn margins(name: Name, rounds: [Round]) -> [Int] {
   rounds.flat_map(round => round_margins(name, round))
 }
 
 spec fn round_margins(name: Name, round: Round) -> [Int] {
-  game_margins(name, round.games) + bye_margins(name, round)
+  games = game_margins(name, round.games)
+  has_begun = every game in round.games { game.progress is not :waiting }
+  if has_begun {
+    games + bye_margins(name, round) + absence_margins(name, round.absent)
+  } else {
+    games
+  }
 }
 
 spec fn game_margins(name: Name, games: [Game]) -> [Int] {
@@ -104,8 +124,11 @@ spec fn margin_in(name: Name, game: Game) -> [Int] {
 }
 
 spec fn bye_margins(name: Name, round: Round) -> [Int] {
-  has_begun = every game in round.games { game.progress is not :waiting }
-  if round.bye == name and has_begun { [50] } else { [] }
+  if round.bye == name { [50] } else { [] }
+}
+
+spec fn absence_margins(name: Name, absent: [Name]) -> [Int] {
+  absent.flat_map(absentee => if absentee == name { [-50] } else { [] })
 }
 
 pub spec fn adds_up(standing: Standing, margins: [Int]) -> Bool {

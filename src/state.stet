@@ -30,11 +30,15 @@ pub State is saved_state.Stored {
   // This runs after every change, and nothing is saved if a rule is broken.
   fn rules(before: State, after: State, edit tx: saved_state.Tx) {
     names = after.names()
+    has_same_field =
+      after.players.all_changes(before.players, (_, was, now) => was?.seed == now?.seed)
     everyone_is_seated = after.rounds.all_changes(
       before.rounds,
       (_, _, now) => now is some(round) and audit.seats_everyone_once(round, names),
     )
-    tx.guard_rule("each player has exactly one opponent or a bye", everyone_is_seated)
+      and (has_same_field
+        or after.all_rounds().all(round => audit.seats_everyone_once(round, names)))
+    tx.guard_rule("each player has exactly one opponent, the bye or an absence", everyone_is_seated)
 
     begun_tables_stay = after.rounds.all_changes(
       before.rounds,
@@ -52,9 +56,20 @@ pub State is saved_state.Stored {
     kept_byes = tx.keeps_rule("a bye that counts stays with its player", counted_byes_stay)
     proved require kept_byes
 
-    field_is_fixed = before.rounds.size() == 0
-      or after.players.all_changes(before.players, (_, was, now) => was?.seed == now?.seed)
-    kept_field = tx.keeps_rule("the field is fixed once round 1 is paired", field_is_fixed)
+    counted_absences_stay = after.rounds.all_changes(
+      before.rounds,
+      (_, was, now) => was is not some(earlier)
+        or (now is some(later) and audit.keeps_counted_absences(earlier, later)),
+    )
+    kept_absences = tx.keeps_rule("an absence that counts is final", counted_absences_stay)
+    proved require kept_absences
+
+    players_stay = before.rounds.size() == 0
+      or after.players.all_changes(
+        before.players,
+        (_, was, now) => was is none or was?.seed == now?.seed,
+      )
+    kept_field = tx.keeps_rule("nobody is removed once round 1 is paired", players_stay)
     proved require kept_field
 
     // The first rule above only holds of a tournament that was valid, so it's proved with that.
@@ -73,10 +88,10 @@ spec fn State.is_valid(self) -> Bool {
   }
 }
 
-// Each player has exactly one opponent or the bye, and nobody else has either.
+// Each player has exactly one opponent, the bye or an absence, and nobody else has any.
 spec fn State.is_seated_in(self, round: Round) -> Bool {
   every name: Name {
-    audit.seats(round.games, round.bye, name) == Int(@players.row(name) is not none)
+    audit.parts(round, name) == Int(@players.row(name) is not none)
   }
 }
 
@@ -93,8 +108,11 @@ pub fn State.check_rights(self, before: State, caller: Caller, edit tx: saved_st
 
   director_manages = caller is :director
     or (@players.all_changes(before.players, (_, _, _) => false)
-      and @rounds.all_changes(before.rounds, (_, was, _) => was is not none))
-  kept_managing = tx.keeps_rule("only the director manages players and pairs", director_manages)
+      and @rounds.all_changes(
+        before.rounds,
+        (_, was, now) => was is not none and was?.absent == now?.absent,
+      ))
+  kept_managing = tx.keeps_rule("only the director manages who plays", director_manages)
   proved require kept_managing
 }
 
@@ -137,20 +155,16 @@ pub proof fn tokens_change_no_names(one: State, other: State) {
   )
 }
 
-fn State.check_field_is_open(self) {
-  if @round_count() > 0 { fail Refusal.closed }
-}
-
 pub fn State.add_player(edit self, name: Name, token_hash: TokenHash) {
-  @check_field_is_open()
   if @players.has(name) { fail Refusal.taken }
   if @players.size() >= max_players { fail Refusal.limit }
   last_seed = @seeds().map(((_, seed)) => seed).max() else 0
   @players.insert(name, Player { seed: last_seed + 1, token_hash })
+  schedule.add_latecomer(edit @rounds, name)
 }
 
 pub fn State.remove_player(edit self, name: Name) {
-  @check_field_is_open()
+  if @round_count() > 0 { fail Refusal.closed }
   if not @players.has(name) { fail Refusal.no_player }
   @players.remove(name)
 }

@@ -29,9 +29,10 @@ test "a round can't leave a player out, seat one twice or seat a stranger" {
   expect not may_save(state, Round([Game("ada", "bola"), Game("chidi", "femi")], "efe"))
 }
 
-test "the field can't change once there's a round" {
+test "once there's a round, nobody can be removed, or added without an absence from it" {
   before = five_players_in_round_one()
   expect is_allowed(before, state => state.replace_token("ada", TokenHash("new")))
+  expect is_allowed(before, state => state.add_player("femi", TokenHash("femi")))
   expect not is_allowed(before, state => state.players.remove("ada"))
   expect not is_allowed(before, state => _ = state.players.update("ada", it => { it.seed = 9 }))
   expect not is_allowed(before, state => {
@@ -61,6 +62,19 @@ test "the bye can't move once every table has begun" {
   expect audit.keeps_counted_bye(settled, settled)
   expect not audit.keeps_counted_bye(settled, Round(settled.games, none))
   expect not audit.keeps_counted_bye(settled, Round(settled.games, "ada"))
+}
+
+test "an absence is final once every table has begun" {
+  var state = five_players_in_round_one()
+  state.add_player("femi", TokenHash("femi"))
+  state.begin(:director, 1, "ada", "bola")
+  games = [begun("ada", "bola"), begun("chidi", "dayo"), Game("efe", "femi")]
+  expect may_save(state, Round(games, none))
+
+  // The rule about the bye would refuse this too, so this one is asked directly.
+  state.begin(:director, 1, "chidi", "dayo")
+  expect audit.keeps_counted_absences(state.round(1), state.round(1))
+  expect not audit.keeps_counted_absences(state.round(1), Round(games, none))
 }
 
 fn begun(first: Name, second: Name) -> Game {
