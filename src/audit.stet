@@ -21,6 +21,13 @@ pub spec fn is_complete(round: Round, names: [Name]) -> Bool {
   every name: Name { parts(round, name) == Int(names.has(name)) }
 }
 
+// Neither has repeats, and each of `some_names` is one of `names`.
+pub spec fn is_part_of(some_names: [Name], names: [Name]) -> Bool {
+  names.all_distinct(name => name)
+    and some_names.all_distinct(name => name)
+    and every name in some_names { names.has(name) }
+}
+
 pub spec fn has_same_players(before: Round, after: Round) -> Bool {
   after.absent == before.absent and every name: Name {
     seats(after.games, after.bye, name) == seats(before.games, before.bye, name)

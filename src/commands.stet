@@ -42,6 +42,14 @@ pub fn run(edit state: State, caller: Caller, command: Command) -> Text {
       state.remove_player(name)
       "OK\n"
     }
+    :away(number, names) => {
+      state.set_away(number, names, true)
+      list_attendance(state, names)
+    }
+    :back(number, names) => {
+      state.set_away(number, names, false)
+      list_attendance(state, names)
+    }
     :pair(number) => {
       state.pair(number)
       sheet.list_tables(state, number)
@@ -59,7 +67,7 @@ pub fn run(edit state: State, caller: Caller, command: Command) -> Text {
 
 fn is_for_director(command: Command) -> Bool {
   match command {
-    :add(_) | :token(_) | :remove(_) | :pair(_) => true
+    :add(_) | :token(_) | :remove(_) | :away(_, _) | :back(_, _) | :pair(_) => true
     :start(_, _, _) | :score(_, _) => false
   }
 }
@@ -69,6 +77,10 @@ fn with_new_token(save: fn(TokenHash) fails Refusal) -> Text {
   token = access.new_token()
   save(access.hash(token))
   "OK {token}\n"
+}
+
+fn list_attendance(state: State, names: [Name]) -> Text {
+  sheet.listing("OK", sheet.named_players(state, names))
 }
 
 // Lists the game's table, and then whatever was repaired.

@@ -68,7 +68,7 @@ test "a name is taken once, whatever its case, even after a power failure" {
 test "only the director manages the players and pairs" {
   with_server(() => {
     add_player("ada")
-    for request in ["ADD bola", "TOKEN ada", "REMOVE ada", "PAIR 1"] {
+    for request in ["ADD bola", "TOKEN ada", "REMOVE ada", "AWAY 1 ada", "BACK 1 ada", "PAIR 1"] {
       expect refusal_of("stranger", request) == "sign_in"
       expect refusal_of("ada", request) == "forbidden"
     }
@@ -353,6 +353,50 @@ test "a latecomer is absent from every round so far, moves no table and plays in
     for game in ["bola 1 chidi 0", "dayo 1 ada 0"] { _ = send("director", "SCORE 2 {game}") }
     expect send("efe", "STANDINGS").contains("PLAYER efe place=4 won=0 drawn=0 lost=2 spread=-100")
     expect send("director", "PAIR 3").contains(" efe")
+  })
+}
+
+test "a player can be away before round 1, and isn't once removed and added again" {
+  with_server(() => {
+    for name in ["ada", "bola"] { add_player(name) }
+    expect refusal_of("director", "AWAY 0 bola") == "not_next"
+    expect send("director", "AWAY 1 bola")
+      == "OK 1\nPLAYER bola place=1 won=0 drawn=0 lost=0 spread=0 away"
+    expect refusal_of("director", "PAIR 1") == "too_few"
+
+    expect send("director", "REMOVE bola") == "OK"
+    add_player("bola")
+    expect not send("screen", "STANDINGS").contains("away")
+    expect send("director", "PAIR 1") == "OK 1\nTABLE 1 1 ada bola waiting -"
+  })
+}
+
+test "AWAY and BACK take each name once, or none of them, and PAIR seats those who are left" {
+  with_server(() => {
+    for name in ["ada", "bola", "chidi", "dayo", "efe"] { add_player(name) }
+    for verb in ["AWAY", "BACK"] {
+      for (rest, reason) in [
+        ("", "usage"),
+        ("1", "usage"),
+        ("one ada", "bad_number"),
+        ("2 ada a=b", "bad_name"),
+        ("2 zed", "not_next"),
+        ("1 ada zed", "no_player"),
+      ] {
+        expect refusal_of("director", "{verb} {rest}") == reason
+      }
+    }
+
+    expect send("director", "away 1 Efe bola efe chidi") == """
+      OK 3
+      PLAYER efe place=1 won=0 drawn=0 lost=0 spread=0 away
+      PLAYER bola place=1 won=0 drawn=0 lost=0 spread=0 away
+      PLAYER chidi place=1 won=0 drawn=0 lost=0 spread=0 away
+      """
+    expect send("director", "BACK 1 chidi")
+      == "OK 1\nPLAYER chidi place=1 won=0 drawn=0 lost=0 spread=0"
+    expect send("director", "PAIR 1")
+      == "OK 4\nTABLE 1 1 ada chidi waiting -\nBYE 1 dayo\nABSENT 1 bola\nABSENT 1 efe"
   })
 }
 

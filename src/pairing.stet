@@ -178,13 +178,14 @@ fn best_games(entrants: [Entrant], former: [Size?] = []) -> (List<Game>, Name?) 
 // ## Rounds
 
 // Pairs the round that follows `earlier`. The leaders get the first tables.
-pub fn next_round(names: [Name], earlier: [Round]) -> Round {
+pub fn next_round(names: [Name], earlier: [Round], absent: [Name] = []) -> Round {
+  claim result.absent == absent
   claim every game in result.games { not game.has_begun() }
   claim every caller: Caller { audit.is_within_rights(caller, none, result) }
-  claim if names.all_distinct(name => name) { audit.is_complete(result, names) }
+  claim if audit.is_part_of(absent, names) { audit.is_complete(result, names) }
 
-  (games, bye) = best_games(entrants_after(names, earlier))
-  Round(games, bye)
+  (games, bye) = best_games(entrants_after(names, earlier).filter(it => not absent.has(it.name)))
+  Round(games, bye, absent)
 }
 
 // Brings `round` into line with corrected results in `earlier`. Its waiting tables become as good

@@ -14,11 +14,26 @@ pub type Command =
   | add(name: Name)
   | token(name: Name)
   | remove(name: Name)
+  | away(round: Int, names: List<Name>)
+  | back(round: Int, names: List<Name>)
   | pair(round: Int)
   | start(round: Int, one: Name, other: Name)
   | score(round: Int, report: Report)
 
-type Verb = login | ping | watch | standings | tables | add | token | remove | pair | start | score
+type Verb =
+  | login
+  | ping
+  | watch
+  | standings
+  | tables
+  | add
+  | token
+  | remove
+  | away
+  | back
+  | pair
+  | start
+  | score
 
 // Case matters only in a token, since a phone's keyboard changes it unasked.
 pub fn parse(line: [u8]) -> Request {
@@ -46,6 +61,8 @@ pub fn parse(line: [u8]) -> Request {
     (:add, [name]) => :change(:add(parse_name(name)))
     (:token, [name]) => :change(:token(parse_name(name)))
     (:remove, [name]) => :change(:remove(parse_name(name)))
+    (:away, [round, _, ..]) => :change(:away(parse_number(round), parse_names(words[2..])))
+    (:back, [round, _, ..]) => :change(:back(parse_number(round), parse_names(words[2..])))
     (:pair, [round]) => :change(:pair(parse_number(round)))
     (:start, [round, one, other]) =>
       :change(:start(parse_number(round), parse_name(one), parse_name(other)))
@@ -62,6 +79,14 @@ pub fn parse(line: [u8]) -> Request {
 }
 
 fn parse_name(word: Str) -> Name { Name.of(word.lower_ascii()) else fail Refusal.bad_name }
+
+// A repeated name counts once.
+fn parse_names(words: [Str]) -> List<Name> {
+  var names = List<Name>()
+  for word in words { names.push_unique(parse_name(word)) }
+
+  names
+}
 
 fn parse_number(word: Str) -> Int { word.to_int() else fail Refusal.bad_number }
 

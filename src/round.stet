@@ -28,8 +28,8 @@ data RoundV1 { games: List<Game>, bye: Name? }
 pub RoundV1 is store.Row
 
 // Seats the games in order, from table 1.
-pub fn Round.new(games: [Game], take bye: Name?) -> Round {
-  Round { games: List.filled_by(games.size, at => games[at].at_table(at + 1)), bye }
+pub fn Round.new(games: [Game], take bye: Name?, absent: [Name] = []) -> Round {
+  Round { games: List.filled_by(games.size, at => games[at].at_table(at + 1)), bye, absent }
 }
 
 pub fn Round.has_every_result(self) -> Bool { @games.all(game => game.result() is not none) }

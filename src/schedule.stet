@@ -13,13 +13,13 @@ pub data Repair { number: Int, was: Round, now: Round }
 pub fn get(rounds: Rounds, number: Int) -> Round { rounds.get(number) else fail Refusal.no_round }
 
 // The caller gives the number, so that a request which is sent twice pairs only one round.
-pub fn pair(edit rounds: Rounds, names: [Name], number: Int) {
+pub fn pair(edit rounds: Rounds, names: [Name], away: [Name], number: Int) {
   if number != rounds.size() + 1 { fail Refusal.not_next }
   if number > max_rounds { fail Refusal.limit }
-  if names.size < 2 { fail Refusal.too_few }
+  if names.size - away.size < 2 { fail Refusal.too_few }
   earlier = rounds.all().values()
   if earlier.last() is some(last) and not last.has_every_result() { fail Refusal.unfinished }
-  rounds.insert(number, pairing.next_round(names, earlier))
+  rounds.insert(number, pairing.next_round(names, earlier, away))
 }
 
 pub fn add_latecomer(edit rounds: Rounds, name: Name) {

@@ -3,6 +3,7 @@ import ./game { Game, Score }
 import ./round { Round }
 import ./standings
 import ./state { State }
+import ./values { Name }
 
 // The key is the start of the line, and says what it's about. It may be the whole line.
 pub data Line { key: Text, value: Text }
@@ -41,14 +42,31 @@ fn all_tables(rounds: [Round]) -> List<Line> {
 }
 
 pub fn players(state: State) -> List<Line> {
-  player_lines(standings.after(state.names(), state.all_rounds()))
+  player_lines(standings.after(state.names(), state.all_rounds()), state.away())
 }
 
-fn player_lines(all: [standings.Standing]) -> List<Line> {
+pub fn named_players(state: State, names: [Name]) -> List<Line> {
+  lines_about(names, players(state))
+}
+
+fn lines_about(names: [Name], players: [Line]) -> List<Line> {
+  names.flat_map(name => {
+    key = player_key(name)
+    players.filter(line => line.key == key)
+  })
+}
+
+fn player_key(name: Name) -> Text { "PLAYER {name}" }
+
+fn player_lines(all: [standings.Standing], away: [Name]) -> List<Line> {
   all.map(standing => {
     place = standings.place_of(standing, all)
     record = "won={standing.wins} drawn={standing.draws} lost={standing.losses}"
-    Line { key: "PLAYER {standing.name}", value: "place={place} {record} spread={standing.spread}" }
+    mark = if away.has(standing.name) { " away" } else { "" }
+    Line {
+      key: player_key(standing.name),
+      value: "place={place} {record} spread={standing.spread}{mark}",
+    }
   })
 }
 

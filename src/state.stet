@@ -7,8 +7,11 @@ import ./round { Round }
 import ./schedule
 import ./values { Caller, max_players, max_rounds, Name, Report, TokenHash }
 
-// `seed` rises in the order that players were added.
-data Player { seed: Int, token_hash: TokenHash }
+data Player {
+  seed: Int,  // Rises in the order that players were added.
+  token_hash: TokenHash,
+  is_away: Bool = false,  // Whether they're to miss the next round.
+}
 
 pub type State {
   pub readonly revision: Int = 0,  // Counts the changes.
@@ -126,6 +129,16 @@ pub fn State.names(self) -> List<Name> {
   @seeds().sorted_by(((_, seed)) => seed).map(((name, _)) => name)
 }
 
+// Those who are to miss the next round, in the order that they were added.
+pub fn State.away(self) -> List<Name> {
+  claim result.all_distinct(name => name)
+  claim every name: Name { result.has(name) == @is_away(name) }
+
+  @names().filter(name => @players.get(name)?.is_away == true)
+}
+
+pub spec fn State.is_away(self, name: Name) -> Bool { @players.row(name)?.is_away == true }
+
 fn State.seeds(self) -> List<(Name, Int)> {
   claim result == seeds_in(@players.entries())
 
@@ -140,6 +153,7 @@ pub spec fn State.is_same_but_for_tokens(self, other: State) -> Bool {
   @revision == other.revision
     and identical(@rounds, other.rounds)
     and every name: Name { @players.row(name)?.seed == other.players.row(name)?.seed }
+    and every name: Name { @is_away(name) == other.is_away(name) }
 }
 
 pub proof fn tokens_change_no_names(one: State, other: State) {
@@ -147,6 +161,7 @@ pub proof fn tokens_change_no_names(one: State, other: State) {
   claim seeds_in(one.players.entries()) == seeds_in(other.players.entries())
   claim one.players.size() == other.players.size()
   claim one.names() == other.names()
+  claim one.away() == other.away()
 
   same_members_sorted(
     seeds_in(one.players.entries()),
@@ -167,6 +182,15 @@ pub fn State.remove_player(edit self, name: Name) {
   if @round_count() > 0 { fail Refusal.closed }
   if not @players.has(name) { fail Refusal.no_player }
   @players.remove(name)
+}
+
+// Has these players miss, or take part in, round `number` and every later one.
+pub fn State.set_away(edit self, number: Int, named: [Name], is_away: Bool) {
+  if number != @round_count() + 1 { fail Refusal.not_next }
+  if not named.all(name => @players.has(name)) { fail Refusal.no_player }
+  for name in named {
+    _ = @players.update(name, player => { player.is_away = is_away })
+  }
 }
 
 pub fn State.replace_token(edit self, name: Name, token_hash: TokenHash) {
@@ -207,7 +231,7 @@ pub fn State.all_rounds(self) -> List<Round> { @rounds.all().values() }
 pub spec fn State.is_due(self, number: Int) -> Bool {
   number == @rounds.size() + 1
     and number <= max_rounds
-    and @players.size() >= 2
+    and @players.size() - @away().size >= 2
     and every (_, round) in @rounds.entries() {
       every game in round.games { game.progress is :agreed(_) | :ruled(_) }
     }
@@ -216,7 +240,7 @@ pub spec fn State.is_due(self, number: Int) -> Bool {
 pub fn State.pair(edit self, number: Int) {
   claim if (old self).is_due(number) { succeeds and @rounds.row(number) is not none }
 
-  schedule.pair(edit @rounds, @names(), number)
+  schedule.pair(edit @rounds, @names(), @away(), number)
 }
 
 // ## Games
