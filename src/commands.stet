@@ -44,11 +44,11 @@ pub fn run(edit state: State, caller: Caller, command: Command) -> Text {
     }
     :away(number, names) => {
       state.set_away(number, names, true)
-      list_attendance(state, names)
+      list_attendance(state, number, names)
     }
     :back(number, names) => {
       state.set_away(number, names, false)
-      list_attendance(state, names)
+      list_attendance(state, number, names)
     }
     :pair(number) => {
       state.pair(number)
@@ -79,8 +79,11 @@ fn with_new_token(save: fn(TokenHash) fails Refusal) -> Text {
   "OK {token}\n"
 }
 
-fn list_attendance(state: State, names: [Name]) -> Text {
-  sheet.listing("OK", sheet.named_players(state, names))
+// Lists the named players, and then the round if it has been paired.
+fn list_attendance(state: State, number: Int, names: [Name]) -> Text {
+  var lines = sheet.named_players(state, names)
+  if number == state.round_count() { lines.append(sheet.tables(number, state.round(number))) }
+  sheet.listing("OK", lines)
 }
 
 // Lists the game's table, and then whatever was repaired.

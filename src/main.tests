@@ -400,6 +400,203 @@ test "AWAY and BACK take each name once, or none of them, and PAIR seats those w
   })
 }
 
+// A connection named "screen" that has sent WATCH.
+type Screen { shown: Map<Text, Text> = Map() }
+
+fn Screen.show(edit self, message: Str) {
+  for line in message.lines() {
+    words = line.words().list()
+    match words[0] {
+      "OK" | "SHEET" => @shown.clear()
+      "UPDATE" => {}
+      "ROUND" => @shown["ROUND"] = line
+      "TABLE" | "ABSENT" => @shown[words[..3].join(" ")] = line
+      else => @shown[words[..2].join(" ")] = line
+    }
+  }
+}
+
+// Sends the director's request, and checks that one message at most brings the screen up to date.
+fn Screen.after(edit self, request: Str) -> Text {
+  reply = send("director", request)
+  news = receive("screen")
+  expect news.count("SHEET") + news.count("UPDATE") <= 1
+  @show(news)
+
+  var fresh = Screen {}
+  fresh.show(send("fresh", "WATCH"))
+  close("fresh")
+  expect @shown == fresh.shown
+  reply
+}
+
+fn Screen.refuses(edit self, request: Str, reason: Str) -> Bool {
+  before = copy @shown
+  @after(request).starts_with("ERR {reason} ") and @shown == before
+}
+
+fn two_no_shows(edit screen: Screen) {
+  expect screen.after("PAIR 1") == """
+    OK 3
+    TABLE 1 1 ada bola waiting -
+    TABLE 1 2 chidi dayo waiting -
+    TABLE 1 3 efe femi waiting -
+    """
+  _ = screen.after("START 1 efe femi")
+  for _ in 0..2 {
+    expect screen.after("AWAY 1 bola ada") == """
+      OK 6
+      PLAYER bola place=1 won=0 drawn=0 lost=0 spread=0 away
+      PLAYER ada place=1 won=0 drawn=0 lost=0 spread=0 away
+      TABLE 1 2 chidi dayo waiting -
+      TABLE 1 3 efe femi playing -
+      ABSENT 1 ada
+      ABSENT 1 bola
+      """
+  }
+
+  expect not screen.shown.has("TABLE 1 1") and screen.refuses("START 1 ada bola", "no_game")
+}
+
+fn one_turns_up_and_so_does_a_latecomer(edit screen: Screen) {
+  expect screen.after("BACK 1 ada") == """
+    OK 5
+    PLAYER ada place=1 won=0 drawn=0 lost=0 spread=0
+    TABLE 1 2 chidi dayo waiting -
+    TABLE 1 3 efe femi playing -
+    BYE 1 ada
+    ABSENT 1 bola
+    """
+  expect codec.from_hex(screen.after("ADD gozie").trim_prefix("OK "))?.size == 16
+  expect screen.shown.has("ABSENT 1 gozie")
+  expect screen.after("BACK 1 gozie") == """
+    OK 5
+    PLAYER gozie place=1 won=0 drawn=0 lost=0 spread=0
+    TABLE 1 1 ada gozie waiting -
+    TABLE 1 2 chidi dayo waiting -
+    TABLE 1 3 efe femi playing -
+    ABSENT 1 bola
+    """
+}
+
+fn a_no_show_at_the_last_waiting_table(edit screen: Screen) {
+  for game in ["efe 400 femi 300", "ada 420 gozie 400"] { _ = screen.after("SCORE 1 {game}") }
+  reply = screen.after("AWAY 1 dayo")
+  expect not screen.shown.has("TABLE 1 2") and screen.shown["BYE 1"] == "BYE 1 chidi"
+  expect screen.after("STANDINGS") == """
+    OK 7
+    PLAYER efe place=1 won=1 drawn=0 lost=0 spread=100
+    PLAYER chidi place=2 won=1 drawn=0 lost=0 spread=50
+    PLAYER ada place=3 won=1 drawn=0 lost=0 spread=20
+    PLAYER gozie place=4 won=0 drawn=0 lost=1 spread=-20
+    PLAYER bola place=5 won=0 drawn=0 lost=1 spread=-50 away
+    PLAYER dayo place=5 won=0 drawn=0 lost=1 spread=-50 away
+    PLAYER femi place=7 won=0 drawn=0 lost=1 spread=-100
+    """
+  for request in ["BACK 1 dayo", "AWAY 1 chidi", "AWAY 1 efe"] {
+    expect screen.refuses(request, "begun")
+  }
+
+  before = copy screen.shown
+  expect screen.after("AWAY 1 dayo") == reply and screen.shown == before
+}
+
+fn back_for_the_next_round(edit screen: Screen) {
+  expect screen.after("BACK 2 dayo") == "OK 1\nPLAYER dayo place=5 won=0 drawn=0 lost=1 spread=-50"
+  expect screen.shown.has("ABSENT 1 dayo")
+  expect screen.after("PAIR 2") == """
+    OK 4
+    TABLE 2 1 gozie efe waiting -
+    TABLE 2 2 chidi ada waiting -
+    TABLE 2 3 femi dayo waiting -
+    ABSENT 2 bola
+    """
+}
+
+fn refusals(edit screen: Screen) {
+  before = copy screen.shown
+  expect refusal_of("ada", "AWAY 2 ada") == "forbidden"
+  for (request, reason) in [
+    ("AWAY 1 ada", "not_next"),
+    ("BACK 4 bola", "not_next"),
+    ("AWAY 2 ada zed", "no_player"),
+    ("AWAY 2 ada chidi dayo efe femi", "too_few"),
+    ("REMOVE bola", "closed"),
+  ] {
+    expect screen.refuses(request, reason)
+  }
+
+  expect screen.shown == before
+}
+
+fn the_leader_gets_a_game(edit screen: Screen) {
+  _ = screen.after("AWAY 2 gozie")
+  expect screen.after("TABLES") == """
+    OK 5
+    TABLE 2 1 dayo efe waiting -
+    TABLE 2 2 chidi ada waiting -
+    BYE 2 femi
+    ABSENT 2 bola
+    ABSENT 2 gozie
+    """
+  _ = screen.after("SCORE 1 efe 300 femi 400")
+  expect screen.after("TABLES") == """
+    OK 5
+    TABLE 2 1 femi dayo waiting -
+    TABLE 2 2 chidi ada waiting -
+    BYE 2 efe
+    ABSENT 2 bola
+    ABSENT 2 gozie
+    """
+}
+
+fn a_latecomer_in_round_two_and_a_restart(edit screen: Screen) {
+  tables = screen.after("TABLES").trim_prefix("OK 5")
+  _ = screen.after("ADD hauwa")
+  expect screen.after("TABLES") == "OK 6{tables}\nABSENT 2 hauwa"
+  expect screen.shown.has("ABSENT 1 hauwa")
+  expect screen.shown["PLAYER hauwa"] == "PLAYER hauwa place=5 won=0 drawn=0 lost=1 spread=-50"
+  for request in ["START 2 chidi ada", "START 2 femi dayo", "AWAY 3 ada"] {
+    _ = screen.after(request)
+  }
+
+  expect screen.shown["TABLE 2 2"] == "TABLE 2 2 chidi ada playing -"
+
+  power_loss()
+  start([])
+  expect send("later", "STANDINGS") == """
+    OK 8
+    PLAYER femi place=1 won=1 drawn=0 lost=0 spread=100
+    PLAYER chidi place=2 won=1 drawn=0 lost=0 spread=50
+    PLAYER ada place=3 won=1 drawn=0 lost=0 spread=20 away
+    PLAYER efe place=4 won=1 drawn=0 lost=1 spread=-50
+    PLAYER dayo place=5 won=0 drawn=0 lost=1 spread=-50
+    PLAYER gozie place=6 won=0 drawn=0 lost=2 spread=-70 away
+    PLAYER bola place=7 won=0 drawn=0 lost=2 spread=-100 away
+    PLAYER hauwa place=7 won=0 drawn=0 lost=2 spread=-100
+    """
+
+  var restarted = Screen {}
+  restarted.show(send("later", "WATCH"))
+  expect restarted.shown == screen.shown
+}
+
+test "players leave, come back and join late, and a screen follows it all" {
+  with_server(() => {
+    for name in ["ada", "bola", "chidi", "dayo", "efe", "femi"] { add_player(name) }
+    var screen = Screen {}
+    screen.show(send("screen", "WATCH"))
+
+    two_no_shows(edit screen)
+    one_turns_up_and_so_does_a_latecomer(edit screen)
+    a_no_show_at_the_last_waiting_table(edit screen)
+    back_for_the_next_round(edit screen)
+    refusals(edit screen)
+    the_leader_gets_a_game(edit screen)
+    a_latecomer_in_round_two_and_a_restart(edit screen)
+  })
+}
+
 // Plays a tournament in which each player's token is replaced `reissues` times before they sign in.
 // Returns all that was sent to anyone, apart from the replies that hand out a token.
 fn transcript(secret: Str, reissues: Int) -> List<Text> {

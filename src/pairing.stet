@@ -188,23 +188,25 @@ pub fn next_round(names: [Name], earlier: [Round], absent: [Name] = []) -> Round
   Round(games, bye, absent)
 }
 
-// Brings `round` into line with corrected results in `earlier`. Its waiting tables become as good
-// as they can be in byes, rematches and wins, and as few of them change as that allows.
-pub fn repair(edit round: Round, names: [Name], earlier: [Round]) {
+// Brings `round` into line with the results in `earlier`, and with who is now absent. Its waiting
+// tables become as good as they can be in byes, rematches and wins, and as few of them change as
+// that allows.
+pub fn repair(edit round: Round, names: [Name], earlier: [Round], absent: [Name] = []) {
   claim every was in old round.games { not was.has_begun() or round.games.has(was) }
   claim every now in round.games { not now.has_begun() or (old round.games).has(now) }
-  claim round.absent == old round.absent
-  claim if (old round).is_settled() { round == old round }
+  claim if (old round).is_settled() { round == old round } else { round.absent == absent }
   claim every caller: Caller { audit.is_within_rights(caller, old round, round) }
-  claim if names.all_distinct(name => name) and audit.is_complete(old round, names) {
+  claim if audit.is_complete(old round, names)
+      and audit.is_part_of(absent, names)
+      and every name in absent { not (old round).has_begun_for(name) } {
     audit.is_complete(round, names)
   }
 
   if round.is_settled() { return }
   entrants = entrants_after(names, earlier)
-    .filter(it => not round.absent.has(it.name) and not round.has_begun_for(it.name))
+    .filter(it => not absent.has(it.name) and not round.has_begun_for(it.name))
   (games, bye) = best_games(entrants, entrants.map(it => partner_in(round, entrants, it.name)))
-  round.reseat(games, bye)
+  round.reseat(games, bye, absent)
 }
 
 // The position in `entrants` of a player's opponent, or the one after the last for the bye.

@@ -77,15 +77,15 @@ pub fn Round.enter(edit self, caller: Caller, report: Report) -> Bool {
 
 pub fn Round.add_latecomer(edit self, name: Name) { @absent.push(name) }
 
-// Replaces the games that are waiting with these, and gives out the bye again. A table that none of
-// them takes over is closed.
-pub fn Round.reseat(edit self, games: [Game], take bye: Name?) {
+// Replaces the games that are waiting with these, and also the bye and the absences. A table that
+// none of them takes over is closed.
+pub fn Round.reseat(edit self, games: [Game], take bye: Name?, absent: [Name]) {
   require games.all(game => not game.has_begun())
 
   // A table where play has begun stays exactly as it is.
   claim every was in old @games { not was.has_begun() or @games.has(was) }
   claim every now in @games { not now.has_begun() or (old @games).has(now) }
-  claim @bye == bye and @absent == old @absent
+  claim @bye == bye and @absent == absent
   claim every name: Name {
     audit.seats(@games, none, name)
       == audit.seats((old @games).filter(game => game.has_begun()), none, name)
@@ -106,6 +106,7 @@ pub fn Round.reseat(edit self, games: [Game], take bye: Name?) {
 
   @games = seated.sorted_by(game => game.table)
   @bye = bye
+  @absent = absent
 }
 
 fn seat(edit seated: List<Game>, game: Game, table: Int) {

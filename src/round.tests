@@ -39,15 +39,15 @@ fn tables(round: Round) -> Text {
 test "tables that remain keep their numbers, and a new one takes the lowest that's free" {
   var round = Round([Game("a", "b"), Game("c", "d"), Game("e", "f"), Game("g", "h")], none)
   round.begin(:director, "c", "d")
-  round.reseat([Game("h", "g")], none)
+  round.reseat([Game("h", "g")], none, [])
   expect tables(round) == "2:c-d 4:g-h"
 
-  round.reseat([Game("e", "f"), Game("g", "h"), Game("a", "b"), Game("i", "j")], none)
+  round.reseat([Game("e", "f"), Game("g", "h"), Game("a", "b"), Game("i", "j")], none, [])
   expect tables(round) == "1:e-f 2:c-d 3:a-b 4:g-h 5:i-j"
 }
 
 test "no table closes while a game has to open another" {
   var round = Round([Game("a", "b"), Game("c", "d"), Game("e", "f")], none)
-  round.reseat([Game("b", "e"), Game("f", "c"), Game("d", "g")], "a")
+  round.reseat([Game("b", "e"), Game("f", "c"), Game("d", "g")], "a", [])
   expect tables(round) == "1:b-e 2:d-g 3:f-c"
 }

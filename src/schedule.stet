@@ -28,6 +28,23 @@ pub fn add_latecomer(edit rounds: Rounds, name: Name) {
   }
 }
 
+// Takes these players out of the latest round or puts them in, and repairs it. Naming the next
+// round leaves the latest alone.
+pub fn set_absent(edit rounds: Rounds, names: [Name], number: Int, named: [Name], is_absent: Bool) {
+  is_latest = number == rounds.size() and number > 0
+  if not is_latest and number != rounds.size() + 1 { fail Refusal.not_next }
+  if not named.all(name => names.has(name)) { fail Refusal.no_player }
+  if not is_latest { return }
+
+  round = get(rounds, number)
+  movers = named.filter(name => round.absent.has(name) != is_absent)
+  if movers.is_empty() { return }
+  if round.is_settled() or movers.any(name => round.has_begun_for(name)) { fail Refusal.begun }
+  absent = names.filter(name => if named.has(name) { is_absent } else { round.absent.has(name) })
+  if names.size - absent.size < 2 { fail Refusal.too_few }
+  _ = repair(edit rounds, names, number, absent)
+}
+
 pub fn begin(edit rounds: Rounds, caller: Caller, number: Int, one: Name, other: Name) {
   var round = get(rounds, number)
   round.begin(caller, one, other)
@@ -47,16 +64,17 @@ pub fn enter(
   has_new_result = round.enter(caller, report)
   rounds.put(number, round)
   if has_new_result and number < rounds.size() {
-    repair(edit rounds, names, rounds.size())
+    absent = get(rounds, rounds.size()).absent
+    repair(edit rounds, names, rounds.size(), absent)
   } else {
     none
   }
 }
 
-fn repair(edit rounds: Rounds, names: [Name], number: Int) -> Repair {
+fn repair(edit rounds: Rounds, names: [Name], number: Int, absent: [Name]) -> Repair {
   was = get(rounds, number)
   var now = copy was
-  pairing.repair(edit now, names, rounds.all().before(number).values())
+  pairing.repair(edit now, names, rounds.all().before(number).values(), absent)
   rounds.put(number, now)
   Repair { number, was, now }
 }

@@ -186,8 +186,7 @@ pub fn State.remove_player(edit self, name: Name) {
 
 // Has these players miss, or take part in, round `number` and every later one.
 pub fn State.set_away(edit self, number: Int, named: [Name], is_away: Bool) {
-  if number != @round_count() + 1 { fail Refusal.not_next }
-  if not named.all(name => @players.has(name)) { fail Refusal.no_player }
+  schedule.set_absent(edit @rounds, @names(), number, named, is_away)
   for name in named {
     _ = @players.update(name, player => { player.is_away = is_away })
   }
