@@ -8,8 +8,7 @@ import ./round { Round }
 import ./standings
 import ./values { Caller, Name }
 
-// In rising order of a player's claim to go first next.
-type Turn = first | not_yet | second
+type Turn = first | second
 
 // What the earlier rounds say about one player.
 type Entrant {
@@ -19,7 +18,7 @@ type Entrant {
   meetings: Map<Name, Int> = Map(),
   byes: Size = 0,
   extra_firsts: Int = 0,  // How many more times they've gone first than second.
-  last_turn: Turn = :not_yet,
+  went_second_last: Bool = false,
 }
 
 // Returns the players, best first.
@@ -63,7 +62,7 @@ spec fn lists(by_name: Map<Name, Entrant>, names: [Name]) -> Bool {
 fn Entrant.add_game(edit self, opponent: Name, turn: Turn) {
   @meetings.increment(opponent)
   @extra_firsts += if turn is :first { 1 } else { -1 }
-  @last_turn = turn
+  @went_second_last = turn is :second
 }
 
 // ## Who goes first
@@ -78,7 +77,7 @@ fn goes_first(higher: Entrant, lower: Entrant) -> Bool {
   }
 
   if higher.extra_firsts == lower.extra_firsts {
-    return Int(higher.last_turn) >= Int(lower.last_turn)
+    return higher.went_second_last or not lower.went_second_last
   }
 
   higher.extra_firsts < lower.extra_firsts

@@ -67,6 +67,11 @@ test "two players take turns to go first" {
     == ["p0-p1", "p1-p0", "p0-p1", "p1-p0"]
 }
 
+test "a player who has yet to play is owed no first" {
+  rounds = [Round([Game("p1", "p0")], none, ["p2"]), Round([Game("p0", "p1")], none, ["p2"])]
+  expect seating(next_round(field(3), rounds, ["p1"])) == "p0-p2"
+}
+
 test "a weekend's tournament has no rematches, and nearly even firsts" {
   names = field(each(30, 41))
   entrants = entrants_after(names, play_at_random(names, 14, each(0..10)))
