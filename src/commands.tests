@@ -10,6 +10,7 @@ const bye = "(bye)"
 data Table {
   first: Text,
   second: Text,  // This is `bye` for the bye.
+  number: Int = 0,
   has_begun: Bool = false,
   entries: Map<Text, (Int, Int)> = Map(),
   result: (Int, Int)? = none,
@@ -18,18 +19,25 @@ data Table {
 
 fn Table.has(self, name: Str) -> Bool { @first == name or @second == name }
 
-type Model { names: List<Text>, rounds: List<List<Table>> = [] }
+fn games_of(round: [Table]) -> List<Table> { round.filter(table => table.second != bye) }
+
+fn all_have_begun(round: [Table]) -> Bool { round.all(it => it.has_begun or it.second == bye) }
+
+// A player who is at none of a round's tables is absent from it.
+type Model { names: List<Text>, rounds: List<List<Table>> = [], away: Set<Text> = Set() }
+
+fn Model.absent_from(self, round: Int) -> List<Text> {
+  seated = Set.of(@rounds[round].flat_map(table => [table.first, table.second]))
+  @names.filter(name => not seated.has(name))
+}
 
 // The margins of a player's results in the first `count` rounds.
 fn Model.margins(self, name: Str, count: Int) -> List<Int> {
   @rounds[..count].filter_map(round => {
-    table = try round.first_where(table => table.has(name))
+    table = round.first_where(table => table.has(name))
+      else return if all_have_begun(round) { some(-50) } else { none }
     if table.second == bye {
-      return if round.all(other => other.has_begun or other.second == bye) {
-        some(50)
-      } else {
-        none
-      }
+      return if all_have_begun(round) { some(50) } else { none }
     }
 
     (first, second) = try table.result
@@ -152,21 +160,40 @@ fn all_pairings(names: [Text]) -> List<List<Table>> {
   found
 }
 
+// Tables close or open only as the count of games changes. One player stays at each that remains,
+// and a new one takes the lowest free number.
+fn check_numbers(now: [Table], was: [Table]) {
+  kept = now.filter(table => was.any(other => other.number == table.number))
+  expect kept.size == min(now.size, was.size)
+  for table in kept {
+    expect was.any(
+      it => it.number == table.number and (it.has(table.first) or it.has(table.second))
+    )
+  }
+
+  numbers = kept.map(table => table.number)
+  free = List.filled_by(now.size, at => at + 1).filter(number => not numbers.has(number))
+  expect now.map(table => table.number) == (numbers + free[..now.size - kept.size]).sorted()
+}
+
 // Checks the server's tables for the latest round, which were `was`, and then adopts them.
-fn Model.check_pairing(edit self, now: [Table], was: [Table]) {
+fn Model.check_pairing(edit self, now: [Table], was: [Table], absent: [Text] = []) {
   latest = @rounds.size - 1
-  everyone = if @names.size % 2 == 1 { @names + [bye] } else { @names }
+  present = @names.filter(name => not absent.has(name))
+  everyone = if present.size % 2 == 1 { present + [bye] } else { present }
   expect now.flat_map(table => [table.first, table.second]).sorted() == everyone.sorted()
 
   var adopted = copy now
-  for at, table in was {
-    if table.has_begun or now.any(other => same_players(table, other)) {
-      expect now[at].first == table.first and now[at].second == table.second
+  for table in was {
+    if now.find_where(other => same_players(table, other)) is some(at) {
+      expect now[at].first == table.first and now[at].number == table.number
       adopted[at] = table
     } else {
-      expect now[at].has(table.first) or now[at].has(table.second)  // One player stays.
+      expect not table.has_begun
     }
   }
+
+  check_numbers(games_of(now), games_of(was))
 
   history = @history()
   open = adopted.filter(table => not table.has_begun)
@@ -174,7 +201,7 @@ fn Model.check_pairing(edit self, now: [Table], was: [Table]) {
   rivals = if free.size <= 10 { all_pairings(free) } else { [history.best_pairing(free, was)] }
   expect history.faults(open, was) == rivals.map(tables => history.faults(tables, was)).min()
 
-  games = open.filter(table => table.second != bye)
+  games = games_of(open)
   for table in games {
     (first, second) = (history.turn(table.first), history.turn(table.second))
     expect first.0 <= second.0
@@ -194,7 +221,8 @@ fn Model.standings(self) -> List<Text> {
     won = margins.count(margin => margin > 0)
     drawn = margins.count(margin => margin == 0)
     lost = margins.count(margin => margin < 0)
-    "{name} place={place} won={won} drawn={drawn} lost={lost} spread={margins.sum()}"
+    mark = if @away.has(name) { " away" } else { "" }
+    "{name} place={place} won={won} drawn={drawn} lost={lost} spread={margins.sum()}{mark}"
   })
 }
 
@@ -215,7 +243,7 @@ fn Table.enter(edit self, by: Text?, score: (Int, Int)) -> Bool {
 }
 
 // The table's line on the sheet, as README.md describes it.
-fn Table.line(self, round: Int, number: Int) -> Text {
+fn Table.line(self, round: Int) -> Text {
   if @second == bye { return "BYE {round} {@first}" }
   status = if Set.of(@entries.values()).size > 1 {
     "disputed"
@@ -230,7 +258,7 @@ fn Table.line(self, round: Int, number: Int) -> Text {
   }
 
   counted = @result.map(((first, second)) => "{first}:{second}") else "-"
-  var line = "TABLE {round} {number} {@first} {@second} {status} {counted}"
+  var line = "TABLE {round} {@number} {@first} {@second} {status} {counted}"
   for name in [@first, @second] {
     if @entries.get(name) is some(entry) and entry != @result {
       line.add(" {name}={entry.0}:{entry.1}")
@@ -241,7 +269,8 @@ fn Table.line(self, round: Int, number: Int) -> Text {
 }
 
 fn Model.lines_of(self, round: Int) -> List<Text> {
-  List.filled_by(@rounds[round].size, at => @rounds[round][at].line(round + 1, at + 1))
+  @rounds[round].map(table => table.line(round + 1))
+    + @absent_from(round).map(name => "ABSENT {round + 1} {name}")
 }
 
 fn Model.sheet(self) -> List<Text> {
@@ -264,21 +293,27 @@ fn Screen.catch_up(edit self, state: State) {
       "SHEET" => @shown.clear()
       "UPDATE" => {}
       "ROUND" => @shown["ROUND"] = line
-      "TABLE" => @shown[words[..3].join(" ")] = line
+      "TABLE" | "ABSENT" => @shown[words[..3].join(" ")] = line
       else => @shown[words[..2].join(" ")] = line
     }
   }
 }
 
-// Returns the reply, or none if the request is refused.
-fn reply_to(edit state: State, by: Text?, request: Str) -> Text? {
+// Returns the reply, or "ERR" and the reason.
+fn outcome_of(edit state: State, by: Text?, request: Str) -> Text {
   :change(command) =
     (protocol.parse(request) catch e { panic("{request}: {e}") }) else panic("it isn't a change")
   caller: Caller = if by is some(name) { :player(name) } else { :director }
   var draft = copy state
-  reply = run(edit draft, caller, command) catch _ { return none }
+  reply = run(edit draft, caller, command) catch reason { return "ERR {reason.name}" }
   state = draft
   reply
+}
+
+// Returns the reply, or none if the request is refused.
+fn reply_to(edit state: State, by: Text?, request: Str) -> Text? {
+  reply = outcome_of(edit state, by, request)
+  if reply.starts_with("ERR") { none } else { reply }
 }
 
 fn send(edit state: State, by: Text?, request: Str) -> Bool {
@@ -286,9 +321,13 @@ fn send(edit state: State, by: Text?, request: Str) -> Bool {
 }
 
 fn latest_tables(state: State) -> List<Table> {
-  sheet.tables(0, state.round(state.round_count())).map(line => {
-    words = line.value.words().list()
-    Table { first: words[0], second: words.get(1) else bye }
+  sheet.tables(0, state.round(state.round_count())).filter_map(line => {
+    match "{line.key} {line.value}".words().list()[..] {
+      ["TABLE", _, number, first, second, ..] =>
+        some(Table { first, second, number: try number.to_int() })
+      ["BYE", _, first] => some(Table { first, second: bye })
+      else => none
+    }
   })
 }
 
@@ -407,4 +446,139 @@ test "corrections before a round begins change the fewest tables, with or withou
 fn Model.rule(edit self, edit state: State, round: Int, at: Int, score: (Int, Int)) {
   edit table = @rounds[round][at]
   expect send(edit state, none, table.report(round + 1, score)) and table.enter(none, score)
+}
+
+// ## Coming and going
+
+// Why the director's AWAY or BACK is refused, if it is.
+fn Model.refusal(self, is_away: Bool, number: Int, named: [Text]) -> Text? {
+  if number < 1 or not (0 <= number - @rounds.size <= 1) { return "not_next" }
+  if named.any(name => not @names.has(name)) { return "no_player" }
+  round = try @rounds.get(number - 1)
+  for name in named {
+    is_final = match round.first_where(table => table.has(name)) {
+      none => not is_away and all_have_begun(round)
+      some(table) if table.second == bye => is_away and all_have_begun(round)
+      some(table) => is_away and table.has_begun
+    }
+
+    if is_final { return "begun" }
+  }
+
+  staying = @names.count(name => not named.has(name) and round.any(table => table.has(name)))
+  if is_away and staying < 2 { "too_few" } else { none }
+}
+
+// Sends an AWAY or a BACK, and returns what came of it.
+fn Model.move(edit self, edit state: State, is_away: Bool, number: Int, named: [Text]) -> Text {
+  request = "{if is_away { "AWAY" } else { "BACK" }} {number} {named.join(" ")}"
+  reply = outcome_of(edit state, none, request)
+  if @refusal(is_away, number, named) is some(reason) {
+    expect reply == "ERR {reason}"
+    return reason
+  }
+
+  for name in named {
+    if is_away { @away.add(name) } else { @away.swap_remove(name) }
+  }
+
+  var tables = List<Text>(), change = 0
+  if number == @rounds.size {
+    was = copy @rounds[number - 1]
+    others = @absent_from(number - 1).filter(name => not named.has(name))
+    @check_pairing(latest_tables(state), was, if is_away { others + named } else { others })
+    change = games_of(@rounds[number - 1]).size - games_of(was).size
+    tables = @lines_of(number - 1)
+  }
+
+  standings = @standings()
+  players = Set.of(named).keys().flat_map(name => standings.filter(it => it.starts_with("{name} ")))
+  listed = players.map(line => "PLAYER {line}") + tables
+  expect reply == "OK {listed.size}\n{listed.join("\n")}\n"
+  expect outcome_of(edit state, none, request) == reply
+  if change < 0 { "closed" } else if change > 0 { "opened" } else { "accepted" }
+}
+
+fn Model.pair(edit self, edit state: State) -> Text {
+  reply = outcome_of(edit state, none, "PAIR {@rounds.size + 1}")
+  if @names.size - @away.size < 2 {
+    expect reply == "ERR too_few"
+    return "nobody to pair"
+  }
+
+  @rounds.push([])
+  @check_pairing(latest_tables(state), [], @away.keys())
+  listed = @lines_of(@rounds.size - 1)
+  expect reply == "OK {listed.size}\n{listed.join("\n")}\n"
+  "paired"
+}
+
+fn Model.finish_round(edit self, edit state: State, edit rng: random.Rng) {
+  for at, table in games_of(@rounds.last() else return) {
+    if table.result is none {
+      @rule(edit state, @rounds.size - 1, at, scores[rng.below(3)])
+    }
+  }
+}
+
+// Corrects a result of an earlier round, or enters one for the latest.
+fn Model.rule_at_random(edit self, edit state: State, edit rng: random.Rng) {
+  latest = @rounds.size - 1
+  round = rng.below(@rounds.size)
+  @rule(edit state, round, rng.below(games_of(@rounds[round]).size), scores[rng.below(3)])
+  @check_pairing(latest_tables(state), copy @rounds[latest], @absent_from(latest))
+}
+
+// Returns each kind of thing that happened.
+fn play_with_absences(size: Int, steps: Int, seed: Int) -> Set<Text> {
+  var rng = random.new(seed), state = State(), screen = Screen {}, seen = Set<Text>()
+  var model = Model { names: List.filled_by(size, i => "p{i}") }
+  for name in model.names { expect send(edit state, none, "ADD {name}") }
+
+  for _ in 0..steps {
+    match rng.below(24) {
+      0 => {
+        model.names.push("late{model.names.size}")
+        expect send(edit state, none, "ADD {model.names[model.names.size - 1]}")
+      }
+      1..=3 => {
+        model.finish_round(edit state, edit rng)
+        seen.add(model.pair(edit state))
+      }
+      4..=9 if not model.rounds.is_empty() => model.rule_at_random(edit state, edit rng)
+      else => {
+        is_away = rng.below(5) < 2
+        number = model.rounds.size + [-1, 0, 0, 0, 0, 0, 0, 1, 1, 2][rng.below(10)]
+        pool = if is_away or rng.below(3) == 0 { model.names } else { model.away.keys() }
+        named: List<Text> = List.filled_by(1 + rng.below(4), _ => {
+          if pool.is_empty() or rng.below(40) == 0 { "zed" } else { pool[rng.below(pool.size)] }
+        })
+
+        seen.add(model.move(edit state, is_away, number, named))
+      }
+    }
+
+    screen.catch_up(state)
+    expect screen.shown.values().sorted() == model.sheet().sorted()
+  }
+
+  seen
+}
+
+test "as players come and go, replies, pairings and repairs agree with the model" {
+  size = each(2..=9)
+  var seen = Set<Text>()
+  for seed in 0..15 { seen.add_all(play_with_absences(size, 80, seed)) }
+
+  expect seen.has_all(Set.of<Text>([
+    "not_next", "no_player", "begun", "closed", "opened", "paired",
+  ]))
+  expect size > 4 or (seen.has("too_few") and seen.has("nobody to pair"))
+}
+
+test "a large field agrees with the model as players come and go" {
+  set_time_limit(120s)
+  (size, steps) = each((14, 300), (31, 200), (64, 100), (240, 80))
+  seen = play_with_absences(size, steps, size)
+  expect seen.has("closed") and seen.has("opened")
 }
