@@ -597,6 +597,43 @@ test "players leave, come back and join late, and a screen follows it all" {
   })
 }
 
+test "when a start races an AWAY, exactly one of them is accepted" {
+  with_server(() => {
+    pair_four_players()
+    (started, left) = simulate(only: [], () => {
+      tasks.all(() => send("bola", "START 1 ada bola"), () => send("director", "AWAY 1 ada"))
+    })
+
+    tables = send("screen", "TABLES")
+    if started.starts_with("OK") {
+      expect left.starts_with("ERR begun")
+      expect tables == "OK 2\nTABLE 1 1 ada bola playing -\nTABLE 1 2 chidi dayo waiting -"
+    } else {
+      expect started.starts_with("ERR no_game") and left.starts_with("OK")
+      expect tables == "OK 3\nTABLE 1 2 chidi dayo waiting -\nBYE 1 bola\nABSENT 1 ada"
+    }
+  })
+}
+
+test "whatever fails, an AWAY is saved with its repair or not at all, and OK means saved" {
+  with_server(() => {
+    pair_four_players()
+    before = send("first reader", "WATCH").trim_prefix("OK\nSHEET ")
+    close("first reader")
+    reply = simulate(() => send("director", "AWAY 1 ada dayo"))
+
+    // A save that finishes late sends a second sheet.
+    sheet = send("reader", "WATCH").split_text("\nSHEET ").list()[1]
+    if sheet == before {
+      expect not reply.starts_with("OK")
+    } else {
+      expect not reply.starts_with("ERR unsaved")
+      expect sheet.count(" away\n") == 2
+      expect sheet.ends_with("away\nTABLE 1 1 bola chidi waiting -\nABSENT 1 ada\nABSENT 1 dayo")
+    }
+  })
+}
+
 // Plays a tournament in which each player's token is replaced `reissues` times before they sign in.
 // Returns all that was sent to anyone, apart from the replies that hand out a token.
 fn transcript(secret: Str, reissues: Int) -> List<Text> {
@@ -622,11 +659,14 @@ fn transcript(secret: Str, reissues: Int) -> List<Text> {
       "REMOVE femi",
       "TABLES",
       "PAIR 1",
+      "AWAY 1 dayo",
+      "BACK 1 dayo",
       "START 1 chidi ada",
       "SCORE 1 chidi 400 ada 300",
       "SCORE 1 efe 1 bola 2",
       "PAIR 2",
       "SCORE 1 efe 2 bola 1",
+      "AWAY 3 efe",
       "STANDINGS",
       "TABLES",
       "PING",

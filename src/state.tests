@@ -29,6 +29,15 @@ test "a round can't leave a player out, seat one twice or seat a stranger" {
   expect not may_save(state, Round([Game("ada", "bola"), Game("chidi", "femi")], "efe"))
 }
 
+test "a player can't be both seated and absent, or absent twice" {
+  state = five_players_in_round_one()
+  games = [Game("ada", "bola"), Game("chidi", "dayo")]
+  expect may_save(state, Round(games, none, ["efe"]))
+  expect not may_save(state, Round(games, "efe", ["efe"]))
+  expect not may_save(state, Round(games, "efe", ["ada"]))
+  expect not may_save(state, Round(games, none, ["efe", "efe"]))
+}
+
 test "once there's a round, nobody can be removed, or added without an absence from it" {
   before = five_players_in_round_one()
   expect is_allowed(before, state => state.replace_token("ada", TokenHash("new")))
@@ -140,6 +149,16 @@ test "nobody can agree a result alone, overrule the director or erase a result" 
 test "only those at a table, or the director, can begin its play" {
   expect who_may(five_players_in_round_one(), state => state.begin(ada, 1, "ada", "bola"))
     == [:director, ada, bola]
+}
+
+test "only the director makes a player absent or brings them back" {
+  var state = five_players_in_round_one()
+  expect who_may(state, draft => draft.set_away(2, ["ada"], true)) == [:director]
+  left = Round([Game("efe", "bola"), Game("chidi", "dayo")], none, ["ada"])
+  expect who_may(state, draft => draft.rounds.put(1, left)) == [:director]
+
+  state.add_player("femi", TokenHash("femi"))
+  expect who_may(state, draft => draft.set_away(1, ["femi"], false)) == [:director]
 }
 
 test "only the director changes a token or adds a round, which can't come with an entry" {
