@@ -1,5 +1,5 @@
 #!/usr/bin/env python3
-"""Plays the largest tournament on the built server, with screens following, and then kills it."""
+"""Plays the largest tournaments on the built server, with screens following, and kills it."""
 import os
 import random
 import socket
@@ -7,13 +7,15 @@ import subprocess
 import time
 
 PLAYERS, ROUNDS, SCREENS = 256, 100, 50
+NAMES = [f"player-{number:025}" for number in range(PLAYERS)]
+NAMES_PER_LINE = 15
 PORT = int(os.environ["PORT"])
 TOKEN = "a-token-for-this-test-only"
-KEY_WORDS = {"ROUND": 1, "PLAYER": 2, "BYE": 2, "TABLE": 3}
+KEY_WORDS = {"ROUND": 1, "PLAYER": 2, "BYE": 2, "TABLE": 3, "ABSENT": 3}
 
 
-def start_server():
-    command = [os.environ["PROGRAM"], "--listen", f"127.0.0.1:{PORT}"]
+def start_server(folder):
+    command = [os.environ["PROGRAM"], "--listen", f"127.0.0.1:{PORT}", "--data", folder]
     environment = {**os.environ, "DIRECTOR_TOKEN": TOKEN}
     server = subprocess.Popen(command, env=environment, stdout=subprocess.PIPE)
     assert server.stdout.readline().startswith(b"listening")
@@ -36,8 +38,8 @@ class Client:
         return self.read()
 
     def read_listing(self):
-        heading, count = self.read()
-        assert heading in ("OK", "SHEET", "UPDATE"), heading
+        self.heading, count = self.read()
+        assert self.heading in ("OK", "SHEET", "UPDATE"), self.heading
         return [self.read() for _ in range(int(count))]
 
 
@@ -49,7 +51,10 @@ class Screen(Client):
         self.update()
 
     def update(self):
-        for line in self.read_listing():
+        lines = self.read_listing()
+        if self.heading == "SHEET":
+            self.sheet.clear()
+        for line in lines:
             self.sheet[tuple(line[: KEY_WORDS[line[0]]])] = line
 
 
@@ -70,15 +75,14 @@ def timed(director, request):
 
 def play(director):
     """Leaves the last round waiting, and returns every round's tables."""
-    names = [f"player-{number:025}" for number in range(PLAYERS)]
-    for name in names:
+    for name in NAMES:
         assert director.ask(f"ADD {name}")[0] == "OK"
     assert director.ask("ADD extra")[:2] == ["ERR", "limit"]
 
     rounds, slowest = [], 0
     for number in range(1, ROUNDS + 1):
         tables, seconds = timed(director, f"PAIR {number}")
-        assert sorted(name for table in tables for name in table[3:5]) == names
+        assert sorted(name for table in tables for name in table[3:5]) == NAMES
         rounds.append(tables)
         slowest = max(slowest, seconds)
         if number < ROUNDS:
@@ -99,30 +103,71 @@ def correct(director, tables):
     print(f"tables changed and seconds, for each correction: {moved}")
 
 
-random.seed(1)
-server = start_server()
-try:
-    director = Client()
-    assert director.ask(f"LOGIN {TOKEN}") == ["OK", "director"]
-    rounds = play(director)
+def move(director, verb, names):
+    """Sends as many names on each line as fit, and returns the last round's lines."""
+    slowest = 0
+    for at in range(0, len(names), NAMES_PER_LINE):
+        named = names[at : at + NAMES_PER_LINE]
+        lines, seconds = timed(director, f"{verb} {ROUNDS} {' '.join(named)}")
+        slowest = max(slowest, seconds)
+    print(f"slowest {verb}: {slowest:.2f} s")
+    return lines[len(named) :]
 
+
+def most_games(director):
+    rounds = play(director)
     screens = [Screen() for _ in range(SCREENS)]
     correct(director, rounds[0][:8])
-    director.send("TABLES")
-    score(director, ROUNDS, director.read_listing())
+
+    leavers = random.sample(NAMES, NAMES_PER_LINE)
+    lines = move(director, "AWAY", leavers)
+    assert [line[2] for line in lines if line[0] == "ABSENT"] == sorted(leavers)
+    tables = move(director, "BACK", leavers)
+    assert [int(table[2]) for table in tables] == list(range(1, PLAYERS // 2 + 1))
+
+    score(director, ROUNDS, tables)
     assert director.ask(f"PAIR {ROUNDS + 1}")[:2] == ["ERR", "limit"]
+    return screens, ROUNDS * PLAYERS // 2
 
-    sheet = Screen().sheet
-    assert len(sheet) == 1 + PLAYERS + ROUNDS * PLAYERS // 2
-    for screen in screens:
-        while screen.sheet != sheet:
-            screen.update()
 
-    server.kill()
-    server.wait()
-    server = start_server()
-    assert Screen().sheet == sheet
-    server.terminate()
-    assert server.wait(10) == 0
-finally:
-    server.kill()
+def most_absences(director):
+    """Two players reach the last round before the rest arrive, which makes the longest sheet."""
+    for name in NAMES[:2]:
+        assert director.ask(f"ADD {name}")[0] == "OK"
+    for number in range(1, ROUNDS + 1):
+        tables, _ = timed(director, f"PAIR {number}")
+        if number < ROUNDS:
+            score(director, number, tables)
+    for name in NAMES[2:]:
+        assert director.ask(f"ADD {name}")[0] == "OK"
+    assert director.ask("ADD extra")[:2] == ["ERR", "limit"]
+
+    assert len(move(director, "BACK", NAMES)) == PLAYERS // 2
+    assert len(move(director, "AWAY", NAMES[3:])) == PLAYERS - 1
+    screens = [Screen() for _ in range(SCREENS)]
+    move(director, "AWAY", NAMES[:1])
+    return screens, ROUNDS * (PLAYERS - 1)
+
+
+random.seed(1)
+for tournament in [most_games, most_absences]:
+    server = start_server(tournament.__name__)
+    try:
+        director = Client()
+        assert director.ask(f"LOGIN {TOKEN}") == ["OK", "director"]
+        screens, round_lines = tournament(director)
+
+        sheet = Screen().sheet
+        assert len(sheet) == 1 + PLAYERS + round_lines
+        for screen in screens:
+            while screen.sheet != sheet:
+                screen.update()
+
+        server.kill()
+        server.wait()
+        server = start_server(tournament.__name__)
+        assert Screen().sheet == sheet
+        server.terminate()
+        assert server.wait(10) == 0
+    finally:
+        server.kill()
