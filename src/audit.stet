@@ -28,10 +28,36 @@ pub spec fn is_part_of(some_names: [Name], names: [Name]) -> Bool {
     and every name in some_names { names.has(name) }
 }
 
+pub proof fn absentees_are_players(round: Round, names: [Name]) {
+  claim if names.all_distinct(name => name) and is_complete(round, names) {
+    is_part_of(round.absent, names)
+  }
+
+  prove if is_complete(round, names) {
+    every name: Name { round.absent.count_of(name) <= Int(names.has(name)) }
+  }
+}
+
 pub spec fn has_same_players(before: Round, after: Round) -> Bool {
   after.absent == before.absent and every name: Name {
     seats(after.games, after.bye, name) == seats(before.games, before.bye, name)
   }
+}
+
+// The games that have begun are just the same, with their tables, entries and results.
+pub spec fn has_same_play(before: [Game], after: [Game]) -> Bool {
+  (every was in before { was.progress is :waiting or after.has(was) })
+    and every now in after { now.progress is :waiting or before.has(now) }
+}
+
+// Whether nothing has changed that a repair has to leave alone.
+pub spec fn is_repair_of(before: Round, after: Round, names: [Name]) -> Bool {
+  has_same_play(before.games, after.games)
+    and (after == before or any game in before.games { game.progress is :waiting })
+    and (every caller: Caller { is_within_rights(caller, before, after) })
+    and if names.all_distinct(name => name) and is_complete(before, names) {
+      is_complete(after, names)
+    }
 }
 
 // `names` has no repeats.

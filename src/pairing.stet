@@ -52,6 +52,17 @@ fn entrants_after(names: [Name], earlier: [Round]) -> List<Entrant> {
   by_name.values()
 }
 
+// Those who are to be paired. Their ranks still count everyone.
+fn entrants_among(names: [Name], earlier: [Round], is_free: fn(Name) -> Bool) -> List<Entrant> {
+  claim if names.all_distinct(name => name) {
+    result.all_distinct(it => it.name) and every name: Name {
+      result.any(it => it.name == name) == (names.has(name) and is_free(name))
+    }
+  }
+
+  entrants_after(names, earlier).filter(entrant => is_free(entrant.name))
+}
+
 // Whether it has just these players, in this order.
 spec fn lists(by_name: Map<Name, Entrant>, names: [Name]) -> Bool {
   by_name.size == names.size and every at, entry in by_name.entry_list() {
@@ -183,7 +194,11 @@ pub fn next_round(names: [Name], earlier: [Round], absent: [Name] = []) -> Round
   claim every caller: Caller { audit.is_within_rights(caller, none, result) }
   claim if audit.is_part_of(absent, names) { audit.is_complete(result, names) }
 
-  (games, bye) = best_games(entrants_after(names, earlier).filter(it => not absent.has(it.name)))
+  (games, bye) = best_games(entrants_among(names, earlier, name => not absent.has(name)))
+  prove if absent.all_distinct(name => name) {
+    every name: Name { absent.count_of(name) == Int(absent.has(name)) }
+  }
+
   Round(games, bye, absent)
 }
 
@@ -191,20 +206,40 @@ pub fn next_round(names: [Name], earlier: [Round], absent: [Name] = []) -> Round
 // tables become as good as they can be in byes, rematches and wins, and as few of them change as
 // that allows.
 pub fn repair(edit round: Round, names: [Name], earlier: [Round], absent: [Name] = []) {
-  claim every was in old round.games { not was.has_begun() or round.games.has(was) }
-  claim every now in round.games { not now.has_begun() or (old round.games).has(now) }
+  claim audit.has_same_play(old round.games, round.games)
   claim if (old round).is_settled() { round == old round } else { round.absent == absent }
   claim every caller: Caller { audit.is_within_rights(caller, old round, round) }
   claim if audit.is_complete(old round, names)
       and audit.is_part_of(absent, names)
-      and every name in absent { not (old round).has_begun_for(name) } {
+      and every name in absent {
+        (old round.absent).has(name) or not (old round).has_begun_for(name)
+      } {
     audit.is_complete(round, names)
   }
 
   if round.is_settled() { return }
-  entrants = entrants_after(names, earlier)
-    .filter(it => not absent.has(it.name) and not round.has_begun_for(it.name))
+  entrants =
+    entrants_among(names, earlier, name => not absent.has(name) and not round.has_begun_for(name))
   (games, bye) = best_games(entrants, entrants.map(it => partner_in(round, entrants, it.name)))
+  prove if absent.all_distinct(name => name) {
+    every name: Name { absent.count_of(name) == Int(absent.has(name)) }
+  }
+
+  spec begun = round.games.filter(game => game.has_begun())
+  prove every name: Name {
+    audit.seats(begun, none, name) <= audit.seats(round.games, none, name)
+  }
+
+  prove every name: Name {
+    (audit.seats(begun, none, name) > 0) == round.has_begun_for(name)
+  }
+
+  prove if audit.is_complete(round, names) {
+    every name in round.absent {
+      audit.seats(round.games, round.bye, name) == 0 and not round.has_begun_for(name)
+    }
+  }
+
   round.reseat(games, bye, absent)
 }
 

@@ -39,6 +39,7 @@ pub fn tokens_change_no_reply(
 
   proof state.tokens_change_no_names(one, other)
   prove identical(one.names(), other.names())
+  prove identical(one.away(), other.away())
   first = reply_to(edit one, caller, command)
   second = reply_to(edit other, caller, command)
 
@@ -46,15 +47,22 @@ pub fn tokens_change_no_reply(
   prove if command is :add(_) { one.is_same_but_for_tokens(other) }
   prove if command is :token(_) { one.is_same_but_for_tokens(other) }
   prove if command is :remove(_) { one.is_same_but_for_tokens(other) }
+  prove if command is :away(_, _) { one.is_same_but_for_tokens(other) }
+  prove if command is :back(_, _) { one.is_same_but_for_tokens(other) }
   prove if command is :pair(_) { one.is_same_but_for_tokens(other) }
   prove if command is :start(_, _, _) { one.is_same_but_for_tokens(other) }
   prove if command is :score(_, _) { one.is_same_but_for_tokens(other) }
-  prove (first is :replied(_)) == (second is :replied(_)) by { cases command }
-  prove if first is :refused(_) { first == second } by { cases command }
+  proof if one.is_same_but_for_tokens(other) { state.tokens_change_no_names(one, other) }
+  prove if command is :add(_) { (first is :replied(_)) == (second is :replied(_)) }
+  prove if command is :token(_) { (first is :replied(_)) == (second is :replied(_)) }
   prove if command is :remove(_) { first == second }
   prove if command is :pair(_) { first == second }
   prove if command is :start(_, _, _) { first == second }
   prove if command is :score(_, _) { first == second }
+  prove if command is :away(_, _) { first == second }
+  prove if command is :back(_, _) { first == second }
+  prove (first is :replied(_)) == (second is :replied(_)) by { cases command }
+  prove if first is :refused(_) { first == second } by { cases command }
   hands_out_token = caller is :director
     and command is :add(_) | :token(_)
     and first is :replied(_)

@@ -29,6 +29,12 @@ pub RoundV1 is store.Row
 
 // Seats the games in order, from table 1.
 pub fn Round.new(games: [Game], take bye: Name?, absent: [Name] = []) -> Round {
+  claim result.bye == bye and result.absent == absent and result.games.size == games.size
+  claim every at, game in result.games { game == games[at].at_table(at + 1) }
+  claim every name: Name {
+    audit.seats(result.games, bye, name) == audit.seats(games, bye, name)
+  }
+
   Round { games: List.filled_by(games.size, at => games[at].at_table(at + 1)), bye, absent }
 }
 
@@ -83,8 +89,7 @@ pub fn Round.reseat(edit self, games: [Game], take bye: Name?, absent: [Name]) {
   require games.all(game => not game.has_begun())
 
   // A table where play has begun stays exactly as it is.
-  claim every was in old @games { not was.has_begun() or @games.has(was) }
-  claim every now in @games { not now.has_begun() or (old @games).has(now) }
+  claim audit.has_same_play((old self).games, @games)
   claim @bye == bye and @absent == absent
   claim every name: Name {
     audit.seats(@games, none, name)
@@ -93,8 +98,16 @@ pub fn Round.reseat(edit self, games: [Game], take bye: Name?, absent: [Name]) {
   }
 
   var seated = @games.filter(game => game.has_begun()), extra = List<Game>()
+  spec begun = seated
   inherited = seating.inherited_tables(@games.filter(game => not game.has_begun()), games)
   for at, game in games {
+    invariant seated.all_distinct(it => it.table) and audit.has_same_play(@games, seated)
+    invariant every each in extra { not each.has_begun() }
+    invariant every name: Name {
+      audit.seats(seated, none, name) + audit.seats(extra, none, name)
+        == audit.seats(begun, none, name) + audit.seats(games[..at], none, name)
+    }
+
     match inherited[at] {
       some(was) if was.is_between(game.first, game.second) => seat(edit seated, was, was.table)
       some(was) => seat(edit seated, game, was.table)
@@ -102,7 +115,17 @@ pub fn Round.reseat(edit self, games: [Game], take bye: Name?, absent: [Name]) {
     }
   }
 
-  for game in extra { seat(edit seated, game, seating.lowest_free_table(seated)) }
+  for at, game in extra {
+    invariant seated.all_distinct(it => it.table) and audit.has_same_play(@games, seated)
+    invariant every name: Name {
+      audit.seats(seated, none, name) + audit.seats(extra, none, name)
+        == audit.seats(begun, none, name)
+          + audit.seats(games, none, name)
+          + audit.seats(extra[..at], none, name)
+    }
+
+    seat(edit seated, game, seating.lowest_free_table(seated))
+  }
 
   @games = seated.sorted_by(game => game.table)
   @bye = bye

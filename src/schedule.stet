@@ -1,6 +1,7 @@
 // The rounds, numbered from 1. This code is given the players' names and never their tokens, which
 // is why privacy.stet can prove that the tokens make no difference to it.
 import server/store
+import ./audit
 import ./pairing
 import ./refusal { Refusal }
 import ./round { Round }
@@ -23,14 +24,38 @@ pub fn pair(edit rounds: Rounds, names: [Name], away: [Name], number: Int) {
 }
 
 pub fn add_latecomer(edit rounds: Rounds, name: Name) {
-  for number in 1..=rounds.size() {
-    _ = rounds.update(number, round => round.add_latecomer(name))
+  claim has_missed(rounds, old rounds, name, rounds.size())
+
+  for done in 0..rounds.size() {
+    invariant has_missed(rounds, old rounds, name, done)
+
+    _ = rounds.update(done + 1, round => round.add_latecomer(name))
+  }
+}
+
+// Whether the only change is that this player is absent from the first `count` rounds.
+spec fn has_missed(now: Rounds, was: Rounds, name: Name, count: Int) -> Bool {
+  now.size() == was.size() and every number: Int {
+    if was.row(number) is some(earlier) and 1 <= number <= count {
+      now.row(number) is some(later)
+        and later.games == earlier.games
+        and later.bye == earlier.bye
+        and later.absent == earlier.absent + [name]
+    } else {
+      now.row(number) == was.row(number)
+    }
   }
 }
 
 // Takes these players out of the latest round or puts them in, and repairs it. Naming the next
 // round leaves the latest alone.
 pub fn set_absent(edit rounds: Rounds, names: [Name], number: Int, named: [Name], is_absent: Bool) {
+  claim rounds.size() == (old rounds).size() and rounds.differs_only_at(old rounds, number)
+  claim (rounds.row(number) is none) == ((old rounds).row(number) is none)
+  claim if (old rounds).row(number) is some(was) and rounds.row(number) is some(now) {
+    audit.is_repair_of(was, now, names)
+  }
+
   is_latest = number == rounds.size() and number > 0
   if not is_latest and number != rounds.size() + 1 { fail Refusal.not_next }
   if not named.all(name => names.has(name)) { fail Refusal.no_player }
@@ -42,6 +67,10 @@ pub fn set_absent(edit rounds: Rounds, names: [Name], number: Int, named: [Name]
   if round.is_settled() or movers.any(name => round.has_begun_for(name)) { fail Refusal.begun }
   absent = names.filter(name => if named.has(name) { is_absent } else { round.absent.has(name) })
   if names.size - absent.size < 2 { fail Refusal.too_few }
+  prove if is_absent {
+    every name in named { round.absent.has(name) or movers.has(name) }
+  }
+
   _ = repair(edit rounds, names, number, absent)
 }
 
@@ -60,12 +89,23 @@ pub fn enter(
   number: Int,
   report: Report,
 ) -> Repair? {
+  claim every each: Int {
+    if (old rounds).row(each) is some(was) {
+      rounds.row(each) is some(now)
+        and now.absent == was.absent
+        and if names.all_distinct(name => name) and audit.is_complete(was, names) {
+          audit.is_complete(now, names)
+        }
+    }
+  }
+
   var round = get(rounds, number)
   has_new_result = round.enter(caller, report)
   rounds.put(number, round)
   if has_new_result and number < rounds.size() {
-    absent = get(rounds, rounds.size()).absent
-    repair(edit rounds, names, rounds.size(), absent)
+    latest = get(rounds, rounds.size())
+    proof audit.absentees_are_players(latest, names)
+    repair(edit rounds, names, rounds.size(), latest.absent)
   } else {
     none
   }

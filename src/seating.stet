@@ -6,6 +6,7 @@ import ./values { Name }
 // to stay at it, and as many tables are kept as that allows.
 pub fn inherited_tables(waiting: [Game], games: [Game]) -> List<Game?> {
   claim result.size == games.size
+  claim every table in result { table is not some(was) or waiting.has(was) }
 
   var unseated = Map<Name, Size>()
   for at, game in games {
@@ -15,6 +16,9 @@ pub fn inherited_tables(waiting: [Game], games: [Game]) -> List<Game?> {
 
   var inherited: List<Game?> = List.filled(games.size, none), vacant = copy waiting
   loop {
+    invariant inherited.size == games.size and every was in vacant { waiting.has(was) }
+    invariant every table in inherited { table is not some(was) or waiting.has(was) }
+
     choices = vacant.map(it => [it.first, it.second].filter_map(name => unseated.get(name)))
 
     // A table with one player left goes first, since another could take that player's game.

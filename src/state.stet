@@ -13,6 +13,8 @@ data Player {
   is_away: Bool = false,  // Whether they're to miss the next round.
 }
 
+type Players = store.Table<Name, Player>
+
 pub type State {
   pub readonly revision: Int = 0,  // Counts the changes.
   players: store.Table<Name, Player> = store.Table(max_rows: max_players),
@@ -35,12 +37,15 @@ pub State is saved_state.Stored {
     names = after.names()
     has_same_field =
       after.players.all_changes(before.players, (_, was, now) => was?.seed == now?.seed)
-    everyone_is_seated = after.rounds.all_changes(
-      before.rounds,
-      (_, _, now) => now is some(round) and audit.seats_everyone_once(round, names),
-    )
-      and (has_same_field
-        or after.all_rounds().all(round => audit.seats_everyone_once(round, names)))
+    everyone_is_seated = if has_same_field {
+      after.rounds.all_changes(
+        before.rounds,
+        (_, _, now) => now is some(round) and audit.seats_everyone_once(round, names),
+      )
+    } else {
+      after.seats_everyone_in_every_round()
+    }
+
     tx.guard_rule("each player has exactly one opponent, the bye or an absence", everyone_is_seated)
 
     begun_tables_stay = after.rounds.all_changes(
@@ -81,6 +86,13 @@ pub State is saved_state.Stored {
       proved require if before.is_valid() { everyone_is_seated }
     }
   }
+}
+
+fn State.seats_everyone_in_every_round(self) -> Bool {
+  claim if @is_valid() { result }
+
+  names = @names()
+  @all_rounds().all(round => audit.seats_everyone_once(round, names))
 }
 
 // What's true of every tournament that the server can save.
@@ -131,6 +143,7 @@ pub fn State.names(self) -> List<Name> {
 
 // Those who are to miss the next round, in the order that they were added.
 pub fn State.away(self) -> List<Name> {
+  claim result == @names().filter(name => @is_away(name))
   claim result.all_distinct(name => name)
   claim every name: Name { result.has(name) == @is_away(name) }
 
@@ -171,6 +184,8 @@ pub proof fn tokens_change_no_names(one: State, other: State) {
 }
 
 pub fn State.add_player(edit self, name: Name, token_hash: TokenHash) {
+  claim if succeeds and (old self).is_valid() { @is_valid() }
+
   if @players.has(name) { fail Refusal.taken }
   if @players.size() >= max_players { fail Refusal.limit }
   last_seed = @seeds().map(((_, seed)) => seed).max() else 0
@@ -186,9 +201,30 @@ pub fn State.remove_player(edit self, name: Name) {
 
 // Has these players miss, or take part in, round `number` and every later one.
 pub fn State.set_away(edit self, number: Int, named: [Name], is_away: Bool) {
+  claim if succeeds and (old self).is_valid() { @is_valid() }
+
   schedule.set_absent(edit @rounds, @names(), number, named, is_away)
-  for name in named {
-    _ = @players.update(name, player => { player.is_away = is_away })
+  mark_away(edit @players, named, is_away)
+}
+
+fn mark_away(edit players: Players, named: [Name], is_away: Bool) {
+  claim is_marked(players, old players, named, is_away)
+
+  for done, name in named {
+    invariant is_marked(players, old players, named[..done], is_away)
+
+    _ = players.update(name, player => { player.is_away = is_away })
+  }
+}
+
+spec fn is_marked(now: Players, was: Players, named: [Name], is_away: Bool) -> Bool {
+  every name: Name {
+    now.row(name)
+      == if was.row(name) is some(player) and named.has(name) {
+        some(Player { ..player, is_away })
+      } else {
+        was.row(name)
+      }
   }
 }
 
@@ -237,6 +273,7 @@ pub spec fn State.is_due(self, number: Int) -> Bool {
 }
 
 pub fn State.pair(edit self, number: Int) {
+  claim if succeeds and (old self).is_valid() { @is_valid() }
   claim if (old self).is_due(number) { succeeds and @rounds.row(number) is not none }
 
   schedule.pair(edit @rounds, @names(), @away(), number)
@@ -266,6 +303,7 @@ pub spec fn State.has_recorded(self, caller: Caller, number: Int, report: Report
 
 pub fn State.enter(edit self, caller: Caller, number: Int, report: Report) -> schedule.Repair? {
   claim if succeeds { @has_recorded(caller, number, report) }
+  claim if succeeds and (old self).is_valid() { @is_valid() }
   claim if (old self).may_score(caller, number, report) { succeeds }
 
   schedule.enter(edit @rounds, @names(), caller, number, report)
