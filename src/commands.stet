@@ -25,6 +25,34 @@ pub fn run(edit state: State, caller: Caller, command: Command) -> Text {
     state.has_begun(number, report.one, report.other)
   }
 
+  // AWAY and BACK move just the named players, and leave the games that have begun alone.
+  claim if succeeds and command is :away(number, names) {
+    state.has_moved(old state, number, names, true) and state.has_same_play(old state)
+  }
+
+  claim if succeeds and command is :back(number, names) {
+    state.has_moved(old state, number, names, false) and state.has_same_play(old state)
+  }
+
+  // A latecomer misses the rounds so far, in which nothing else changes.
+  claim if succeeds and command is :add(name) { state.has_joined_late(old state, name) }
+
+  // A new round is missed by just those who are away.
+  claim if succeeds and command is :pair(number) {
+    every name: Name { state.misses(number, name) == (old state).is_away(name) }
+  }
+
+  // No other command, such as a correction, changes who misses a round or who is away.
+  claim if succeeds and command is not :add(_) | :away(_, _) | :back(_, _) {
+    state.has_same_absences(old state)
+  }
+
+  claim if succeeds and command is not :away(_, _) | :back(_, _) {
+    every name: Name {
+      state.is_away(name) == ((old state).is_away(name) and command != :remove(name))
+    }
+  }
+
   // A fair request to score or to pair is never refused.
   claim if command is :score(number, report) and (old state).may_score(caller, number, report) {
     succeeds

@@ -34,7 +34,7 @@ pub fn add_latecomer(edit rounds: Rounds, name: Name) {
 }
 
 // Whether the only change is that this player is absent from the first `count` rounds.
-spec fn has_missed(now: Rounds, was: Rounds, name: Name, count: Int) -> Bool {
+pub spec fn has_missed(now: Rounds, was: Rounds, name: Name, count: Int) -> Bool {
   now.size() == was.size() and every number: Int {
     if was.row(number) is some(earlier) and 1 <= number <= count {
       now.row(number) is some(later)
@@ -54,6 +54,15 @@ pub fn set_absent(edit rounds: Rounds, names: [Name], number: Int, named: [Name]
   claim (rounds.row(number) is none) == ((old rounds).row(number) is none)
   claim if (old rounds).row(number) is some(was) and rounds.row(number) is some(now) {
     audit.is_repair_of(was, now, names)
+      and if succeeds and number <= rounds.size() and audit.is_complete(was, names) {
+        every name: Name {
+          now.absent.has(name) == if named.has(name) { is_absent } else { was.absent.has(name) }
+        }
+      }
+  }
+
+  claim if succeeds {
+    every name in named { names.has(name) }
   }
 
   is_latest = number == rounds.size() and number > 0

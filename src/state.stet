@@ -202,6 +202,9 @@ pub fn State.remove_player(edit self, name: Name) {
 // Has these players miss, or take part in, round `number` and every later one.
 pub fn State.set_away(edit self, number: Int, named: [Name], is_away: Bool) {
   claim if succeeds and (old self).is_valid() { @is_valid() }
+  claim if succeeds {
+    @has_moved(old self, number, named, is_away) and @has_same_play(old self)
+  }
 
   schedule.set_absent(edit @rounds, @names(), number, named, is_away)
   mark_away(edit @players, named, is_away)
@@ -277,6 +280,48 @@ pub fn State.pair(edit self, number: Int) {
   claim if (old self).is_due(number) { succeeds and @rounds.row(number) is not none }
 
   schedule.pair(edit @rounds, @names(), @away(), number)
+}
+
+// ## What the claims about coming and going mean
+
+pub spec fn State.misses(self, number: Int, name: Name) -> Bool {
+  @rounds.row(number) is some(round) and round.absent.has(name)
+}
+
+pub spec fn State.has_same_absences(self, before: State) -> Bool {
+  every number: Int {
+    if before.rounds.row(number) is some(was) { @rounds.row(number)?.absent == was.absent }
+  }
+}
+
+pub spec fn State.has_same_play(self, before: State) -> Bool {
+  every number: Int {
+    if before.rounds.row(number) is some(was) {
+      @rounds.row(number) is some(now) and audit.has_same_play(was.games, now.games)
+    }
+  }
+}
+
+// The named players are away or back, both in round `number` if it's paired and for the next. No
+// other player is, and no other round has changed.
+pub spec fn State.has_moved(
+  self,
+  before: State,
+  number: Int,
+  named: [Name],
+  is_away: Bool,
+) -> Bool {
+  @rounds.differs_only_at(before.rounds, number) and every name: Name {
+    is_named = named.has(name)
+    @is_away(name) == (if is_named { is_away } else { before.is_away(name) })
+      and if before.is_valid() and @rounds.row(number) is not none {
+        @misses(number, name) == if is_named { is_away } else { before.misses(number, name) }
+      }
+  }
+}
+
+pub spec fn State.has_joined_late(self, before: State, name: Name) -> Bool {
+  schedule.has_missed(@rounds, before.rounds, name, before.rounds.size())
 }
 
 // ## Games
