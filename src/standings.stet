@@ -55,6 +55,12 @@ fn add_round(edit by_name: Map<Name, Standing>, round: Round) {
     add_result(edit by_name, game)
   }
 
+  add_bye_and_absences(edit by_name, round)
+}
+
+fn add_bye_and_absences(edit by_name: Map<Name, Standing>, round: Round) {
+  claim has_gained(by_name, old by_name, name => unplayed_margins(name, round))
+
   if not round.is_settled() { return }
   if round.bye is some(name) { by_name[name].add_game(bye_margin) }
   add_absences(edit by_name, round.absent)
@@ -102,13 +108,7 @@ pub spec fn margins(name: Name, rounds: [Round]) -> [Int] {
 }
 
 spec fn round_margins(name: Name, round: Round) -> [Int] {
-  games = game_margins(name, round.games)
-  has_begun = every game in round.games { game.progress is not :waiting }
-  if has_begun {
-    games + bye_margins(name, round) + absence_margins(name, round.absent)
-  } else {
-    games
-  }
+  game_margins(name, round.games) + unplayed_margins(name, round)
 }
 
 spec fn game_margins(name: Name, games: [Game]) -> [Int] {
@@ -120,6 +120,15 @@ spec fn margin_in(name: Name, game: Game) -> [Int] {
     :agreed(score) | :ruled(score) if game.first == name => [score.first - score.second]
     :agreed(score) | :ruled(score) if game.second == name => [score.second - score.first]
     else => []
+  }
+}
+
+spec fn unplayed_margins(name: Name, round: Round) -> [Int] {
+  has_begun = every game in round.games { game.progress is not :waiting }
+  if has_begun {
+    bye_margins(name, round) + absence_margins(name, round.absent)
+  } else {
+    []
   }
 }
 
