@@ -32,10 +32,6 @@ pub proof fn absentees_are_players(round: Round, names: [Name]) {
   claim if names.all_distinct(name => name) and is_complete(round, names) {
     is_part_of(round.absent, names)
   }
-
-  prove if is_complete(round, names) {
-    every name: Name { round.absent.count_of(name) <= Int(names.has(name)) }
-  }
 }
 
 pub spec fn has_same_players(before: Round, after: Round) -> Bool {

@@ -36,8 +36,6 @@ fn entrants_after(names: [Name], earlier: [Round]) -> List<Entrant> {
   }
 
   for round in earlier {
-    invariant if ranking.all_distinct(it => it.name) { lists(by_name, ranking.map(it => it.name)) }
-
     if round.bye is some(name) { by_name[name].byes += 1 }
     for game in round.games {
       by_name[game.first].add_game(game.second, :first)
@@ -195,9 +193,6 @@ pub fn next_round(names: [Name], earlier: [Round], absent: [Name] = []) -> Round
   claim if audit.is_part_of(absent, names) { audit.is_complete(result, names) }
 
   (games, bye) = best_games(entrants_among(names, earlier, name => not absent.has(name)))
-  prove if absent.all_distinct(name => name) {
-    every name: Name { absent.count_of(name) == Int(absent.has(name)) }
-  }
 
   Round(games, bye, absent)
 }

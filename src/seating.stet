@@ -17,7 +17,6 @@ pub fn inherited_tables(waiting: [Game], games: [Game]) -> List<Game?> {
   var inherited: List<Game?> = List.filled(games.size, none), vacant = copy waiting
   loop {
     invariant inherited.size == games.size and every was in vacant { waiting.has(was) }
-    invariant every table in inherited { table is not some(was) or waiting.has(was) }
 
     choices = vacant.map(it => [it.first, it.second].filter_map(name => unseated.get(name)))
 
