@@ -200,7 +200,7 @@ pub fn next_round(names: [Name], earlier: [Round], absent: [Name] = []) -> Round
 // Brings `round` into line with the results in `earlier`, and with who is now absent. Its waiting
 // tables become as good as they can be in byes, rematches and wins, and as few of them change as
 // that allows.
-pub fn repair(edit round: Round, names: [Name], earlier: [Round], absent: [Name] = []) {
+pub fn repair(edit round: Round, names: [Name], earlier: [Round], absent: [Name]) {
   claim audit.has_same_play(old round.games, round.games)
   claim if (old round).is_settled() { round == old round } else { round.absent == absent }
   claim every caller: Caller { audit.is_within_rights(caller, old round, round) }

@@ -131,14 +131,14 @@ test "a correction that only changes a margin moves nobody" {
   var (first, second) = eight_players_in_round_two()
   rule(edit first, 3, -900)
   before = copy second
-  repair(edit second, field(8), [first])
+  repair(edit second, field(8), [first], [])
   expect second == before and second != next_round(field(8), [first])
 }
 
 test "a reversed result changes two tables, and one player stays at each" {
   var (first, second) = eight_players_in_round_two()
   rule(edit first, 0, -40)
-  repair(edit second, field(8), [first])
+  repair(edit second, field(8), [first], [])
   expect seating(second) == "p4-p0 p7-p2 p3-p6 p1-p5"
 }
 
@@ -147,7 +147,7 @@ test "a table where play has begun is left alone, however wrong it has become" {
   second.begin(:director, "p5", "p0")
   before = copy second
   rule(edit first, 0, -40)
-  repair(edit second, field(8), [first])
+  repair(edit second, field(8), [first], [])
   expect second == before
 }
 
@@ -159,8 +159,8 @@ test "the bye moves to the player who is now last, until every table has begun" 
   begun.begin(:director, "p0", "p2")
 
   rule(edit rounds[0], 0, -10)
-  repair(edit second, field(3), rounds)
-  repair(edit begun, field(3), rounds)
+  repair(edit second, field(3), rounds, [])
+  repair(edit begun, field(3), rounds, [])
   expect seating(second) == "p1-p2 (p0)" and seating(begun) == "p2-p0 (p1)"
 }
 
@@ -175,6 +175,6 @@ test "a repair moves the bye if that saves changing a table" {
   expect seating(fourth) == "p6-p0 p1-p4 p5-p2 (p3)"
 
   rule(edit rounds[0], 2, 60)
-  repair(edit fourth, field(7), rounds)
+  repair(edit fourth, field(7), rounds, [])
   expect seating(fourth) == "p6-p3 p4-p0 p5-p2 (p1)"
 }
