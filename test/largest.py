@@ -144,7 +144,7 @@ def most_absences(director):
 
     assert len(move(director, "BACK", NAMES)) == PLAYERS // 2
     assert len(move(director, "AWAY", NAMES[3:])) == PLAYERS - 1
-    screens = [Screen() for _ in range(SCREENS)]
+    screens = [Screen() for _ in range(5)]  # Reading each sheet is slow in Python.
     move(director, "AWAY", NAMES[:1])
     return screens, ROUNDS * (PLAYERS - 1)
 
