@@ -68,6 +68,19 @@ pub fn Game.begin(edit self, caller: Caller) {
   if @progress is :waiting { @progress = :playing }
 }
 
+// Takes back a start.
+pub fn Game.unstart(edit self) {
+  claim succeeds
+    == (old @result() is none and old @first_entry is none and old @second_entry is none)
+  claim self == if succeeds { Game { ..old self, progress: :waiting } } else { old self }
+
+  if @result() is not none or @first_entry is not none or @second_entry is not none {
+    fail Refusal.scored
+  }
+
+  @progress = :waiting
+}
+
 // Enters a score, for the first time or as a correction. An earlier result goes on counting until
 // the new one is confirmed.
 pub fn Game.enter(edit self, caller: Caller, score: Score) {

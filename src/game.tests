@@ -43,3 +43,15 @@ test "a player from another table can't begin a game or score it" {
   expect game.enter(:player("chidi"), win) fails :not_yours
   expect not game.has_begun()
 }
+
+test "a start can be taken back, but not once anyone has entered a score" {
+  var game = Game("ada", "bola")
+  game.begin(:player("ada"))
+  game.unstart()
+  expect game == Game("ada", "bola")
+
+  game.enter(each<Caller>(:director, :player("ada"), :player("bola")), win)
+  scored = copy game
+  expect game.unstart() fails :scored
+  expect game == scored
+}

@@ -11,6 +11,8 @@ pub type Round {
   pub readonly games: List<Game>,
   pub readonly bye: Name?,
   pub readonly absent: List<Name> = [],  // In the order that they were added to the tournament.
+  // Those whose bye or absence counted before a start was taken back, and so still does.
+  pub readonly still_counted: List<Name> = [],
 }
   // No two games share a table.
   // allow(slow-guard): a round has at most 128 games.
@@ -40,8 +42,17 @@ pub fn Round.new(games: [Game], take bye: Name?, absent: [Name] = []) -> Round {
 
 pub fn Round.has_every_result(self) -> Bool { @games.all(game => game.result() is not none) }
 
-// The bye and the absences can change for as long as any table is waiting.
+// Once no table is waiting, the bye and the absences count, and from then on they're final.
 pub fn Round.is_settled(self) -> Bool { @games.all(game => game.has_begun()) }
+
+pub fn Round.counted_bye(self) -> Name? {
+  name = try @bye
+  if @is_settled() or @still_counted.has(name) { name } else { none }
+}
+
+pub fn Round.counted_absences(self) -> List<Name> {
+  if @is_settled() { @absent } else { @absent.filter(name => @still_counted.has(name)) }
+}
 
 pub fn Round.has_begun_for(self, name: Name) -> Bool {
   @games.any(game => game.has_begun() and game.has(name))
@@ -60,6 +71,19 @@ pub fn Round.begin(edit self, caller: Caller, one: Name, other: Name) {
 
   table = @find_game(one, other)
   @games[table].begin(caller)
+}
+
+// Returns whether the table had begun.
+pub fn Round.unstart(edit self, one: Name, other: Name) -> Bool {
+  claim audit.has_same_players(old self, self)
+
+  table = @find_game(one, other)
+  if not @games[table].has_begun() { return false }
+  var counted = @counted_absences()
+  if @counted_bye() is some(name) { counted.push(name) }
+  @games[table].unstart()
+  @still_counted = counted
+  true
 }
 
 // Returns whether the result that counts has changed.

@@ -61,9 +61,8 @@ fn add_round(edit by_name: Map<Name, Standing>, round: Round) {
 fn add_bye_and_absences(edit by_name: Map<Name, Standing>, round: Round) {
   claim has_gained(by_name, old by_name, name => unplayed_margins(name, round))
 
-  if not round.is_settled() { return }
-  if round.bye is some(name) { by_name[name].add_game(bye_margin) }
-  add_absences(edit by_name, round.absent)
+  if round.counted_bye() is some(name) { by_name[name].add_game(bye_margin) }
+  add_absences(edit by_name, round.counted_absences())
 }
 
 // An absence is a bye that's lost.
@@ -102,7 +101,7 @@ pub fn place_of(standing: Standing, standings: [Standing]) -> Int {
 // ## What the claims mean
 
 // A player's margin in each result that counts. Once every table of a round has begun, its bye adds
-// 50 and an absence adds -50.
+// 50 and an absence adds -50, even if a start is then taken back.
 pub spec fn margins(name: Name, rounds: [Round]) -> [Int] {
   rounds.flat_map(round => round_margins(name, round))
 }
@@ -125,7 +124,7 @@ spec fn margin_in(name: Name, game: Game) -> [Int] {
 
 spec fn unplayed_margins(name: Name, round: Round) -> [Int] {
   has_begun = every game in round.games { game.progress is not :waiting }
-  if has_begun {
+  if has_begun or round.still_counted.has(name) {
     bye_margins(name, round) + absence_margins(name, round.absent)
   } else {
     []

@@ -39,3 +39,25 @@ test "players who are level share a place" {
     "1 bola 1-0-0 50", "1 efe 1-0-0 50", "3 chidi 1-0-0 10", "4 dayo 0-0-1 -10", "5 ada 0-0-1 -50",
   ]
 }
+
+test "a bye or an absence that counts goes on counting when starts are taken back" {
+  var round = Round([Game("ada", "bola")], "chidi", ["dayo"])
+  round.begin(:director, "ada", "bola")
+  counted = summary([round])
+  expect counted[0] == "1 chidi 1-0-0 50" and counted[4] == "5 dayo 0-0-1 -50"
+  expect round.unstart("bola", "ada") and summary([round]) == counted
+
+  // A later absence waits for the table to begin again.
+  round.add_latecomer("efe")
+  expect not round.unstart("ada", "bola") and summary([round]) == counted
+  round.begin(:director, "ada", "bola")
+  expect summary([round])[4] == "4 efe 0-0-1 -50"
+}
+
+test "taking back a start doesn't make a bye count that didn't" {
+  var round = Round([Game("ada", "bola"), Game("chidi", "dayo")], "efe")
+  round.begin(:director, "ada", "bola")
+  expect round.unstart("ada", "bola")
+  round.begin(:director, "chidi", "dayo")
+  expect summary([round]) == names.map(name => "1 {name} 0-0-0 0")
+}
