@@ -84,15 +84,32 @@ pub fn keeps_begun_tables(before: Round, after: Round) -> Bool {
   })
 }
 
-// Once every table has begun, the bye counts as a win.
-pub fn keeps_counted_bye(before: Round, after: Round) -> Bool {
-  after.bye == before.bye or before.games.any(game => game.progress is :waiting)
+// A player's bye or absence counts once every table has begun, even if a start is then taken back.
+fn counts_for(round: Round, name: Name) -> Bool {
+  round.games.all(game => game.progress is not :waiting) or round.still_counted.has(name)
 }
 
-// From then on, an absence counts as a loss.
+pub fn keeps_counted_bye(before: Round, after: Round) -> Bool {
+  match before.bye {
+    some(name) => not counts_for(before, name) or (after.bye == name and counts_for(after, name))
+    none => after.bye is none or before.games.any(game => game.progress is :waiting)
+  }
+}
+
 pub fn keeps_counted_absences(before: Round, after: Round) -> Bool {
-  before.games.any(game => game.progress is :waiting)
-    or before.absent.all(name => after.absent.has(name))
+  before.absent.all(name => {
+    not counts_for(before, name) or (after.absent.has(name) and counts_for(after, name))
+  })
+}
+
+// What's recorded as still counting did count. `before` is none for a round that's just been
+// paired.
+pub fn counts_nothing_early(before: Round?, after: Round) -> Bool {
+  after.still_counted.all(name => {
+    before is some(was)
+      and (was.still_counted.has(name)
+        or (counts_for(was, name) and (was.bye == name or was.absent.has(name))))
+  })
 }
 
 // ## Who may do what

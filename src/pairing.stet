@@ -4,6 +4,7 @@ import ./cost { Cost }
 import ./game { Game }
 import ./matching
 import ./pairs { is_pairing }
+import ./refusal { Refusal }
 import ./round { Round }
 import ./standings
 import ./values { Caller, Name }
@@ -199,7 +200,7 @@ pub fn next_round(names: [Name], earlier: [Round], absent: [Name] = []) -> Round
 
 // Brings `round` into line with the results in `earlier`, and with who is now absent. Its waiting
 // tables become as good as they can be in byes, rematches and wins, and as few of them change as
-// that allows.
+// that allows. It's refused if someone would need the bye, and that already counts for another.
 pub fn repair(edit round: Round, names: [Name], earlier: [Round], absent: [Name]) {
   claim audit.has_same_play(old round.games, round.games)
   claim if (old round).is_settled() { round == old round } else { round.absent == absent }
@@ -213,9 +214,14 @@ pub fn repair(edit round: Round, names: [Name], earlier: [Round], absent: [Name]
   }
 
   if round.is_settled() { return }
-  entrants =
-    entrants_among(names, earlier, name => not absent.has(name) and not round.has_begun_for(name))
+  counted_bye = round.counted_bye()
+  entrants = entrants_among(
+    names,
+    earlier,
+    name => not absent.has(name) and not round.has_begun_for(name) and counted_bye != name,
+  )
   (games, bye) = best_games(entrants, entrants.map(it => partner_in(round, entrants, it.name)))
+  if bye is not none and counted_bye is not none { fail Refusal.begun }
   prove if absent.all_distinct(name => name) {
     every name: Name { absent.count_of(name) == Int(absent.has(name)) }
   }
@@ -235,7 +241,7 @@ pub fn repair(edit round: Round, names: [Name], earlier: [Round], absent: [Name]
     }
   }
 
-  round.reseat(games, bye, absent)
+  round.reseat(games, counted_bye else bye, absent)
 }
 
 // The position in `entrants` of a player's opponent, or the one after the last for the bye.

@@ -178,3 +178,16 @@ test "a repair moves the bye if that saves changing a table" {
   repair(edit fourth, field(7), rounds, [])
   expect seating(fourth) == "p6-p3 p4-p0 p5-p2 (p1)"
 }
+
+test "a bye that counts stays when a start is taken back, and nobody else can have one" {
+  var rounds = List<Round>()
+  play(field(3), edit rounds, [10])
+  var second = next_round(field(3), rounds)
+  second.begin(:director, "p0", "p2")
+  expect second.unstart("p0", "p2")
+
+  rule(edit rounds[0], 0, -10)
+  repair(edit second, field(3), rounds, [])
+  expect seating(second) == "p2-p0 (p1)"
+  expect repair(edit second, field(3), rounds, ["p0"]) fails :begun
+}

@@ -14,7 +14,7 @@ pub table Refusal | explanation: Str {
   not_next        | "that isn't the next round"
   unfinished      | "the last round has games with no confirmed result"
   too_few         | "a round needs at least two players"
-  begun           | "that player's game has begun, or their bye or absence already counts"
+  begun           | "that would change a game that has begun, or a bye or absence that counts"
   scored          | "that game has a result, or a player has entered a score"
   closed          | "nobody can be removed once round 1 is paired"
   no_game         | "those players aren't paired in that round"

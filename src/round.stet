@@ -58,6 +58,11 @@ pub fn Round.has_begun_for(self, name: Name) -> Bool {
   @games.any(game => game.has_begun() and game.has(name))
 }
 
+// Whether this player's game has begun, or their bye or absence counts.
+pub fn Round.is_final_for(self, name: Name) -> Bool {
+  @is_settled() or @has_begun_for(name) or @still_counted.has(name)
+}
+
 // A game is named by its players and not by its table. So a request that was sent just before a
 // repair is refused, and never lands on the table's new game.
 pub fn Round.find_game(self, one: Name, other: Name) -> Size {

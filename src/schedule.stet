@@ -73,7 +73,7 @@ pub fn set_absent(edit rounds: Rounds, names: [Name], number: Int, named: [Name]
   round = get(rounds, number)
   movers = named.filter(name => round.absent.has(name) != is_absent)
   if movers.is_empty() { return }
-  if round.is_settled() or movers.any(name => round.has_begun_for(name)) { fail Refusal.begun }
+  if movers.any(name => round.is_final_for(name)) { fail Refusal.begun }
   absent = names.filter(name => if named.has(name) { is_absent } else { round.absent.has(name) })
   if names.size - absent.size < 2 { fail Refusal.too_few }
   prove if is_absent {

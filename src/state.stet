@@ -72,6 +72,13 @@ pub State is saved_state.Stored {
     kept_absences = tx.keeps_rule("an absence that counts is final", counted_absences_stay)
     proved require kept_absences
 
+    nothing_counts_early = after.rounds.all_changes(
+      before.rounds,
+      (_, was, now) => now is some(round) and audit.counts_nothing_early(was, round),
+    )
+    kept_waiting = tx.keeps_rule("no bye or absence counts early", nothing_counts_early)
+    proved require kept_waiting
+
     players_stay = before.rounds.size() == 0
       or after.players.all_changes(
         before.players,

@@ -86,6 +86,37 @@ test "an absence is final once every table has begun" {
   expect not audit.keeps_counted_absences(state.round(1), Round(games, none))
 }
 
+test "a bye or an absence that counts can't stop counting, and can't be made to count early" {
+  var state = five_players_in_round_one()
+  state.add_player("femi", TokenHash("femi"))
+  state.begin(:director, 1, "ada", "bola")
+  unsettled = state.round(1)
+  state.begin(:director, 1, "chidi", "dayo")
+  settled = state.round(1)
+  var reopened = copy settled
+  expect reopened.unstart("chidi", "dayo")
+
+  expect audit.keeps_counted_bye(settled, reopened)
+    and audit.keeps_counted_absences(settled, reopened)
+  for before in [settled, reopened] {
+    expect audit.counts_nothing_early(before, reopened)
+    expect not audit.keeps_counted_bye(before, unsettled)
+    expect not audit.keeps_counted_absences(before, unsettled)
+  }
+
+  state.rounds.put(1, unsettled)
+  expect not may_save(state, reopened) and not audit.counts_nothing_early(none, reopened)
+}
+
+test "a player whose bye or absence still counts can't leave or come back" {
+  var state = five_players_in_round_one()
+  state.add_player("femi", TokenHash("femi"))
+  for (one, other) in [("ada", "bola"), ("chidi", "dayo")] { state.begin(:director, 1, one, other) }
+  _ = state.rounds.update(1, round => { _ = round.unstart("ada", "bola") })
+  expect state.set_away(1, ["efe"], true) fails :begun
+  expect state.set_away(1, ["femi"], false) fails :begun
+}
+
 fn begun(first: Name, second: Name) -> Game {
   var game = Game(first, second)
   game.begin(:director)
