@@ -72,16 +72,22 @@ pub fn seats_everyone_once(round: Round, names: [Name]) -> Bool {
   seated.sorted() == names.sorted()
 }
 
-// Each keeps its number, its players and who goes first, and never goes back to waiting.
-pub fn keeps_begun_tables(before: Round, after: Round) -> Bool {
+// Each keeps its number, its players and who goes first, and never goes back to waiting. The
+// exception is the game whose players are `unstarted`, so long as it has no result and no entry.
+pub fn keeps_begun_tables(before: Round, after: Round, unstarted: (Name, Name)?) -> Bool {
   before.games.all(was => {
-    was.progress is :waiting or after.games.any(now => {
+    is_named = unstarted == (was.first, was.second) or unstarted == (was.second, was.first)
+    was.progress is :waiting or (is_named and is_unscored(was)) or after.games.any(now => {
       now.table == was.table
         and now.progress is not :waiting
         and now.first == was.first
         and now.second == was.second
     })
   })
+}
+
+fn is_unscored(game: Game) -> Bool {
+  game.progress is :waiting | :playing and game.first_entry is none and game.second_entry is none
 }
 
 // A player's bye or absence counts once every table has begun, even if a start is then taken back.
@@ -124,12 +130,13 @@ pub fn is_within_rights(caller: Caller, before: Round?, after: Round) -> Bool {
   })
 }
 
-// Play is begun by someone at the table or the director. A result is set or changed only by the
-// director, or by both entries where the director hasn't ruled, and is never erased.
+// Play is begun by someone at the table or the director, and only the director takes that back. A
+// result is set or changed only by the director, or by both entries where the director hasn't
+// ruled, and is never erased.
 fn may_progress(caller: Caller, was: Progress, now: Game) -> Bool {
   is_at_table = caller == :player(now.first) or caller == :player(now.second)
   now.progress == was or match now.progress {
-    :waiting => false
+    :waiting => was is :playing and caller is :director
     :playing => was is :waiting and (is_at_table or caller is :director)
     :agreed(score) => was is not :ruled(_)
       and is_at_table

@@ -86,6 +86,10 @@ pub fn run(edit state: State, caller: Caller, command: Command) -> Text {
       state.begin(caller, number, one, other)
       list_game(number, state.round(number), one, other, none)
     }
+    :unstart(number, one, other) => {
+      state.unstart(number, one, other)
+      sheet.list_tables(state, number)
+    }
     :score(number, report) => {
       repair = state.enter(caller, number, report)
       list_game(number, state.round(number), report.one, report.other, repair)
@@ -96,6 +100,7 @@ pub fn run(edit state: State, caller: Caller, command: Command) -> Text {
 fn is_for_director(command: Command) -> Bool {
   match command {
     :add(_) | :token(_) | :remove(_) | :away(_, _) | :back(_, _) | :pair(_) => true
+    :unstart(_, _, _) => true
     :start(_, _, _) | :score(_, _) => false
   }
 }

@@ -68,7 +68,10 @@ test "a name is taken once, whatever its case, even after a power failure" {
 test "only the director manages the players and pairs" {
   with_server(() => {
     add_player("ada")
-    for request in ["ADD bola", "TOKEN ada", "REMOVE ada", "AWAY 1 ada", "BACK 1 ada", "PAIR 1"] {
+    for request in [
+      "ADD bola", "TOKEN ada", "REMOVE ada", "AWAY 1 ada", "BACK 1 ada", "PAIR 1",
+      "UNSTART 1 ada bola",
+    ] {
       expect refusal_of("stranger", request) == "sign_in"
       expect refusal_of("ada", request) == "forbidden"
     }
@@ -416,9 +419,9 @@ fn Screen.show(edit self, message: Str) {
   }
 }
 
-// Sends the director's request, and checks that one message at most brings the screen up to date.
-fn Screen.after(edit self, request: Str) -> Text {
-  reply = send("director", request)
+// Sends a request, and checks that one message at most brings the screen up to date.
+fn Screen.after(edit self, request: Str, sender: Str = "director") -> Text {
+  reply = send(sender, request)
   news = receive("screen")
   expect news.count("SHEET") + news.count("UPDATE") <= 1
   @show(news)
@@ -634,6 +637,109 @@ test "whatever fails, an AWAY is saved with its repair or not at all, and OK mea
   })
 }
 
+// ## Taking back a start
+
+const both_waiting = "OK 2\nTABLE 1 1 ada bola waiting -\nTABLE 1 2 chidi dayo waiting -"
+const first_playing = "OK 2\nTABLE 1 1 ada bola playing -\nTABLE 1 2 chidi dayo waiting -"
+
+fn the_wrong_table(edit screen: Screen) {
+  _ = screen.after("PAIR 1")
+  expect screen.after("START 1 ada bola", "ada").starts_with("OK")
+  for _ in 0..2 { expect screen.after("UNSTART 1 bola ada") == both_waiting }
+}
+
+fn the_opponent_never_comes(edit screen: Screen) {
+  _ = screen.after("START 1 chidi dayo", "chidi")
+  expect screen.refuses("AWAY 1 dayo", "begun")
+  _ = screen.after("UNSTART 1 chidi dayo")
+  expect screen.after("AWAY 1 dayo") == """
+    OK 4
+    PLAYER dayo place=1 won=0 drawn=0 lost=0 spread=0 away
+    TABLE 1 1 ada bola waiting -
+    BYE 1 chidi
+    ABSENT 1 dayo
+    """
+  _ = screen.after("BACK 1 dayo")
+  expect screen.after("TABLES") == both_waiting
+}
+
+fn refusals_to_unstart(edit screen: Screen) {
+  _ = screen.after("START 1 ada bola", "ada")
+  expect refusal_of("ada", "UNSTART 1 ada bola") == "forbidden"
+  expect refusal_of("screen", "UNSTART 1 ada bola") == "sign_in"
+  for (request, reason) in [
+    ("UNSTART 1 ada", "usage"),
+    ("UNSTART 2 ada bola", "no_round"),
+    ("UNSTART 1 ada chidi", "no_game"),
+    ("UNSTART 1 ada zed", "no_game"),
+  ] {
+    expect screen.refuses(request, reason)
+  }
+
+  expect screen.after("TABLES") == first_playing
+}
+
+// Cuts the power, and connects everyone again. `tokens` has each player's.
+fn Screen.restart(edit self, tokens: Map<Text, Text>) {
+  power_loss()
+  start([])
+  for connection in ["director", "screen"] + tokens.keys() { close(connection) }
+  sign_in_as_director("director")
+  for name, token in tokens { expect send(name, "LOGIN {token}") == "OK player {name}" }
+
+  before = copy @shown
+  @show(send("screen", "WATCH"))
+  expect @shown == before
+}
+
+fn the_other_table_plays_on(edit screen: Screen, tokens: Map<Text, Text>) {
+  _ = screen.after("START 1 chidi dayo")
+  expect screen.after("UNSTART 1 chidi dayo") == first_playing
+  screen.restart(tokens)
+  expect screen.after("TABLES") == first_playing
+}
+
+fn too_late(edit screen: Screen) {
+  _ = screen.after("SCORE 1 ada 450 bola 350", "ada")
+  expect screen.refuses("UNSTART 1 ada bola", "scored")
+  expect screen.shown["TABLE 1 1"] == "TABLE 1 1 ada bola playing - ada=450:350"
+  _ = screen.after("SCORE 1 ada 450 bola 350", "bola")
+  expect screen.refuses("UNSTART 1 ada bola", "scored")
+  _ = screen.after("SCORE 1 chidi 420 dayo 380")
+  expect screen.after("PAIR 2") == unrepaired
+  expect screen.refuses("UNSTART 1 chidi dayo", "scored")
+}
+
+fn a_correction_that_was_held_off(edit screen: Screen) {
+  _ = screen.after("START 2 ada chidi", "chidi")
+  expect screen.after(reversal) == "OK 1\nTABLE 1 1 ada bola ruled 350:450"
+  standings = screen.after("STANDINGS")
+  expect screen.after("UNSTART 2 ada chidi") == repaired
+  expect screen.after("STANDINGS") == standings
+  expect screen.refuses("UNSTART 2 ada chidi", "no_game")
+}
+
+// Adds the players and signs them in. Returns a screen that follows, and their tokens.
+fn open_room(names: [Text]) -> (Screen, Map<Text, Text>) {
+  tokens = Map.of(names, name => (name, Text(send("director", "ADD {name}").trim_prefix("OK "))))
+  for name, token in tokens { expect send(name, "LOGIN {token}") == "OK player {name}" }
+  var screen = Screen {}
+  screen.show(send("screen", "WATCH"))
+  (screen, tokens)
+}
+
+test "the director takes back mistaken starts, and a screen follows it all" {
+  with_server(() => {
+    var (screen, tokens) = open_room(["ada", "bola", "chidi", "dayo"])
+    the_wrong_table(edit screen)
+    the_opponent_never_comes(edit screen)
+    refusals_to_unstart(edit screen)
+    the_other_table_plays_on(edit screen, tokens)
+    too_late(edit screen)
+    a_correction_that_was_held_off(edit screen)
+  })
+}
+
 // Plays a tournament in which each player's token is replaced `reissues` times before they sign in.
 // Returns all that was sent to anyone, apart from the replies that hand out a token.
 fn transcript(secret: Str, reissues: Int) -> List<Text> {
@@ -662,6 +768,7 @@ fn transcript(secret: Str, reissues: Int) -> List<Text> {
       "AWAY 1 dayo",
       "BACK 1 dayo",
       "START 1 chidi ada",
+      "UNSTART 1 chidi ada",
       "SCORE 1 chidi 400 ada 300",
       "SCORE 1 efe 1 bola 2",
       "PAIR 2",

@@ -18,6 +18,7 @@ pub type Command =
   | back(round: Int, names: List<Name>)
   | pair(round: Int)
   | start(round: Int, one: Name, other: Name)
+  | unstart(round: Int, one: Name, other: Name)
   | score(round: Int, report: Report)
 
 type Verb =
@@ -33,6 +34,7 @@ type Verb =
   | back
   | pair
   | start
+  | unstart
   | score
 
 // Case matters only in a token, since a phone's keyboard changes it unasked.
@@ -66,6 +68,8 @@ pub fn parse(line: [u8]) -> Request {
     (:pair, [round]) => :change(:pair(parse_number(round)))
     (:start, [round, one, other]) =>
       :change(:start(parse_number(round), parse_name(one), parse_name(other)))
+    (:unstart, [round, one, other]) =>
+      :change(:unstart(parse_number(round), parse_name(one), parse_name(other)))
     (:score, [round, one, one_points, other, other_points]) => :change(
       :score(parse_number(round), Report {
         one: parse_name(one),

@@ -89,6 +89,17 @@ pub fn begin(edit rounds: Rounds, caller: Caller, number: Int, one: Name, other:
   rounds.put(number, round)
 }
 
+// Takes back a start, and makes the repair that it held off.
+pub fn unstart(edit rounds: Rounds, names: [Name], number: Int, one: Name, other: Name) {
+  var round = get(rounds, number)
+  was_settled = round.is_settled()
+  if not round.unstart(one, other) { return }
+  rounds.put(number, round)
+
+  // If everyone else's part in the round is final, these two can only play each other.
+  if not was_settled { _ = repair(edit rounds, names, number, round.absent) }
+}
+
 // If this corrects an earlier round, the latest is repaired in the same change. No other round can
 // have a table that's waiting.
 pub fn enter(

@@ -2,6 +2,7 @@
 import server/saved_state
 import server/store
 import ./audit
+import ./protocol { Command }
 import ./refusal { Refusal }
 import ./round { Round }
 import ./schedule
@@ -47,14 +48,6 @@ pub State is saved_state.Stored {
     }
 
     tx.guard_rule("each player has exactly one opponent, the bye or an absence", everyone_is_seated)
-
-    begun_tables_stay = after.rounds.all_changes(
-      before.rounds,
-      (_, was, now) => was is not some(earlier)
-        or (now is some(later) and audit.keeps_begun_tables(earlier, later)),
-    )
-    kept_tables = tx.keeps_rule("a table where play has begun never changes", begun_tables_stay)
-    proved require kept_tables
 
     counted_byes_stay = after.rounds.all_changes(
       before.rounds,
@@ -119,8 +112,27 @@ spec fn State.is_seated_in(self, round: Round) -> Bool {
 
 pub proof fn new_state_is_valid() { claim State {}.is_valid() }
 
-// The rules about who may do what, for a change that `caller` asked for.
-pub fn State.check_rights(self, before: State, caller: Caller, edit tx: saved_state.Tx) {
+// The rules about who may do what, for a change that `caller` asked for with `command`.
+pub fn State.check_rights(
+  self,
+  before: State,
+  caller: Caller,
+  command: Command,
+  edit tx: saved_state.Tx,
+) {
+  begun_tables_stay = @rounds.all_changes(before.rounds, (number, was, now) => {
+    unstarted = match (caller, command) {
+      (:director, :unstart(round, one, other)) if round == number => some((one, other))
+      else => none
+    }
+
+    was is not some(earlier)
+      or (now is some(later) and audit.keeps_begun_tables(earlier, later, unstarted))
+  })
+
+  kept_tables = tx.keeps_rule("only its UNSTART changes a table that has begun", begun_tables_stay)
+  proved require kept_tables
+
   results_are_confirmed = @rounds.all_changes(
     before.rounds,
     (_, was, now) => now is some(round) and audit.is_within_rights(caller, was, round),
@@ -341,6 +353,10 @@ pub fn State.begin(edit self, caller: Caller, number: Int, one: Name, other: Nam
   claim if succeeds { @has_begun(number, one, other) }
 
   schedule.begin(edit @rounds, caller, number, one, other)
+}
+
+pub fn State.unstart(edit self, number: Int, one: Name, other: Name) {
+  schedule.unstart(edit @rounds, @names(), number, one, other)
 }
 
 pub spec fn State.may_score(self, caller: Caller, number: Int, report: Report) -> Bool {

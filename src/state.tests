@@ -9,15 +9,24 @@ fn five_players_in_round_one() -> State {
   state
 }
 
-fn is_allowed(before: State, make_edit: fn(edit State) fails Refusal) -> Bool {
+const other_command: Command = :pair(1)
+
+// Whether the director could save this edit.
+fn is_allowed(
+  before: State,
+  make_edit: fn(edit State) fails Refusal,
+  command: Command = other_command,
+) -> Bool {
   var after = copy before, tx = saved_state.fake_tx("", Moment.epoch())
   make_edit(edit after)
   saved_state.run_rules(before, after, edit tx)
+  tx.skip_proof()
+  after.check_rights(before, :director, command, edit tx)
   tx.broken_rule is none
 }
 
-fn may_save(before: State, round: Round) -> Bool {
-  is_allowed(before, state => state.rounds.put(1, round))
+fn may_save(before: State, round: Round, command: Command = other_command) -> Bool {
+  is_allowed(before, state => state.rounds.put(1, round), command)
 }
 
 test "a round can't leave a player out, seat one twice or seat a stranger" {
@@ -128,13 +137,17 @@ fn begun(first: Name, second: Name) -> Game {
 const everyone: List<Caller> = [:director, :player("ada"), :player("bola"), :player("chidi")]
 
 // Returns those who could save this edit.
-fn who_may(before: State, make_edit: fn(edit State) fails Refusal) -> List<Caller> {
+fn who_may(
+  before: State,
+  make_edit: fn(edit State) fails Refusal,
+  command: Command = other_command,
+) -> List<Caller> {
   var after = copy before
   make_edit(edit after)
   everyone.filter(caller => {
     var tx = saved_state.fake_tx("", Moment.epoch())
     tx.skip_proof()
-    after.check_rights(before, caller, edit tx)
+    after.check_rights(before, caller, command, edit tx)
     tx.broken_rule is none
   })
 }
@@ -180,6 +193,20 @@ test "nobody can agree a result alone, overrule the director or erase a result" 
 test "only those at a table, or the director, can begin its play" {
   expect who_may(five_players_in_round_one(), state => state.begin(ada, 1, "ada", "bola"))
     == [:director, ada, bola]
+}
+
+test "only the director's UNSTART of a game puts its table back, and only if it has no score" {
+  var state = five_players_in_round_one()
+  waiting = state.round(1)
+  unstart: Command = :unstart(1, "bola", "ada")
+  state.begin(ada, 1, "ada", "bola")
+  expect who_may(state, draft => draft.rounds.put(1, waiting), unstart) == [:director]
+  expect may_save(state, waiting, unstart)
+  expect not may_save(state, waiting, :unstart(2, "ada", "bola"))
+  expect not may_save(state, waiting, :unstart(1, "chidi", "dayo"))
+
+  state.rounds.put(1, round_after([(each(ada, bola, :director), 1)]))
+  expect not may_save(state, waiting, unstart)
 }
 
 test "only the director makes a player absent or brings them back" {
