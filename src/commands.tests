@@ -24,7 +24,17 @@ fn games_of(round: [Table]) -> List<Table> { round.filter(table => table.second 
 fn all_have_begun(round: [Table]) -> Bool { round.all(it => it.has_begun or it.second == bye) }
 
 // A player who is at none of a round's tables is absent from it.
-type Model { names: List<Text>, rounds: List<List<Table>> = [], away: Set<Text> = Set() }
+type Model {
+  names: List<Text>,
+  rounds: List<List<Table>> = [],
+  away: Set<Text> = Set(),
+  counted: Set<Text> = Set(),  // Those whose bye or absence in the latest round has ever counted.
+}
+
+// Whether a player's bye or absence in this round counts.
+fn Model.counts(self, round: [Table], name: Str) -> Bool {
+  all_have_begun(round) or @counted.has(name)
+}
 
 fn Model.absent_from(self, round: Int) -> List<Text> {
   seated = Set.of(@rounds[round].flat_map(table => [table.first, table.second]))
@@ -35,9 +45,9 @@ fn Model.absent_from(self, round: Int) -> List<Text> {
 fn Model.margins(self, name: Str, count: Int) -> List<Int> {
   @rounds[..count].filter_map(round => {
     table = round.first_where(table => table.has(name))
-      else return if all_have_begun(round) { some(-50) } else { none }
+      else return if @counts(round, name) { some(-50) } else { none }
     if table.second == bye {
-      return if all_have_begun(round) { some(50) } else { none }
+      return if @counts(round, name) { some(50) } else { none }
     }
 
     (first, second) = try table.result
@@ -457,12 +467,23 @@ fn Model.refusal(self, is_away: Bool, number: Int, named: [Text]) -> Text? {
   round = try @rounds.get(number - 1)
   for name in named {
     is_final = match round.first_where(table => table.has(name)) {
-      none => not is_away and all_have_begun(round)
-      some(table) if table.second == bye => is_away and all_have_begun(round)
+      none => not is_away and @counts(round, name)
+      some(table) if table.second == bye => is_away and @counts(round, name)
       some(table) => is_away and table.has_begun
     }
 
     if is_final { return "begun" }
+  }
+
+  // If the bye counts, all the others who are present have to pair off.
+  present = @names.count(name => if named.has(name) {
+    not is_away
+  } else {
+    round.any(table => table.has(name))
+  })
+
+  if present % 2 == 0 and round.any(it => it.second == bye and @counts(round, it.first)) {
+    return "begun"
   }
 
   staying = @names.count(name => not named.has(name) and round.any(table => table.has(name)))
@@ -507,6 +528,7 @@ fn Model.pair(edit self, edit state: State) -> Text {
   }
 
   @rounds.push([])
+  @counted.clear()
   @check_pairing(latest_tables(state), [], @away.keys())
   listed = @lines_of(@rounds.size - 1)
   expect reply == "OK {listed.size}\n{listed.join("\n")}\n"
@@ -529,6 +551,23 @@ fn Model.rule_at_random(edit self, edit state: State, edit rng: random.Rng) {
   @check_pairing(latest_tables(state), copy @rounds[latest], @absent_from(latest))
 }
 
+fn Model.move_at_random(edit self, edit state: State, edit rng: random.Rng) -> Text {
+  is_away = rng.below(5) < 2
+  number = @rounds.size + [-1, 0, 0, 0, 0, 0, 0, 1, 1, 2][rng.below(10)]
+  pool = if is_away or rng.below(3) == 0 { @names } else { @away.keys() }
+  named: List<Text> = List.filled_by(1 + rng.below(4), _ => {
+    if pool.is_empty() or rng.below(40) == 0 { "zed" } else { pool[rng.below(pool.size)] }
+  })
+
+  @move(edit state, is_away, number, named)
+}
+
+fn Model.add_latecomer(edit self, edit state: State) {
+  name = "late{@names.size}"
+  expect send(edit state, none, "ADD {name}")
+  @names.push(name)
+}
+
 // Returns each kind of thing that happened.
 fn play_with_absences(size: Int, steps: Int, seed: Int) -> Set<Text> {
   var rng = random.new(seed), state = State(), screen = Screen {}, seen = Set<Text>()
@@ -537,25 +576,13 @@ fn play_with_absences(size: Int, steps: Int, seed: Int) -> Set<Text> {
 
   for _ in 0..steps {
     match rng.below(24) {
-      0 => {
-        model.names.push("late{model.names.size}")
-        expect send(edit state, none, "ADD {model.names[model.names.size - 1]}")
-      }
+      0 => model.add_latecomer(edit state)
       1..=3 => {
         model.finish_round(edit state, edit rng)
         seen.add(model.pair(edit state))
       }
       4..=9 if not model.rounds.is_empty() => model.rule_at_random(edit state, edit rng)
-      else => {
-        is_away = rng.below(5) < 2
-        number = model.rounds.size + [-1, 0, 0, 0, 0, 0, 0, 1, 1, 2][rng.below(10)]
-        pool = if is_away or rng.below(3) == 0 { model.names } else { model.away.keys() }
-        named: List<Text> = List.filled_by(1 + rng.below(4), _ => {
-          if pool.is_empty() or rng.below(40) == 0 { "zed" } else { pool[rng.below(pool.size)] }
-        })
-
-        seen.add(model.move(edit state, is_away, number, named))
-      }
+      else => seen.add(model.move_at_random(edit state, edit rng))
     }
 
     screen.catch_up(state)
@@ -581,4 +608,115 @@ test "a large field agrees with the model as players come and go" {
   (size, steps) = each((14, 300), (31, 200), (64, 100), (240, 80))
   seen = play_with_absences(size, steps, size)
   expect seen.has("closed") and seen.has("opened")
+}
+
+// ## Taking back a start
+
+// Once every table has begun, the bye is as fixed as a game, and so are the absences.
+fn Model.note_what_counts(edit self) {
+  latest = @rounds.size - 1
+  if not all_have_begun(@rounds[latest]) { return }
+  @counted.extend(@absent_from(latest))
+  if edit @rounds[latest].first_where(table => table.second == bye) is some(table) {
+    table.has_begun = true
+    @counted.add(table.first)
+  }
+}
+
+// Sends an UNSTART for one of a round's games, and returns what came of it.
+fn Model.unstart(edit self, edit state: State, round: Int, at: Int) -> Text {
+  table = copy @rounds[round][at]
+  request = "UNSTART {round + 1} {table.second} {table.first}"
+  expect outcome_of(edit state, table.first, request) == "ERR forbidden"
+  standings = sheet.players(state)
+  reply = outcome_of(edit state, none, request)
+  expect sheet.players(state) == standings
+  if table.result is not none or not table.entries.is_empty() {
+    expect reply == "ERR scored"
+    return "scored"
+  }
+
+  @rounds[round][at].has_begun = false
+  was = copy @rounds[round]
+  if table.has_begun {
+    @check_pairing(latest_tables(state), was, @absent_from(round))
+  }
+
+  listed = @lines_of(round)
+  expect reply == "OK {listed.size}\n{listed.join("\n")}\n"
+  if not table.has_begun { return "already waiting" }
+  if @rounds[round] != was { return "repaired" }
+  if @counted.is_empty() { "taken back" } else { "still counted" }
+}
+
+fn Model.correct_at_random(edit self, edit state: State, edit rng: random.Rng) {
+  latest = @rounds.size - 1
+  round = rng.below(latest)
+  @rule(edit state, round, rng.below(games_of(@rounds[round]).size), scores[rng.below(3)])
+  @check_pairing(latest_tables(state), copy @rounds[latest], @absent_from(latest))
+}
+
+// Returns each kind of thing that happened. Results for the latest round are rare, so that its
+// tables are started and taken back many times.
+fn play_with_mistaken_starts(size: Int, steps: Int, seed: Int) -> Set<Text> {
+  var rng = random.new(seed), state = State(), screen = Screen {}, seen = Set<Text>()
+  var model = Model { names: List.filled_by(size, i => "p{i}") }
+  for name in model.names { expect send(edit state, none, "ADD {name}") }
+  _ = model.pair(edit state)
+
+  for _ in 0..steps {
+    latest = model.rounds.size - 1
+    games = games_of(model.rounds[latest])
+    at = rng.below(games.size)
+    match rng.below(40) {
+      0 => model.add_latecomer(edit state)
+      1..=2 => {
+        model.finish_round(edit state, edit rng)
+        _ = model.pair(edit state)
+      }
+      3 => {
+        by = [games[at].first, games[at].second][rng.below(2)]
+        expect send(edit state, by, games[at].report(latest + 1, scores[0]))
+          == model.rounds[latest][at].enter(by, scores[0])
+      }
+      4..=10 if latest > 0 => {
+        expect model.unstart(edit state, rng.below(latest), 0) == "scored"
+        for _ in 0..size / 2 { model.correct_at_random(edit state, edit rng) }
+      }
+      11..=17 => {
+        starts_all = rng.below(3) == 0
+        for table, game in games {
+          if table != at and not starts_all { continue }
+          expect send(edit state, game.first, "START {latest + 1} {game.first} {game.second}")
+          model.rounds[latest][table].has_begun = true
+        }
+      }
+      18..=25 => _ = model.move_at_random(edit state, edit rng)
+      else => seen.add(model.unstart(edit state, latest, at))
+    }
+
+    model.note_what_counts()
+    screen.catch_up(state)
+    expect screen.shown.values().sorted() == model.sheet().sorted()
+  }
+
+  seen
+}
+
+test "as starts are taken back, replies, repairs and standings agree with the model" {
+  size = each(2..=9)
+  var seen = Set<Text>()
+  for seed in 0..10 { seen.add_all(play_with_mistaken_starts(size, 120, seed)) }
+
+  expect seen.has_all(Set.of<Text>(["scored", "already waiting", "taken back", "still counted"]))
+
+  // A start at the only table holds off no repair.
+  expect size < 4 or seen.has("repaired")
+}
+
+test "a large field agrees with the model as starts are taken back" {
+  set_time_limit(120s)
+  (size, steps) = each((15, 300), (32, 200))
+  seen = play_with_mistaken_starts(size, steps, size)
+  expect seen.has("repaired") and seen.has("still counted")
 }
