@@ -740,6 +740,65 @@ test "the director takes back mistaken starts, and a screen follows it all" {
   })
 }
 
+test "a bye and an absence that count outlast an UNSTART, a correction and a restart" {
+  with_server(() => {
+    var (screen, tokens) = open_room(["ada", "bola", "chidi", "dayo"])
+    for request in [
+      "AWAY 1 dayo",
+      "PAIR 1",
+      "SCORE 1 ada 450 bola 350",
+      "PAIR 2",
+      "START 2 ada chidi",
+    ] {
+      expect screen.after(request).starts_with("OK")
+    }
+
+    standings = screen.after("STANDINGS")
+    tables = "OK 3\nTABLE 2 1 chidi ada waiting -\nBYE 2 bola\nABSENT 2 dayo"
+    expect screen.after("UNSTART 2 ada chidi") == tables
+    screen.restart(tokens)
+    expect screen.after("STANDINGS") == standings
+
+    // This would give ada the bye, if bola's didn't count.
+    expect screen.after(reversal) == "OK 1\nTABLE 1 1 ada bola ruled 350:450"
+    for request in ["AWAY 2 bola", "BACK 2 dayo", "AWAY 2 chidi"] {
+      expect screen.refuses(request, "begun")
+    }
+  })
+}
+
+test "when a score races an UNSTART, it's never lost" {
+  with_server(() => {
+    pair_four_players()
+    _ = send("ada", "START 1 ada bola")
+    (_, reply) = simulate(only: [], () => {
+      tasks.all(
+        () => send("ada", "SCORE 1 ada 450 bola 350"),
+        () => send("director", "UNSTART 1 ada bola"),
+      )
+    })
+
+    expect reply == both_waiting or reply.starts_with("ERR scored")
+    expect send("screen", "TABLES") == first_playing.replace("playing -", "playing - ada=450:350")
+  })
+}
+
+test "whatever fails, an UNSTART is saved with its repair or not at all, and OK means saved" {
+  with_server(() => {
+    reach_round_two()
+    for request in ["START 2 ada chidi", reversal] { _ = send("director", request) }
+    reply = simulate(() => send("director", "UNSTART 2 ada chidi"))
+
+    tables = send("reader", "TABLES")
+    if tables == repaired {
+      expect not reply.starts_with("ERR unsaved")
+    } else {
+      expect not reply.starts_with("OK")
+      expect tables == unrepaired.replace("chidi waiting", "chidi playing")
+    }
+  })
+}
+
 // Plays a tournament in which each player's token is replaced `reissues` times before they sign in.
 // Returns all that was sent to anyone, apart from the replies that hand out a token.
 fn transcript(secret: Str, reissues: Int) -> List<Text> {

@@ -103,6 +103,14 @@ def correct(director, tables):
     print(f"tables changed and seconds, for each correction: {moved}")
 
 
+def take_back(director, table):
+    """Returns the last round's lines."""
+    lines, seconds = timed(director, f"UNSTART {ROUNDS} {table[3]} {table[4]}")
+    assert not any("playing" in line for line in lines)
+    print(f"UNSTART: {seconds:.2f} s")
+    return lines
+
+
 def move(director, verb, names):
     """Sends as many names on each line as fit, and returns the last round's lines."""
     slowest = 0
@@ -117,7 +125,10 @@ def move(director, verb, names):
 def most_games(director):
     rounds = play(director)
     screens = [Screen() for _ in range(SCREENS)]
+    held = rounds[-1][0]
+    timed(director, f"START {ROUNDS} {held[3]} {held[4]}")
     correct(director, rounds[0][:8])
+    assert len(take_back(director, held)) == PLAYERS // 2
 
     leavers = random.sample(NAMES, NAMES_PER_LINE)
     lines = move(director, "AWAY", leavers)
@@ -145,7 +156,13 @@ def most_absences(director):
     assert len(move(director, "BACK", NAMES)) == PLAYERS // 2
     assert len(move(director, "AWAY", NAMES[3:])) == PLAYERS - 1
     screens = [Screen() for _ in range(5)]  # Reading each sheet is slow in Python.
-    move(director, "AWAY", NAMES[:1])
+    lines = move(director, "AWAY", NAMES[:1])
+
+    # Starting the only table makes every absence count, and they go on counting.
+    timed(director, f"START {ROUNDS} {NAMES[1]} {NAMES[2]}")
+    standings, _ = timed(director, "STANDINGS")
+    assert take_back(director, lines[0]) == lines
+    assert timed(director, "STANDINGS")[0] == standings
     return screens, ROUNDS * (PLAYERS - 1)
 
 

@@ -54,5 +54,6 @@ try:
     assert read_listing(connect("WATCH", "OK")) == SHEET
     director = connect(f"LOGIN {TOKEN}", "OK director")
     assert ask(director, "START 2 efe chidi") == ["TABLE 2 2 efe chidi playing -"]
+    assert ask(director, "UNSTART 2 efe chidi") == SHEET[-3:]
 finally:
     server.kill()
