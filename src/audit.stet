@@ -1,5 +1,7 @@
 // The tests that a round has to pass before it's saved, and the terms that claims about rounds use.
 // They share no helpers with the code that makes rounds, so that one slip can't be in both.
+part proofs/audit
+
 import ./game { Game, Progress, Score }
 import ./round { Round }
 import ./values { Caller, Name, Report }
@@ -50,9 +52,11 @@ pub spec fn has_same_play(before: [Game], after: [Game]) -> Bool {
 pub spec fn is_repair_of(before: Round, after: Round, names: [Name]) -> Bool {
   has_same_play(before.games, after.games)
     and (after == before or any game in before.games { game.progress is :waiting })
+    and keeps_counted_bye(before, after)
+    and counts_nothing_early(before, after)
     and (every caller: Caller { is_within_rights(caller, before, after) })
     and if names.all_distinct(name => name) and is_complete(before, names) {
-      is_complete(after, names)
+      is_complete(after, names) and keeps_counted_absences(before, after)
     }
 }
 
@@ -116,6 +120,12 @@ pub fn counts_nothing_early(before: Round?, after: Round) -> Bool {
       and (was.still_counted.has(name)
         or (counts_for(was, name) and (was.bye == name or was.absent.has(name))))
   })
+}
+
+pub spec fn keeps_what_counts(before: Round, after: Round) -> Bool {
+  keeps_counted_bye(before, after)
+    and keeps_counted_absences(before, after)
+    and counts_nothing_early(before, after)
 }
 
 // ## Who may do what
@@ -183,6 +193,27 @@ spec fn has_points(game: Game, score: Score, name: Name, points: Int) -> Bool {
 
 pub spec fn has_begun(round: Round, one: Name, other: Name) -> Bool {
   any game in round.games { has_both(game, one, other) and game.progress is not :waiting }
+}
+
+// The games that have begun are just the same, except that the one between these two no longer has.
+pub spec fn has_taken_back(before: Round, after: Round, one: Name, other: Name) -> Bool {
+  (every was in before.games {
+    was.progress is :waiting or has_both(was, one, other) or after.games.has(was)
+  })
+    and every now in after.games {
+      now.progress is :waiting or (before.games.has(now) and not has_both(now, one, other))
+    }
+}
+
+// Each game that has a result or an entry is just the same.
+pub spec fn has_every_score(before: Round, after: Round) -> Bool {
+  every was in before.games { is_unscored(was) or after.games.has(was) }
+}
+
+// Whether these two have a game in the round that has no result and no entry.
+pub spec fn may_unstart(round: Round, one: Name, other: Name) -> Bool {
+  (any game in round.games { has_both(game, one, other) })
+    and every game in round.games { not has_both(game, one, other) or is_unscored(game) }
 }
 
 // Whether these two have a game in the round that `caller` is entitled to score.

@@ -25,6 +25,14 @@ pub fn run(edit state: State, caller: Caller, command: Command) -> Text {
     state.has_begun(number, report.one, report.other)
   }
 
+  // UNSTART undoes the start of just the named game, and changes nothing if that's waiting.
+  claim if succeeds and command is :unstart(number, one, other) {
+    state.has_taken_back(old state, number, one, other)
+  }
+
+  // It never costs anyone a result, or a score that they've entered.
+  claim if succeeds and command is :unstart(_, _, _) { state.has_every_score(old state) }
+
   // AWAY and BACK move just the named players, and leave the games that have begun alone.
   claim if succeeds and command is :away(number, names) {
     state.has_moved(old state, number, names, true) and state.has_same_play(old state)
@@ -53,8 +61,14 @@ pub fn run(edit state: State, caller: Caller, command: Command) -> Text {
     }
   }
 
-  // A fair request to score or to pair is never refused.
+  // A fair request to score, to take back a start or to pair is never refused.
   claim if command is :score(number, report) and (old state).may_score(caller, number, report) {
+    succeeds
+  }
+
+  claim if command is :unstart(number, one, other)
+      and caller is :director
+      and (old state).may_unstart(number, one, other) {
     succeeds
   }
 

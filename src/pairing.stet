@@ -153,6 +153,7 @@ fn best_partners(entrants: [Entrant], former: [Size?] = []) -> List<Size> {
 // Returns the best games for these entrants, with the leaders' first, and who has the bye.
 fn best_games(entrants: [Entrant], former: [Size?] = []) -> (List<Game>, Name?) {
   claim every game in result.0 { not game.has_begun() }
+  claim entrants.size % 2 == 1 or result.1 is none
   claim if entrants.all_distinct(it => it.name) {
     every name: Name {
       audit.seats(result.0, result.1, name) == Int(entrants.any(it => it.name == name))
@@ -188,7 +189,7 @@ fn best_games(entrants: [Entrant], former: [Size?] = []) -> (List<Game>, Name?) 
 
 // Pairs the round that follows `earlier`. The leaders get the first tables.
 pub fn next_round(names: [Name], earlier: [Round], absent: [Name] = []) -> Round {
-  claim result.absent == absent
+  claim result.absent == absent and result.still_counted.is_empty()
   claim every game in result.games { not game.has_begun() }
   claim every caller: Caller { audit.is_within_rights(caller, none, result) }
   claim if audit.is_part_of(absent, names) { audit.is_complete(result, names) }
@@ -203,12 +204,27 @@ pub fn next_round(names: [Name], earlier: [Round], absent: [Name] = []) -> Round
 // that allows. It's refused if someone would need the bye, and that already counts for another.
 pub fn repair(edit round: Round, names: [Name], earlier: [Round], absent: [Name]) {
   claim audit.has_same_play(old round.games, round.games)
-  claim if (old round).is_settled() { round == old round } else { round.absent == absent }
+  claim if fails or (old round).is_settled() { round == old round } else { round.absent == absent }
+  claim round.still_counted == old round.still_counted
+  claim audit.keeps_counted_bye(old round, round) and audit.counts_nothing_early(old round, round)
+  claim if every name in old round.absent {
+    absent.has(name) or not (old round).is_final_for(name)
+  } {
+    audit.keeps_counted_absences(old round, round)
+  }
+
+  claim if names.all_distinct(name => name)
+      and audit.is_complete(old round, names)
+      and absent == old round.absent {
+    succeeds
+  }
+
   claim every caller: Caller { audit.is_within_rights(caller, old round, round) }
-  claim if audit.is_complete(old round, names)
+  claim if succeeds
+      and audit.is_complete(old round, names)
       and audit.is_part_of(absent, names)
       and every name in absent {
-        (old round.absent).has(name) or not (old round).has_begun_for(name)
+        (old round.absent).has(name) or not (old round).is_final_for(name)
       } {
     audit.is_complete(round, names)
   }
@@ -221,6 +237,13 @@ pub fn repair(edit round: Round, names: [Name], earlier: [Round], absent: [Name]
     name => not absent.has(name) and not round.has_begun_for(name) and counted_bye != name,
   )
   (games, bye) = best_games(entrants, entrants.map(it => partner_in(round, entrants, it.name)))
+  proof if names.all_distinct(name => name)
+      and audit.is_complete(round, names)
+      and absent == round.absent
+      and counted_bye is not none {
+    audit.waiting_players_pair_off(round, names, entrants.map(it => it.name))
+  }
+
   if bye is not none and counted_bye is not none { fail Refusal.begun }
   prove if absent.all_distinct(name => name) {
     every name: Name { absent.count_of(name) == Int(absent.has(name)) }

@@ -51,6 +51,7 @@ pub fn tokens_change_no_reply(
   prove if command is :back(_, _) { one.is_same_but_for_tokens(other) }
   prove if command is :pair(_) { one.is_same_but_for_tokens(other) }
   prove if command is :start(_, _, _) { one.is_same_but_for_tokens(other) }
+  prove if command is :unstart(_, _, _) { one.is_same_but_for_tokens(other) }
   prove if command is :score(_, _) { one.is_same_but_for_tokens(other) }
   proof if one.is_same_but_for_tokens(other) { state.tokens_change_no_names(one, other) }
   prove if command is :add(_) { (first is :replied(_)) == (second is :replied(_)) }
@@ -58,6 +59,7 @@ pub fn tokens_change_no_reply(
   prove if command is :remove(_) { first == second }
   prove if command is :pair(_) { first == second }
   prove if command is :start(_, _, _) { first == second }
+  prove if command is :unstart(_, _, _) { first == second }
   prove if command is :score(_, _) { first == second }
   prove if command is :away(_, _) { first == second }
   prove if command is :back(_, _) { first == second }

@@ -32,6 +32,7 @@ pub RoundV1 is store.Row
 // Seats the games in order, from table 1.
 pub fn Round.new(games: [Game], take bye: Name?, absent: [Name] = []) -> Round {
   claim result.bye == bye and result.absent == absent and result.games.size == games.size
+  claim result.still_counted.is_empty()
   claim every at, game in result.games { game == games[at].at_table(at + 1) }
   claim every name: Name {
     audit.seats(result.games, bye, name) == audit.seats(games, bye, name)
@@ -81,7 +82,17 @@ pub fn Round.begin(edit self, caller: Caller, one: Name, other: Name) {
 // Returns whether the table had begun.
 pub fn Round.unstart(edit self, one: Name, other: Name) -> Bool {
   claim audit.has_same_players(old self, self)
+  claim if audit.may_unstart(old self, one, other) { succeeds }
+  claim audit.is_within_rights(:director, old self, self)
+  claim audit.keeps_what_counts(old self, self) and audit.has_every_score(old self, self)
+  claim if succeeds and audit.seats(old @games, none, one) <= 1 {
+    result == audit.has_begun(old self, one, other)
+      and audit.has_taken_back(old self, self, one, other)
+  }
 
+  claim if fails or not result { self == old self }
+
+  proof audit.names_one_game(@games, one, other)
   table = @find_game(one, other)
   if not @games[table].has_begun() { return false }
   var counted = @counted_absences()
@@ -119,7 +130,7 @@ pub fn Round.reseat(edit self, games: [Game], take bye: Name?, absent: [Name]) {
 
   // A table where play has begun stays exactly as it is.
   claim audit.has_same_play((old self).games, @games)
-  claim @bye == bye and @absent == absent
+  claim @bye == bye and @absent == absent and @still_counted == old @still_counted
   claim every name: Name {
     audit.seats(@games, none, name)
       == audit.seats((old @games).filter(game => game.has_begun()), none, name)

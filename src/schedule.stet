@@ -80,6 +80,11 @@ pub fn set_absent(edit rounds: Rounds, names: [Name], number: Int, named: [Name]
     every name in named { round.absent.has(name) or movers.has(name) }
   }
 
+  prove if audit.is_complete(round, names) {
+    every name in round.absent { names.has(name) }
+  }
+
+  prove every name in round.absent { absent.has(name) or movers.has(name) or not names.has(name) }
   _ = repair(edit rounds, names, number, absent)
 }
 
@@ -91,13 +96,43 @@ pub fn begin(edit rounds: Rounds, caller: Caller, number: Int, one: Name, other:
 
 // Takes back a start, and makes the repair that it held off.
 pub fn unstart(edit rounds: Rounds, names: [Name], number: Int, one: Name, other: Name) {
+  claim rounds.size() == (old rounds).size() and rounds.differs_only_at(old rounds, number)
+  claim (rounds.row(number) is none) == ((old rounds).row(number) is none)
+  claim if succeeds and (old rounds).row(number) is some(was) and rounds.row(number) is some(now) {
+    now.absent == was.absent
+      and audit.has_every_score(was, now)
+      and audit.keeps_begun_tables(was, now, (one, other))
+  }
+
+  claim if succeeds and (old rounds).row(number) is some(was) and rounds.row(number) is some(now) {
+    audit.keeps_what_counts(was, now)
+  }
+
+  claim if succeeds and (old rounds).row(number) is some(was) and rounds.row(number) is some(now) {
+    audit.is_within_rights(:director, was, now)
+  }
+
+  claim if succeeds and (old rounds).row(number) is some(was) and rounds.row(number) is some(now) {
+    if names.all_distinct(name => name) and audit.is_complete(was, names) {
+      audit.is_complete(now, names)
+        and audit.has_taken_back(was, now, one, other)
+        and (audit.has_begun(was, one, other) or now == was)
+    }
+  }
+
   var round = get(rounds, number)
+  spec before = round
   was_settled = round.is_settled()
   if not round.unstart(one, other) { return }
   rounds.put(number, round)
 
+  proof audit.absentees_are_players(round, names)
+
   // If everyone else's part in the round is final, these two can only play each other.
   if not was_settled { _ = repair(edit rounds, names, number, round.absent) }
+  proof if rounds.row(number) is some(now) {
+    audit.repair_keeps_unstart(before, round, now, one, other)
+  }
 }
 
 // If this corrects an earlier round, the latest is repaired in the same change. No other round can

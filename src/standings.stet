@@ -61,6 +61,13 @@ fn add_round(edit by_name: Map<Name, Standing>, round: Round) {
 fn add_bye_and_absences(edit by_name: Map<Name, Standing>, round: Round) {
   claim has_gained(by_name, old by_name, name => unplayed_margins(name, round))
 
+  prove every name: Name {
+    absence_margins(name, round.absent.filter(it => round.still_counted.has(it)))
+      == if round.still_counted.has(name) { absence_margins(name, round.absent) } else { [] }
+  } by {
+    only_own_absence_matters(name, round.absent, round.still_counted)
+  }
+
   if round.counted_bye() is some(name) { by_name[name].add_game(bye_margin) }
   add_absences(edit by_name, round.counted_absences())
 }
@@ -137,6 +144,15 @@ spec fn bye_margins(name: Name, round: Round) -> [Int] {
 
 spec fn absence_margins(name: Name, absent: [Name]) -> [Int] {
   absent.flat_map(absentee => if absentee == name { [-50] } else { [] })
+}
+
+proof fn only_own_absence_matters(name: Name, absent: [Name], counted: [Name]) {
+  claim absence_margins(name, absent.filter(it => counted.has(it)))
+    == if counted.has(name) { absence_margins(name, absent) } else { [] }
+
+  if not absent.is_empty() {
+    only_own_absence_matters(name, absent[..absent.size - 1], counted)
+  }
 }
 
 pub spec fn adds_up(standing: Standing, margins: [Int]) -> Bool {

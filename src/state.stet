@@ -62,8 +62,7 @@ pub State is saved_state.Stored {
       (_, was, now) => was is not some(earlier)
         or (now is some(later) and audit.keeps_counted_absences(earlier, later)),
     )
-    kept_absences = tx.keeps_rule("an absence that counts is final", counted_absences_stay)
-    proved require kept_absences
+    tx.guard_rule("an absence that counts is final", counted_absences_stay)
 
     nothing_counts_early = after.rounds.all_changes(
       before.rounds,
@@ -80,10 +79,11 @@ pub State is saved_state.Stored {
     kept_field = tx.keeps_rule("nobody is removed once round 1 is paired", players_stay)
     proved require kept_field
 
-    // The first rule above only holds of a tournament that was valid, so it's proved with that.
+    // The two guarded rules only hold of a tournament that was valid, so they're proved with that.
     if not tx.skips_proof {
       proved require if before.is_valid() { after.is_valid() }
       proved require if before.is_valid() { everyone_is_seated }
+      proved require if before.is_valid() { counted_absences_stay }
     }
   }
 }
@@ -355,7 +355,34 @@ pub fn State.begin(edit self, caller: Caller, number: Int, one: Name, other: Nam
   schedule.begin(edit @rounds, caller, number, one, other)
 }
 
+pub spec fn State.has_taken_back(self, before: State, number: Int, one: Name, other: Name) -> Bool {
+  @rounds.differs_only_at(before.rounds, number)
+    and before.rounds.row(number) is some(was)
+    and @rounds.row(number) is some(now)
+    and (audit.has_begun(was, one, other) or now == was)
+    and if before.is_valid() { audit.has_taken_back(was, now, one, other) }
+}
+
+pub spec fn State.has_every_score(self, before: State) -> Bool {
+  every number: Int {
+    if before.rounds.row(number) is some(was) {
+      @rounds.row(number) is some(now) and audit.has_every_score(was, now)
+    }
+  }
+}
+
+pub spec fn State.may_unstart(self, number: Int, one: Name, other: Name) -> Bool {
+  @is_valid() and @rounds.row(number) is some(round) and audit.may_unstart(round, one, other)
+}
+
 pub fn State.unstart(edit self, number: Int, one: Name, other: Name) {
+  claim if succeeds and (old self).is_valid() { @is_valid() }
+  claim if succeeds {
+    @has_taken_back(old self, number, one, other) and @has_every_score(old self)
+  }
+
+  claim if (old self).may_unstart(number, one, other) { succeeds }
+
   schedule.unstart(edit @rounds, @names(), number, one, other)
 }
 
