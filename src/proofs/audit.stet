@@ -38,7 +38,6 @@ pub proof fn waiting_players_pair_off(round: Round, names: [Name], free: [Name])
       == Int(names.has(name))
   }
 
-  prove every name: Name { seats(waiting, none, name) == Int(free.has(name)) }
   prove every name: Name { free.count_of(name) == Int(free.has(name)) }
   prove every name: Name { free.count_of(name) == seated.count_of(name) }
   prove is_permutation(free, seated)
@@ -80,13 +79,4 @@ pub proof fn repair_keeps_unstart(
   claim has_every_score(before, after)
   claim keeps_begun_tables(before, after, (one, other))
   claim is_within_rights(:director, before, after)
-
-  prove every was in before.games { is_unscored(was) or was.progress is not :waiting }
-  prove has_every_score(before, after)
-  prove every now in after.games { now.progress is :waiting or before.games.has(now) }
-  prove every now in after.games {
-    every was in before.games {
-      was.table != now.table or was == now or (is_unscored(was) and now.progress is :waiting)
-    }
-  }
 }
