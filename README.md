@@ -1,5 +1,5 @@
 # Word Tournament Room
-A TCP server for one word game tournament. Both players enter each game's score, and the server ranks them by wins and then by spread (total margin), pairs each round and keeps phones and wall screens up to date. Players can leave, miss rounds and join late. When a result is corrected or someone comes or goes, it changes as few of the unstarted tables as it has to.
+A TCP server for one word game tournament. Both players enter each game's score, and the server ranks them by wins and then by spread (total margin), pairs each round and keeps phones and wall screens up to date. Players can leave, miss rounds and join late. When a result is corrected, a start is taken back or someone comes or goes, it changes as few of the unstarted tables as it has to.
 
 ## Running it
 Build it with `stet build`, and give the director a long random token, with no spaces in it:
@@ -7,7 +7,7 @@ Build it with `stet build`, and give the director a long random token, with no s
     export DIRECTOR_TOKEN=$(od -An -N16 -tx1 /dev/urandom | tr -d ' ')
     tmp/main --listen 127.0.0.1:7000 --data data
 
-Use `0.0.0.0:7000` to let the room in, and a new folder for each tournament. The connection isn't encrypted, so anyone who can read the network's traffic can take a token. A folder from before there were absences still opens, but the older build can't go back to it afterward.
+Use `0.0.0.0:7000` to let the room in, and a new folder for each tournament. The connection isn't encrypted, so anyone who can read the network's traffic can take a token. A folder from an older build still opens, but that build can't go back to it afterward.
 
 Any line client will do, such as `nc 127.0.0.1 7000`. Here the director, whose lines are marked `>`, has added ada, bola, chidi and dayo, and finds that a score was entered the wrong way round:
 
@@ -42,6 +42,7 @@ A request is one line of words, and case matters only in a token. The reply is `
 | `WATCH` | anyone | `OK`, and from then on the messages below |
 | `PING` | anyone | `OK` |
 | `START round name name` | those players, or the director | A listing of their table, which no repair will now change |
+| `UNSTART round name name` | the director, until the game has a score | A listing of the whole round, with that table back to waiting |
 | `SCORE round name points name points` | those players, or the director | A listing of their table, and then of whatever was repaired |
 | `ADD name` | the director | `OK token`, to hand to that player |
 | `REMOVE name` | the director, before round 1 | `OK` |
@@ -51,6 +52,8 @@ A request is one line of words, and case matters only in a token. The reply is `
 | `BACK round name…` | the director | The same |
 
 To correct a score, send `SCORE` again. The old result counts until both players or the director have entered the new one.
+
+`UNSTART` takes back a mistaken `START`, whoever sent it, and repairs the round as a correction does. It changes nothing if the table is already waiting, and is refused with `scored` if the game has a result or either player has entered a score. If every table had begun, the round's bye and absences already count, so they stay and go on counting. Nobody else can then have that bye, and an `AWAY` or a `BACK` that would leave a player without an opponent is refused with `begun`. For one player who fails to come to such a round, enter a forfeit with `SCORE`.
 
 After `AWAY`, the players miss that round and every later one, and after `BACK` they take part again. The round is the latest, whose waiting tables and bye are then repaired, or the next to be paired. An absence is a loss by 50 points, which counts once every table of its round has begun. It's too late for `AWAY` once the player's table has begun or their bye counts, and for `BACK` once their absence counts.
 
@@ -71,7 +74,7 @@ A `TABLE` line has the round, the table's number, who goes first, who goes secon
 
 After `WATCH`, the server sends `SHEET n` and the whole sheet, which replaces all that the client had. Then each `UPDATE n` has the lines that changed. A line replaces the one with the same key, which is `ROUND`, `PLAYER name`, `TABLE round number`, `BYE round` or `ABSENT round name`, or is added if its key is new. If a line vanishes, as when a table closes, the server sends a new `SHEET` in place of an update. An update doesn't move lines, so sort the players by `place` and the tables by number. A change, its standings and its repair come in one message. The connection still takes requests, and an update never interrupts a reply.
 
-src/refusal.stet lists the reasons for refusing a request. After `ERR unsaved` nothing changed, and after `ERR unsure` or no reply the change may have been saved. It's safe to send it again. If the reply to an `ADD` was lost, get the player a token with `TOKEN`.
+src/refusal.stet lists the reasons for refusing a request. After `ERR unsaved` nothing changed, and after `ERR unsure` or no reply the change may have been saved. It's safe to send it again, though a second `UNSTART` also takes back any `START` that came between. If the reply to an `ADD` was lost, get the player a token with `TOKEN`.
 
 ## How players are paired
 The server finds the best pairing for all who are present. Each of these counts for more than all that follow it:
@@ -92,7 +95,8 @@ The proofs take the store library on trust. They say nothing about a request tha
 - A result is set or changed only by the director, or by one of its players when both have entered that score and the director hasn't ruled. It's never erased.
 - Only a player makes or changes their own entry, though the director can clear it. Only a table's players or the director begin its play, and only the director changes the players, their tokens or who is away or absent, or adds a round.
 - Each player has exactly one opponent, the bye or an absence in each round, and nobody is removed once round 1 is paired. So that check never refuses a pairing, a repair or a latecomer.
-- A table where play has begun keeps its players, its number and who goes first, and never goes back to waiting. Once every table of a round has begun, its bye stays with its player and its absent players stay absent.
+- A table where play has begun keeps its players, its number and who goes first, and never goes back to waiting, except by the director's `UNSTART` of that very game while it has no result and no entry.
+- Once every table of a round has begun, its bye stays with its player and its absent players stay absent. Those go on counting even if a start is taken back, and none counts before then.
 
 **Also proved:**
 - A change is made for the director only if the token that was signed in with was verified as theirs, and for a player only if that token's hash is theirs now. Hashing, verifying the director's token, and that each connection keeps its own sign-in, are only tested.
@@ -100,6 +104,7 @@ The proofs take the store library on trust. They say nothing about a request tha
 - An accepted `ADD` changes nothing in the rounds so far but to make the newcomer absent from each.
 - `PAIR` leaves out just those who are away. No command but `AWAY`, `BACK` and `ADD` changes who misses a round that's paired, so no correction seats an absent player or gives them the bye. Only `AWAY`, `BACK` and a player's removal change who is away.
 - If `START` or `SCORE` is accepted, play has begun at that table.
+- After an accepted `UNSTART`, those two have no game in play in that round, every other game that had begun is exactly as it was, and no other round has changed. No result or entry is lost or changed, and if the table was already waiting then the round doesn't change. The command doesn't refuse the director for a game that has no result and no entry. Which word a refusal has is only tested.
 - If `SCORE` is accepted, each player is recorded with the points that follow their name. The command refuses no score from the director or, until the director has ruled, from the game's players. Nor does it refuse the director's `PAIR` for a round that's due and has two players present. That a valid line is parsed and saved is only tested.
 - Given the players and the rounds, the standings list each player once, with the wins, draws, losses and spread of the results, byes and absences that count, in order of wins and then spread. A player's place is 1 more than the number who are ahead of them. Fetching the rounds and writing the lines are only tested.
 - The players' tokens make no difference to the sheet, to `STANDINGS` or `TABLES`, or to a caller's reply to any command, apart from the new token in an accepted `ADD` or `TOKEN`. That leaves out `LOGIN`, timing, the director's token, and the code that sends replies and works out updates.
@@ -108,9 +113,9 @@ The proofs take the store library on trust. They say nothing about a request tha
 - Given how often two players have gone first and second, the choice of who goes first never favors the one who is further ahead on firsts. Counting those and seating the players are only tested.
 
 **Only tested:**
-- That pairings are the best and repairs the smallest, on all nine points, with the right player going first, one player staying at each repaired table and a new table taking the lowest free number. Random tournaments of up to 255 players, small ones of 100 rounds, and ones where players come and go, are compared with a model. It tries every pairing of up to 10 players. For more, it gives its own weights to the server's matching code, whose answers are checked against a lower bound in tests of up to 256.
-- That a correction repairs the latest round, that only a correction or a change in who's present moves a waiting table, and that the director's score for one game leaves the other results alone.
-- That what was answered with `OK` survives a crash, a power failure or a bad disk, and that a correction or an `AWAY` is saved with its repair.
+- That pairings are the best and repairs the smallest, on all nine points, with the right player going first, one player staying at each repaired table and a new table taking the lowest free number. Random tournaments of up to 255 players, small ones of 100 rounds, and ones where players come and go and starts are taken back, are compared with a model. It tries every pairing of up to 10 players. For more, it gives its own weights to the server's matching code, whose answers are checked against a lower bound in tests of up to 256.
+- That a correction or an `UNSTART` repairs the latest round, that only those or a change in who's present move a waiting table, and that the director's score for one game leaves the other results alone.
+- That what was answered with `OK` survives a crash, a power failure or a bad disk, and that a correction, an `AWAY` or an `UNSTART` is saved with its repair.
 - That a tournament which was saved before there were absences opens as it was.
 - Requests that race, the text of each reply, that screens match the sheet, and that one device can't fill the server.
 - That the whole server sends the same replies and updates when every token is different, and never saves or logs a token.
