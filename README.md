@@ -89,30 +89,42 @@ The server finds the best pairing for all who are present. Each of these counts 
 9. Opponents are close in the standings.
 
 ## What's proved, checked and tested
-The proofs take the store library on trust. They say nothing about a request that panics or never ends, so it's only tested that pairing a round always finishes.
+The proofs take the store library on trust, and say nothing about a request that panics or never ends. They're about a command once its line has been read, so they wouldn't notice if `AWAY` were read as `BACK`. Reading a line, saving what was accepted and writing the reply are only tested, except where a rule below says otherwise.
 
 **Proved of every command,** including any that's added later, and also checked before each save:
 - A result is set or changed only by the director, or by one of its players when both have entered that score and the director hasn't ruled. It's never erased.
-- Only a player makes or changes their own entry, though the director can clear it. Only a table's players or the director begin its play, and only the director changes the players, their tokens or who is away or absent, or adds a round.
-- Each player has exactly one opponent, the bye or an absence in each round, and nobody is removed once round 1 is paired. So that check never refuses a pairing, a repair or a latecomer.
-- A table where play has begun keeps its players, its number and who goes first, and never goes back to waiting, except by the director's `UNSTART` of that very game while it has no result and no entry.
-- Once every table of a round has begun, its bye stays with its player and its absent players stay absent. Those go on counting even if a start is taken back, and none counts before then.
+- Only a player makes or changes their own entry, and only the director clears it.
+- Only a table's players or the director begin its play.
+- Only the director adds a round, or changes the players, their tokens or who is away or absent.
+- Each player has exactly one opponent, the bye or an absence in each round. Nobody is removed once round 1 is paired.
+- A table where play has begun keeps its players, its number and who goes first, and never goes back to waiting. The one exception is the director's `UNSTART` of that very game, while it has no result and no entry.
+- A round's bye and absences count only once all its tables have begun. From then on they stay with their players and go on counting, even if a start is taken back.
+
+**Proved of particular commands,** when they're accepted:
+- `START` and `SCORE` begin play at that table. `SCORE` records each player with the points that follow their name in the line.
+- After `UNSTART`, those two have no game in play in that round. Every other game that had begun, every other round, and every result and entry is as it was. If the table was already waiting, the round doesn't change.
+- `AWAY` and `BACK` take the named players out of, or put them into, that round and the next to be paired. Nobody else becomes absent or present. Every other round, and every game that has begun, is as it was.
+- `ADD` makes the newcomer absent from each round so far, and changes nothing else in those rounds.
+- `PAIR` leaves out just those who are away.
+- No command but `AWAY`, `BACK` and `ADD` changes who misses a round that's paired, so no correction seats an absent player or gives them the bye. Only `AWAY`, `BACK` and `REMOVE` change who is away.
+
+**Proved never to be refused,** though the save can still fail:
+- A `SCORE` for a game that's paired, from the director or, until the director has ruled, from one of its players.
+- The director's `UNSTART` of a game that has no result and no entry.
+- The director's `PAIR` of the next round, up to round 100, when every game has a result and at least two players aren't away.
+
+That any other fair request is accepted, and which word a refusal has, are only tested.
 
 **Also proved:**
-- A change is made for the director only if the token that was signed in with was verified as theirs, and for a player only if that token's hash is theirs now. Hashing, verifying the director's token, and that each connection keeps its own sign-in, are only tested.
-- An accepted `AWAY` or `BACK` does what it says for the named players, in that round and for the next to be paired. Nobody else becomes absent or present, no other round changes, and every game that has begun stays exactly as it was, with its result. When they're refused, and with which word, is only tested.
-- An accepted `ADD` changes nothing in the rounds so far but to make the newcomer absent from each.
-- `PAIR` leaves out just those who are away. No command but `AWAY`, `BACK` and `ADD` changes who misses a round that's paired, so no correction seats an absent player or gives them the bye. Only `AWAY`, `BACK` and a player's removal change who is away.
-- If `START` or `SCORE` is accepted, play has begun at that table.
-- After an accepted `UNSTART`, those two have no game in play in that round, every other game that had begun is exactly as it was, and no other round has changed. No result or entry is lost or changed, and if the table was already waiting then the round doesn't change. The command doesn't refuse the director for a game that has no result and no entry. Which word a refusal has is only tested.
-- If `SCORE` is accepted, each player is recorded with the points that follow their name. The command refuses no score from the director or, until the director has ruled, from the game's players. Nor does it refuse the director's `PAIR` for a round that's due and has two players present. That a valid line is parsed and saved is only tested.
-- Given the players and the rounds, the standings list each player once, with the wins, draws, losses and spread of the results, byes and absences that count, in order of wins and then spread. A player's place is 1 more than the number who are ahead of them. Fetching the rounds and writing the lines are only tested.
+- A change is made for the director only if the connection's token was verified as theirs, and for a player only if its hash matches their current token's. Hashing, verifying the director's token, and that each connection keeps its own sign-in, are only tested.
+- The standings list each player once, in order of wins and then spread, with the totals of the results, byes and absences that count. A player's place is 1 more than the number who are ahead of them. That the sheet's standings are worked out from all the saved players and rounds is only tested.
 - The players' tokens make no difference to the sheet, to `STANDINGS` or `TABLES`, or to a caller's reply to any command, apart from the new token in an accepted `ADD` or `TOKEN`. That leaves out `LOGIN`, timing, the director's token, and the code that sends replies and works out updates.
-- Of two ways to pair a round, the one that does better on the first of the nine points where they differ weighs less, for up to 256 players. Working out a table's faults is only tested. That each fault is within the limit that this proof needs is checked whenever one is worked out, and tested with the worst that 100 rounds allow.
-- No two games of a round share a table. That the number a repair picks is free is checked on every call.
-- Given how often two players have gone first and second, the choice of who goes first never favors the one who is further ahead on firsts. Counting those and seating the players are only tested.
+- When two pairings are compared, each of the nine points above counts for more than all that follow it. That needs each table's faults to be within a limit, which is checked on every call. Working out those faults and finding the best pairing are only tested.
+- No two games of a round share a table. That a repair picks a free number is checked on every call.
+- Of two opponents, the one whose firsts minus seconds is higher is never chosen to go first. Counting those and seating the players are only tested.
 
 **Only tested:**
+- That pairing a round always finishes, even with the worst faults that 100 rounds allow.
 - That pairings are the best and repairs the smallest, on all nine points, with the right player going first, one player staying at each repaired table and a new table taking the lowest free number. Random tournaments of up to 255 players, small ones of 100 rounds, and ones where players come and go and starts are taken back, are compared with a model. It tries every pairing of up to 10 players. For more, it gives its own weights to the server's matching code, whose answers are checked against a lower bound in tests of up to 256.
 - That a correction or an `UNSTART` repairs the latest round, that only those or a change in who's present move a waiting table, and that the director's score for one game leaves the other results alone.
 - That what was answered with `OK` survives a crash, a power failure or a bad disk, and that a correction, an `AWAY` or an `UNSTART` is saved with its repair.
