@@ -799,6 +799,98 @@ test "whatever fails, an UNSTART is saved with its repair or not at all, and OK 
   })
 }
 
+// ## When a bye or an absence counts
+
+const four_players: List<Text> = ["ada", "bola", "chidi", "dayo"]
+const five_players: List<Text> = four_players + ["efe"]
+
+fn Screen.accepts(edit self, requests: [Str], sender: Str = "director") {
+  for request in requests { expect @after(request, sender).starts_with("OK") }
+}
+
+fn listing_of_no_games(names: [Text]) -> Text {
+  lines = names.map(name => "PLAYER {name} place=1 won=0 drawn=0 lost=0 spread=0")
+  "OK {lines.size}\n{lines.join("\n")}"
+}
+
+fn the_wrong_name(edit screen: Screen) {
+  screen.accepts(["PAIR 1", "START 1 ada bola"])
+  expect screen.after("AWAY 1 dayo") == """
+    OK 4
+    PLAYER dayo place=1 won=0 drawn=0 lost=0 spread=0 away
+    TABLE 1 1 ada bola playing -
+    BYE 1 chidi
+    ABSENT 1 dayo
+    """
+  expect screen.after("BACK 1 dayo") == """
+    OK 3
+    PLAYER dayo place=1 won=0 drawn=0 lost=0 spread=0
+    TABLE 1 1 ada bola playing -
+    TABLE 1 2 chidi dayo waiting -
+    """
+}
+
+fn the_last_result_makes_them_count(edit screen: Screen) {
+  screen.accepts(["AWAY 1 chidi"])
+  screen.accepts(["SCORE 1 ada 450 bola 350"], "ada")
+  expect screen.after("STANDINGS").replace(" away", "") == listing_of_no_games(four_players)
+
+  _ = send("bola", "SCORE 1 ada 450 bola 350")
+  news = receive("screen")
+  expect news == """
+    UPDATE 5
+    PLAYER ada place=1 won=1 drawn=0 lost=0 spread=100
+    PLAYER dayo place=2 won=1 drawn=0 lost=0 spread=50
+    PLAYER chidi place=3 won=0 drawn=0 lost=1 spread=-50 away
+    PLAYER bola place=4 won=0 drawn=0 lost=1 spread=-100
+    TABLE 1 1 ada bola agreed 450:350
+    """
+  screen.show(news)
+  for request in ["BACK 1 chidi", "AWAY 1 dayo"] { expect screen.refuses(request, "begun") }
+}
+
+test "an AWAY for the wrong name can be put right until the round's last result" {
+  with_server(() => {
+    var (screen, _) = open_room(four_players)
+    the_wrong_name(edit screen)
+    the_last_result_makes_them_count(edit screen)
+  })
+}
+
+test "the player with the bye takes the place of a no-show, though every table had begun" {
+  with_server(() => {
+    var (screen, _) = open_room(five_players)
+    screen.accepts(["PAIR 1", "START 1 ada bola", "START 1 chidi dayo"])
+    expect screen.shown["BYE 1"] == "BYE 1 efe"
+    expect screen.after("STANDINGS") == listing_of_no_games(five_players)
+
+    screen.accepts(["UNSTART 1 chidi dayo"])
+    expect screen.after("AWAY 1 dayo") == """
+      OK 4
+      PLAYER dayo place=1 won=0 drawn=0 lost=0 spread=0 away
+      TABLE 1 1 ada bola playing -
+      TABLE 1 2 chidi efe waiting -
+      ABSENT 1 dayo
+      """
+  })
+}
+
+test "after mistaken starts at every table, the bye still goes to the player who is now last" {
+  with_server(() => {
+    var (screen, _) = open_room(five_players)
+    screen.accepts(["PAIR 1", "SCORE 1 ada 450 bola 350", "SCORE 1 chidi 420 dayo 380", "PAIR 2"])
+    screen.accepts(["START 2 dayo ada", "START 2 efe chidi"])
+    expect screen.after(reversal) == "OK 1\nTABLE 1 1 ada bola ruled 350:450"
+    expect screen.shown["BYE 2"] == "BYE 2 bola"
+    expect screen.after("UNSTART 2 dayo ada") == """
+      OK 3
+      TABLE 2 1 bola dayo waiting -
+      TABLE 2 2 efe chidi playing -
+      BYE 2 ada
+      """
+  })
+}
+
 // Plays a tournament in which each player's token is replaced `reissues` times before they sign in.
 // Returns all that was sent to anyone, apart from the replies that hand out a token.
 fn transcript(secret: Str, reissues: Int) -> List<Text> {
