@@ -216,6 +216,13 @@ pub spec fn may_unstart(round: Round, one: Name, other: Name) -> Bool {
     and every game in round.games { not has_both(game, one, other) or is_unscored(game) }
 }
 
+// Whether the round has a game with no result, and none of these players has begun to play in it.
+pub spec fn may_move(round: Round, named: [Name]) -> Bool {
+  (any game in round.games { game.progress is :waiting | :playing }) and every game in round.games {
+    game.progress is :waiting or not (named.has(game.first) or named.has(game.second))
+  }
+}
+
 // Whether these two have a game in the round that `caller` is entitled to score.
 pub spec fn may_score(round: Round, caller: Caller, one: Name, other: Name) -> Bool {
   is_player = caller == :player(one) or caller == :player(other)

@@ -76,6 +76,19 @@ pub fn run(edit state: State, caller: Caller, command: Command) -> Text {
     succeeds
   }
 
+  // Until the round is finished, the director can put right who is away from it.
+  claim if command is :away(number, names)
+      and caller is :director
+      and (old state).may_move(number, names, true) {
+    succeeds
+  }
+
+  claim if command is :back(number, names)
+      and caller is :director
+      and (old state).may_move(number, names, false) {
+    succeeds
+  }
+
   if is_for_director(command) and caller is not :director { fail Refusal.forbidden }
   match command {
     :add(name) => with_new_token(token_hash => state.add_player(name, token_hash))

@@ -23,18 +23,13 @@ fn games_of(round: [Table]) -> List<Table> { round.filter(table => table.second 
 
 fn all_have_begun(round: [Table]) -> Bool { round.all(it => it.has_begun or it.second == bye) }
 
-// A player who is at none of a round's tables is absent from it.
-type Model {
-  names: List<Text>,
-  rounds: List<List<Table>> = [],
-  away: Set<Text> = Set(),
-  counted: Set<Text> = Set(),  // Those whose bye or absence in the latest round has ever counted.
+// Its bye and absences count only from then.
+fn is_finished(round: [Table]) -> Bool {
+  round.all(it => it.result is not none or it.second == bye)
 }
 
-// Whether a player's bye or absence in this round counts.
-fn Model.counts(self, round: [Table], name: Str) -> Bool {
-  all_have_begun(round) or @counted.has(name)
-}
+// A player who is at none of a round's tables is absent from it.
+type Model { names: List<Text>, rounds: List<List<Table>> = [], away: Set<Text> = Set() }
 
 fn Model.absent_from(self, round: Int) -> List<Text> {
   seated = Set.of(@rounds[round].flat_map(table => [table.first, table.second]))
@@ -45,9 +40,9 @@ fn Model.absent_from(self, round: Int) -> List<Text> {
 fn Model.margins(self, name: Str, count: Int) -> List<Int> {
   @rounds[..count].filter_map(round => {
     table = round.first_where(table => table.has(name))
-      else return if @counts(round, name) { some(-50) } else { none }
+      else return if is_finished(round) { some(-50) } else { none }
     if table.second == bye {
-      return if @counts(round, name) { some(50) } else { none }
+      return if is_finished(round) { some(50) } else { none }
     }
 
     (first, second) = try table.result
@@ -359,10 +354,9 @@ fn play_tournament(size: Int, rounds: Int, seed: Int, patience: Int? = none) -> 
       }
     }
 
-    is_finished =
-      model.rounds.all(round => round.all(it => it.result is not none or it.second == bye))
-    expect send(edit state, none, "PAIR {model.rounds.size + 1}") == is_finished
-    if is_finished {
+    is_due = model.rounds.all(round => is_finished(round))
+    expect send(edit state, none, "PAIR {model.rounds.size + 1}") == is_due
+    if is_due {
       model.rounds.push([])
       model.check_pairing(latest_tables(state), [])
       requests = 0
@@ -467,23 +461,12 @@ fn Model.refusal(self, is_away: Bool, number: Int, named: [Text]) -> Text? {
   round = try @rounds.get(number - 1)
   for name in named {
     is_final = match round.first_where(table => table.has(name)) {
-      none => not is_away and @counts(round, name)
-      some(table) if table.second == bye => is_away and @counts(round, name)
+      none => not is_away and is_finished(round)
+      some(table) if table.second == bye => is_away and is_finished(round)
       some(table) => is_away and table.has_begun
     }
 
     if is_final { return "begun" }
-  }
-
-  // If the bye counts, all the others who are present have to pair off.
-  present = @names.count(name => if named.has(name) {
-    not is_away
-  } else {
-    round.any(table => table.has(name))
-  })
-
-  if present % 2 == 0 and round.any(it => it.second == bye and @counts(round, it.first)) {
-    return "begun"
   }
 
   staying = @names.count(name => not named.has(name) and round.any(table => table.has(name)))
@@ -528,7 +511,6 @@ fn Model.pair(edit self, edit state: State) -> Text {
   }
 
   @rounds.push([])
-  @counted.clear()
   @check_pairing(latest_tables(state), [], @away.keys())
   listed = @lines_of(@rounds.size - 1)
   expect reply == "OK {listed.size}\n{listed.join("\n")}\n"
@@ -612,17 +594,6 @@ test "a large field agrees with the model as players come and go" {
 
 // ## Taking back a start
 
-// Once every table has begun, the bye is as fixed as a game, and so are the absences.
-fn Model.note_what_counts(edit self) {
-  latest = @rounds.size - 1
-  if not all_have_begun(@rounds[latest]) { return }
-  @counted.extend(@absent_from(latest))
-  if edit @rounds[latest].first_where(table => table.second == bye) is some(table) {
-    table.has_begun = true
-    @counted.add(table.first)
-  }
-}
-
 // Sends an UNSTART for one of a round's games, and returns what came of it.
 fn Model.unstart(edit self, edit state: State, round: Int, at: Int) -> Text {
   table = copy @rounds[round][at]
@@ -636,6 +607,7 @@ fn Model.unstart(edit self, edit state: State, round: Int, at: Int) -> Text {
     return "scored"
   }
 
+  had_all_begun = all_have_begun(@rounds[round])
   @rounds[round][at].has_begun = false
   was = copy @rounds[round]
   if table.has_begun {
@@ -645,8 +617,8 @@ fn Model.unstart(edit self, edit state: State, round: Int, at: Int) -> Text {
   listed = @lines_of(round)
   expect reply == "OK {listed.size}\n{listed.join("\n")}\n"
   if not table.has_begun { return "already waiting" }
-  if @rounds[round] != was { return "repaired" }
-  if @counted.is_empty() { "taken back" } else { "still counted" }
+  if @rounds[round] == was { return "taken back" }
+  if had_all_begun { "bye moved after all had begun" } else { "repaired" }
 }
 
 fn Model.correct_at_random(edit self, edit state: State, edit rng: random.Rng) {
@@ -691,11 +663,16 @@ fn play_with_mistaken_starts(size: Int, steps: Int, seed: Int) -> Set<Text> {
           model.rounds[latest][table].has_begun = true
         }
       }
-      18..=25 => _ = model.move_at_random(edit state, edit rng)
+      18..=25 => {
+        was = copy model.rounds[latest]
+        _ = model.move_at_random(edit state, edit rng)
+        if all_have_begun(was) and model.rounds[latest] != was {
+          seen.add("moved after all had begun")
+        }
+      }
       else => seen.add(model.unstart(edit state, latest, at))
     }
 
-    model.note_what_counts()
     screen.catch_up(state)
     expect screen.shown.values().sorted() == model.sheet().sorted()
   }
@@ -708,15 +685,18 @@ test "as starts are taken back, replies, repairs and standings agree with the mo
   var seen = Set<Text>()
   for seed in 0..10 { seen.add_all(play_with_mistaken_starts(size, 120, seed)) }
 
-  expect seen.has_all(Set.of<Text>(["scored", "already waiting", "taken back", "still counted"]))
-
-  // A start at the only table holds off no repair.
-  expect size < 4 or seen.has("repaired")
+  expect seen.has_all(Set.of<Text>([
+    "scored",
+    "already waiting",
+    "taken back",
+    "moved after all had begun",
+  ]))
+  expect size < 4 or (seen.has("repaired") and seen.has("bye moved after all had begun"))
 }
 
 test "a large field agrees with the model as starts are taken back" {
   set_time_limit(120s)
   (size, steps) = each((15, 300), (32, 200))
   seen = play_with_mistaken_starts(size, steps, size)
-  expect seen.has("repaired") and seen.has("still counted")
+  expect seen.has("repaired") and seen.has("moved after all had begun")
 }

@@ -107,8 +107,8 @@ pub fn place_of(standing: Standing, standings: [Standing]) -> Int {
 
 // ## What the claims mean
 
-// A player's margin in each result that counts. Once every table of a round has begun, its bye adds
-// 50 and an absence adds -50, even if a start is then taken back.
+// A player's margin in each result that counts. Once every game of a round has a result, its bye adds
+// 50 and an absence adds -50.
 pub spec fn margins(name: Name, rounds: [Round]) -> [Int] {
   rounds.flat_map(round => round_margins(name, round))
 }
@@ -130,8 +130,8 @@ spec fn margin_in(name: Name, game: Game) -> [Int] {
 }
 
 spec fn unplayed_margins(name: Name, round: Round) -> [Int] {
-  has_begun = every game in round.games { game.progress is not :waiting }
-  if has_begun or round.still_counted.has(name) {
+  is_finished = every game in round.games { game.progress is :agreed(_) | :ruled(_) }
+  if is_finished {
     bye_margins(name, round) + absence_margins(name, round.absent)
   } else {
     []

@@ -225,6 +225,8 @@ pub fn State.set_away(edit self, number: Int, named: [Name], is_away: Bool) {
     @has_moved(old self, number, named, is_away) and @has_same_play(old self)
   }
 
+  claim if (old self).may_move(number, named, is_away) { succeeds }
+
   schedule.set_absent(edit @rounds, @names(), number, named, is_away)
   mark_away(edit @players, named, is_away)
 }
@@ -337,6 +339,17 @@ pub spec fn State.has_moved(
         @misses(number, name) == if is_named { is_away } else { before.misses(number, name) }
       }
   }
+}
+
+// Whether these players are free to leave or join the latest round, and two would be left in it.
+pub spec fn State.may_move(self, number: Int, named: [Name], is_away: Bool) -> Bool {
+  number == @rounds.size()
+    and @is_valid()
+    and @rounds.row(number) is some(round)
+    and audit.may_move(round, named)
+    and (every name in named { @players.row(name) is not none })
+    and @names().count(name => if named.has(name) { is_away } else { round.absent.has(name) })
+      <= @players.size() - 2
 }
 
 pub spec fn State.has_joined_late(self, before: State, name: Name) -> Bool {
