@@ -1,12 +1,12 @@
 # Notes
 
 ## Open questions about the spec
-- **Should `UNSTART` reopen a bye or an absence that already counts?** They count once every table has begun, even if the last `START` was a mistake. The ticket doesn't name rules 3 and 10, so I kept them: the table goes back to waiting, but that bye and those absences stay and go on counting. The cost is that a held-off correction can't move that bye, and that if one player then fails to come, `AWAY` is refused with `begun`, since their opponent can't have the bye too. The director still types a forfeit there. The alternative is for them to stop counting until every table has begun again, which takes a win off the sheet and may give it to someone else.
+None.
 
 ## Rules that must always hold
 1. A result counts only when both players have entered the same score, or the director has. Nobody else can make or change my entry, and only the director can clear it.
 2. In each round I have exactly one opponent, the bye or an absence.
-3. Once play has begun at my table, no correction changes who sits there, who goes first or its number. Once my bye counts, it stays mine.
+3. Once play has begun at my table, no correction changes who sits there, who goes first or its number.
 4. I'm ranked by my wins, and then by my total margin, from the results, byes and absences that count now.
 5. Byes go round evenly, as far as who is present allows. I get no rematch that the round could otherwise have avoided, and a repair moves no more tables than it needs to.
 6. Nothing that the server answered with OK is lost, and a correction, an `AWAY`, a `BACK` or an `UNSTART` is never saved without its repair.
@@ -16,13 +16,12 @@
 10. Nobody's coming or going changes a result, a table where play has begun, or a bye or absence that counts.
 11. Only the director's `UNSTART` of my game puts my table back to waiting. It changes no other table where play has begun.
 12. Taking back a start never loses or changes a result, or a score that anyone has entered.
+13. My bye or absence counts exactly when every game of its round has a result, and from then on nothing changes it.
 
 ## Other rules
 - A draw is half a win. A bye is a win by 50 points, and an absence is a loss by 50. An absent player stays in the standings.
-- A bye or an absence can change in a repair, so it counts in the standings only once every table in its round has begun. Then it's final, even if a start is taken back. One that arises after that waits until every table has begun again.
 - Play begins when one of the table's players or the director says so, or enters a score. One player's `START` holds a pairing against a repair, until the director takes it back.
 - `UNSTART` puts a table back to waiting, whoever started it, and repairs the round as a correction does. If the table is already waiting, it changes nothing. It's refused with the first of `no_round`, `no_game` and `scored` that applies.
-- A round has only one bye. So once that counts, an `AWAY` or a `BACK` that would leave another player without an opponent is refused with `begun`.
 - A result is corrected by the director, or by both players entering the same new score. Once the director has ruled on a game, only the director can change it.
 - A dispute over a result that already counts doesn't hold up the next round. That's paired from the old result, and repaired if the result is corrected.
 - Pairing doesn't look ahead, and the director decides how many rounds to play. So a small field can be forced into a rematch before all have met.
@@ -36,6 +35,7 @@
 - An `AWAY` or a `BACK` that changes who's in the latest round repairs it, and may close or open tables. Those that remain keep their numbers, and a new one takes the lowest free number. If several open, the leaders get the lowest.
 - Naming the latest round in `AWAY` or `BACK` also decides the later ones, even for a player who already misses it or takes part in it. So `AWAY 2 ada` undoes an earlier `BACK 3 ada`, and `BACK 2 ada` undoes an earlier `AWAY 3 ada`.
 - `AWAY` and `BACK` are refused with the first of `not_next`, `no_player`, `begun` and `too_few` that applies to any of their names. After round 100, they still take 101 as the next round.
+- Opening a tournament that an older build saved moves nobody. If its bye has stopped counting and belongs with someone else, it moves at the next repair.
 - A latecomer is absent from every round that's already paired, and takes part from the next. Adding one moves no table. Nobody can be removed once round 1 is paired.
 - A game is named by its round and its players, so a `START`, an `UNSTART` or a `SCORE` for a pairing that has just been repaired is refused.
 - Replacing a token doesn't withdraw what was entered with it. The player can enter another score, or the director can rule.

@@ -53,11 +53,13 @@ A request is one line of words, and case matters only in a token. The reply is `
 
 To correct a score, send `SCORE` again. The old result counts until both players or the director have entered the new one.
 
-`UNSTART` takes back a mistaken `START`, whoever sent it, and repairs the round as a correction does. It changes nothing if the table is already waiting, and is refused with `scored` if the game has a result or either player has entered a score. If every table had begun, the round's bye and absences already count, so they stay and go on counting. Nobody else can then have that bye, and an `AWAY` or a `BACK` that would leave a player without an opponent is refused with `begun`. For one player who fails to come to such a round, enter a forfeit with `SCORE`.
+`UNSTART` takes back a mistaken `START`, whoever sent it, and repairs the round as a correction does. It changes nothing if the table is already waiting, and is refused with `scored` if the game has a result or either player has entered a score.
 
-After `AWAY`, the players miss that round and every later one, and after `BACK` they take part again. The round is the latest, whose waiting tables and bye are then repaired, or the next to be paired. An absence is a loss by 50 points, which counts once every table of its round has begun. It's too late for `AWAY` once the player's table has begun or their bye counts, and for `BACK` once their absence counts.
+After `AWAY`, the players miss that round and every later one, and after `BACK` they take part again. The round is the latest, whose waiting tables and bye are then repaired, or the next to be paired. An absence is a loss by 50 points. It's too late for `AWAY` once the player's table has begun.
 
-A player who is added late is absent from every round so far and takes part from the next. `BACK` puts them into the latest.
+A round is finished once every game in it has a result, and its bye and absences count only from then. Until then they aren't in the standings, and a repair, an `AWAY` or a `BACK` can change them, even if every table has begun. Once they count they're final, and an `AWAY` or a `BACK` that would change one is refused with `begun`. **So when every other game has a result, an `AWAY` that closes the remaining table is final at once.** Check the name before you send it.
+
+A player who is added late is absent from every round so far and takes part from the next. Their absence from a finished round counts at once. `BACK` puts them into the latest, unless that's finished.
 
 These are the lines of the sheet:
 
@@ -98,7 +100,7 @@ The proofs take the store library on trust, and say nothing about a request that
 - Only the director adds a round, or changes the players, their tokens or who is away or absent.
 - Each player has exactly one opponent, the bye or an absence in each round. Nobody is removed once round 1 is paired.
 - A table where play has begun keeps its players, its number and who goes first, and never goes back to waiting. The one exception is the director's `UNSTART` of that very game, while it has no result and no entry.
-- A round's bye and absences count only once all its tables have begun. From then on they stay with their players and go on counting, even if a start is taken back.
+- A finished round stays finished, and its bye and absences stay with their players.
 
 **Proved of particular commands,** when they're accepted:
 - `START` and `SCORE` begin play at that table. `SCORE` records each player with the points that follow their name in the line.
@@ -111,13 +113,14 @@ The proofs take the store library on trust, and say nothing about a request that
 **Proved never to be refused,** though the save can still fail:
 - A `SCORE` for a game that's paired, from the director or, until the director has ruled, from one of its players.
 - The director's `UNSTART` of a game that has no result and no entry.
+- The director's `AWAY` or `BACK` for the latest round, while it isn't finished, of players whose games haven't begun, if that leaves at least two in it.
 - The director's `PAIR` of the next round, up to round 100, when every game has a result and at least two players aren't away.
 
 That any other fair request is accepted, and which word a refusal has, are only tested.
 
 **Also proved:**
 - A change is made for the director only if the connection's token was verified as theirs, and for a player only if its hash matches their current token's. Hashing, verifying the director's token, and that each connection keeps its own sign-in, are only tested.
-- The standings list each player once, in order of wins and then spread, with the totals of the results, byes and absences that count. A player's place is 1 more than the number who are ahead of them. That the sheet's standings are worked out from all the saved players and rounds is only tested.
+- The standings list each player once, in order of wins and then spread, with the totals of their results, and of their byes and absences in just the rounds that are finished. A player's place is 1 more than the number who are ahead of them. That the sheet's standings are worked out from all the saved players and rounds is only tested.
 - The players' tokens make no difference to the sheet, to `STANDINGS` or `TABLES`, or to a caller's reply to any command, apart from the new token in an accepted `ADD` or `TOKEN`. That leaves out `LOGIN`, timing, the director's token, and the code that sends replies and works out updates.
 - When two pairings are compared, each of the nine points above counts for more than all that follow it. That needs each table's faults to be within a limit, which is checked on every call. Working out those faults and finding the best pairing are only tested.
 - No two games of a round share a table. That a repair picks a free number is checked on every call.
@@ -128,7 +131,7 @@ That any other fair request is accepted, and which word a refusal has, are only 
 - That pairings are the best and repairs the smallest, on all nine points, with the right player going first, one player staying at each repaired table and a new table taking the lowest free number. Random tournaments of up to 255 players, small ones of 100 rounds, and ones where players come and go and starts are taken back, are compared with a model. It tries every pairing of up to 10 players. For more, it gives its own weights to the server's matching code, whose answers are checked against a lower bound in tests of up to 256.
 - That a correction or an `UNSTART` repairs the latest round, that only those or a change in who's present move a waiting table, and that the director's score for one game leaves the other results alone.
 - That what was answered with `OK` survives a crash, a power failure or a bad disk, and that a correction, an `AWAY` or an `UNSTART` is saved with its repair.
-- That a tournament which was saved before there were absences opens as it was.
+- That a tournament which was saved before there were absences opens as it was, and that one whose bye and absence counted in an unfinished round opens with them uncounted and free to change.
 - Requests that race, the text of each reply, that screens match the sheet, and that one device can't fill the server.
 - That the whole server sends the same replies and updates when every token is different, and never saves or logs a token.
 - The largest tournament, of 256 players and 100 rounds, both with the most games and with the most absences. Pairing one of its rounds holds the server up for about half a second.

@@ -51,12 +51,10 @@ pub spec fn has_same_play(before: [Game], after: [Game]) -> Bool {
 // Whether nothing has changed that a repair has to leave alone.
 pub spec fn is_repair_of(before: Round, after: Round, names: [Name]) -> Bool {
   has_same_play(before.games, after.games)
-    and (after == before or any game in before.games { game.progress is :waiting })
-    and keeps_counted_bye(before, after)
-    and counts_nothing_early(before, after)
+    and keeps_what_counts(before, after)
     and (every caller: Caller { is_within_rights(caller, before, after) })
     and if names.all_distinct(name => name) and is_complete(before, names) {
-      is_complete(after, names) and keeps_counted_absences(before, after)
+      is_complete(after, names)
     }
 }
 
@@ -94,38 +92,16 @@ fn is_unscored(game: Game) -> Bool {
   game.progress is :waiting | :playing and game.first_entry is none and game.second_entry is none
 }
 
-// A player's bye or absence counts once every table has begun, even if a start is then taken back.
-fn counts_for(round: Round, name: Name) -> Bool {
-  round.games.all(game => game.progress is not :waiting) or round.still_counted.has(name)
+fn is_finished(round: Round) -> Bool {
+  round.games.all(game => game.progress is :agreed(_) | :ruled(_))
 }
 
-pub fn keeps_counted_bye(before: Round, after: Round) -> Bool {
-  match before.bye {
-    some(name) => not counts_for(before, name) or (after.bye == name and counts_for(after, name))
-    none => after.bye is none or before.games.any(game => game.progress is :waiting)
-  }
-}
-
-pub fn keeps_counted_absences(before: Round, after: Round) -> Bool {
-  before.absent.all(name => {
-    not counts_for(before, name) or (after.absent.has(name) and counts_for(after, name))
-  })
-}
-
-// What's recorded as still counting did count. `before` is none for a round that's just been
-// paired.
-pub fn counts_nothing_early(before: Round?, after: Round) -> Bool {
-  after.still_counted.all(name => {
-    before is some(was)
-      and (was.still_counted.has(name)
-        or (counts_for(was, name) and (was.bye == name or was.absent.has(name))))
-  })
-}
-
-pub spec fn keeps_what_counts(before: Round, after: Round) -> Bool {
-  keeps_counted_bye(before, after)
-    and keeps_counted_absences(before, after)
-    and counts_nothing_early(before, after)
+// A finished round stays finished, and keeps its bye and its absences.
+pub fn keeps_what_counts(before: Round, after: Round) -> Bool {
+  not is_finished(before)
+    or (is_finished(after)
+      and after.bye == before.bye
+      and before.absent.all(name => after.absent.has(name)))
 }
 
 // ## Who may do what
@@ -216,9 +192,9 @@ pub spec fn may_unstart(round: Round, one: Name, other: Name) -> Bool {
     and every game in round.games { not has_both(game, one, other) or is_unscored(game) }
 }
 
-// Whether the round has a game with no result, and none of these players has begun to play in it.
+// Whether the round isn't finished, and none of these players has begun to play in it.
 pub spec fn may_move(round: Round, named: [Name]) -> Bool {
-  (any game in round.games { game.progress is :waiting | :playing }) and every game in round.games {
+  not is_finished(round) and every game in round.games {
     game.progress is :waiting or not (named.has(game.first) or named.has(game.second))
   }
 }

@@ -696,7 +696,7 @@ test "as starts are taken back, replies, repairs and standings agree with the mo
 
 test "a large field agrees with the model as starts are taken back" {
   set_time_limit(120s)
-  (size, steps) = each((15, 300), (32, 200))
+  (size, steps) = each((15, 300), (32, 400))
   seen = play_with_mistaken_starts(size, steps, size)
   expect seen.has("repaired") and seen.has("moved after all had begun")
 }

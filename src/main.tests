@@ -433,6 +433,10 @@ fn Screen.after(edit self, request: Str, sender: Str = "director") -> Text {
   reply
 }
 
+fn Screen.accepts(edit self, requests: [Str], sender: Str = "director") {
+  for request in requests { expect @after(request, sender).starts_with("OK") }
+}
+
 fn Screen.refuses(edit self, request: Str, reason: Str) -> Bool {
   before = copy @shown
   @after(request).starts_with("ERR {reason} ") and @shown == before
@@ -565,15 +569,17 @@ fn a_latecomer_in_round_two_and_a_restart(edit screen: Screen) {
 
   expect screen.shown["TABLE 2 2"] == "TABLE 2 2 chidi ada playing -"
 
+  screen.accepts(["SCORE 2 chidi 400 ada 400", "SCORE 2 femi 400 dayo 400"])
+
   power_loss()
   start([])
   expect send("later", "STANDINGS") == """
     OK 8
-    PLAYER femi place=1 won=1 drawn=0 lost=0 spread=100
-    PLAYER chidi place=2 won=1 drawn=0 lost=0 spread=50
-    PLAYER ada place=3 won=1 drawn=0 lost=0 spread=20 away
+    PLAYER femi place=1 won=1 drawn=1 lost=0 spread=100
+    PLAYER chidi place=2 won=1 drawn=1 lost=0 spread=50
+    PLAYER ada place=3 won=1 drawn=1 lost=0 spread=20 away
     PLAYER efe place=4 won=1 drawn=0 lost=1 spread=-50
-    PLAYER dayo place=5 won=0 drawn=0 lost=1 spread=-50
+    PLAYER dayo place=5 won=0 drawn=1 lost=1 spread=-50
     PLAYER gozie place=6 won=0 drawn=0 lost=2 spread=-70 away
     PLAYER bola place=7 won=0 drawn=0 lost=2 spread=-100 away
     PLAYER hauwa place=7 won=0 drawn=0 lost=2 spread=-100
@@ -740,7 +746,7 @@ test "the director takes back mistaken starts, and a screen follows it all" {
   })
 }
 
-test "a bye and an absence that count outlast an UNSTART, a correction and a restart" {
+test "a bye and an absence outlast an UNSTART and a restart, and once they count, a correction" {
   with_server(() => {
     var (screen, tokens) = open_room(["ada", "bola", "chidi", "dayo"])
     for request in [
@@ -759,7 +765,8 @@ test "a bye and an absence that count outlast an UNSTART, a correction and a res
     screen.restart(tokens)
     expect screen.after("STANDINGS") == standings
 
-    // This would give ada the bye, if bola's didn't count.
+    // This would give ada the bye, if the round weren't finished.
+    screen.accepts(["SCORE 2 chidi 400 ada 300"])
     expect screen.after(reversal) == "OK 1\nTABLE 1 1 ada bola ruled 350:450"
     for request in ["AWAY 2 bola", "BACK 2 dayo", "AWAY 2 chidi"] {
       expect screen.refuses(request, "begun")
@@ -803,10 +810,6 @@ test "whatever fails, an UNSTART is saved with its repair or not at all, and OK 
 
 const four_players: List<Text> = ["ada", "bola", "chidi", "dayo"]
 const five_players: List<Text> = four_players + ["efe"]
-
-fn Screen.accepts(edit self, requests: [Str], sender: Str = "director") {
-  for request in requests { expect @after(request, sender).starts_with("OK") }
-}
 
 fn listing_of_no_games(names: [Text]) -> Text {
   lines = names.map(name => "PLAYER {name} place=1 won=0 drawn=0 lost=0 spread=0")

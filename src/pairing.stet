@@ -4,7 +4,6 @@ import ./cost { Cost }
 import ./game { Game }
 import ./matching
 import ./pairs { is_pairing }
-import ./refusal { Refusal }
 import ./round { Round }
 import ./standings
 import ./values { Caller, Name }
@@ -153,7 +152,6 @@ fn best_partners(entrants: [Entrant], former: [Size?] = []) -> List<Size> {
 // Returns the best games for these entrants, with the leaders' first, and who has the bye.
 fn best_games(entrants: [Entrant], former: [Size?] = []) -> (List<Game>, Name?) {
   claim every game in result.0 { not game.has_begun() }
-  claim entrants.size % 2 == 1 or result.1 is none
   claim if entrants.all_distinct(it => it.name) {
     every name: Name {
       audit.seats(result.0, result.1, name) == Int(entrants.any(it => it.name == name))
@@ -189,7 +187,7 @@ fn best_games(entrants: [Entrant], former: [Size?] = []) -> (List<Game>, Name?) 
 
 // Pairs the round that follows `earlier`. The leaders get the first tables.
 pub fn next_round(names: [Name], earlier: [Round], absent: [Name] = []) -> Round {
-  claim result.absent == absent and result.still_counted.is_empty()
+  claim result.absent == absent
   claim every game in result.games { not game.has_begun() }
   claim every caller: Caller { audit.is_within_rights(caller, none, result) }
   claim if audit.is_part_of(absent, names) { audit.is_complete(result, names) }
@@ -199,29 +197,14 @@ pub fn next_round(names: [Name], earlier: [Round], absent: [Name] = []) -> Round
   Round(games, bye, absent)
 }
 
-// Brings `round` into line with the results in `earlier`, and with who is now absent. Its waiting
-// tables become as good as they can be in byes, rematches and wins, and as few of them change as
-// that allows. It's refused if someone would need the bye, and that already counts for another.
+// Brings `round` into line with the results in `earlier`, and with who is now absent, unless it's
+// finished. Its waiting tables and its bye become as good as they can be in byes, rematches and
+// wins, and as few of them change as that allows.
 pub fn repair(edit round: Round, names: [Name], earlier: [Round], absent: [Name]) {
   claim audit.has_same_play(old round.games, round.games)
-  claim if fails or (old round).is_settled() { round == old round } else { round.absent == absent }
-  claim round.still_counted == old round.still_counted
-  claim audit.keeps_counted_bye(old round, round) and audit.counts_nothing_early(old round, round)
-  claim if every name in old round.absent {
-    absent.has(name) or not (old round).is_final_for(name)
-  } {
-    audit.keeps_counted_absences(old round, round)
-  }
-
-  claim if names.all_distinct(name => name)
-      and audit.is_complete(old round, names)
-      and absent == old round.absent {
-    succeeds
-  }
-
+  claim if (old round).is_finished() { round == old round } else { round.absent == absent }
   claim every caller: Caller { audit.is_within_rights(caller, old round, round) }
-  claim if succeeds
-      and audit.is_complete(old round, names)
+  claim if audit.is_complete(old round, names)
       and audit.is_part_of(absent, names)
       and every name in absent {
         (old round.absent).has(name) or not (old round).is_final_for(name)
@@ -229,22 +212,10 @@ pub fn repair(edit round: Round, names: [Name], earlier: [Round], absent: [Name]
     audit.is_complete(round, names)
   }
 
-  if round.is_settled() { return }
-  counted_bye = round.counted_bye()
-  entrants = entrants_among(
-    names,
-    earlier,
-    name => not absent.has(name) and not round.has_begun_for(name) and counted_bye != name,
-  )
+  if round.is_finished() { return }
+  entrants =
+    entrants_among(names, earlier, name => not absent.has(name) and not round.has_begun_for(name))
   (games, bye) = best_games(entrants, entrants.map(it => partner_in(round, entrants, it.name)))
-  proof if names.all_distinct(name => name)
-      and audit.is_complete(round, names)
-      and absent == round.absent
-      and counted_bye is not none {
-    audit.waiting_players_pair_off(round, names, entrants.map(it => it.name))
-  }
-
-  if bye is not none and counted_bye is not none { fail Refusal.begun }
   prove if absent.all_distinct(name => name) {
     every name: Name { absent.count_of(name) == Int(absent.has(name)) }
   }
@@ -264,7 +235,7 @@ pub fn repair(edit round: Round, names: [Name], earlier: [Round], absent: [Name]
     }
   }
 
-  round.reseat(games, counted_bye else bye, absent)
+  round.reseat(games, bye, absent)
 }
 
 // The position in `entrants` of a player's opponent, or the one after the last for the bye.

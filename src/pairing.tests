@@ -151,7 +151,7 @@ test "a table where play has begun is left alone, however wrong it has become" {
   expect second == before
 }
 
-test "the bye moves to the player who is now last, until every table has begun" {
+test "the bye moves to the player who is now last, unless their game has begun" {
   var rounds = List<Round>()
   play(field(3), edit rounds, [10])
   var second = next_round(field(3), rounds), begun = copy second
@@ -179,7 +179,7 @@ test "a repair moves the bye if that saves changing a table" {
   expect seating(fourth) == "p6-p3 p4-p0 p5-p2 (p1)"
 }
 
-test "a bye that counts stays when a start is taken back, and nobody else can have one" {
+test "the bye can move when a start is taken back, but not once the round is finished" {
   var rounds = List<Round>()
   play(field(3), edit rounds, [10])
   var second = next_round(field(3), rounds)
@@ -188,6 +188,10 @@ test "a bye that counts stays when a start is taken back, and nobody else can ha
 
   rule(edit rounds[0], 0, -10)
   repair(edit second, field(3), rounds, [])
-  expect seating(second) == "p2-p0 (p1)"
-  expect repair(edit second, field(3), rounds, ["p0"]) fails :begun
+  expect seating(second) == "p1-p2 (p0)"
+
+  rule(edit second, 0, 10)
+  finished = copy second
+  repair(edit second, field(3), rounds, ["p0"])
+  expect second == finished
 }

@@ -11,8 +11,6 @@ pub type Round {
   pub readonly games: List<Game>,
   pub readonly bye: Name?,
   pub readonly absent: List<Name> = [],  // In the order that they were added to the tournament.
-  // Those whose bye or absence counted before a start was taken back, and so still does.
-  pub readonly still_counted: List<Name> = [],
 }
   // No two games share a table.
   // allow(slow-guard): a round has at most 128 games.
@@ -22,6 +20,7 @@ pub type Round {
 
 pub Round is store.Row {
   version = 2
+  removed = ["still_counted"]
   fn upgrade(take old: RoundV1) -> Round { Round(old.games, old.bye) }
 }
 
@@ -32,7 +31,6 @@ pub RoundV1 is store.Row
 // Seats the games in order, from table 1.
 pub fn Round.new(games: [Game], take bye: Name?, absent: [Name] = []) -> Round {
   claim result.bye == bye and result.absent == absent and result.games.size == games.size
-  claim result.still_counted.is_empty()
   claim every at, game in result.games { game == games[at].at_table(at + 1) }
   claim every name: Name {
     audit.seats(result.games, bye, name) == audit.seats(games, bye, name)
@@ -41,28 +39,15 @@ pub fn Round.new(games: [Game], take bye: Name?, absent: [Name] = []) -> Round {
   Round { games: List.filled_by(games.size, at => games[at].at_table(at + 1)), bye, absent }
 }
 
-pub fn Round.has_every_result(self) -> Bool { @games.all(game => game.result() is not none) }
-
-// Once no table is waiting, the bye and the absences count, and from then on they're final.
-pub fn Round.is_settled(self) -> Bool { @games.all(game => game.has_begun()) }
-
-pub fn Round.counted_bye(self) -> Name? {
-  name = try @bye
-  if @is_settled() or @still_counted.has(name) { name } else { none }
-}
-
-pub fn Round.counted_absences(self) -> List<Name> {
-  if @is_settled() { @absent } else { @absent.filter(name => @still_counted.has(name)) }
-}
+// Once every game has a result, the bye and the absences count, and from then on they're final.
+pub fn Round.is_finished(self) -> Bool { @games.all(game => game.result() is not none) }
 
 pub fn Round.has_begun_for(self, name: Name) -> Bool {
   @games.any(game => game.has_begun() and game.has(name))
 }
 
 // Whether this player's game has begun, or their bye or absence counts.
-pub fn Round.is_final_for(self, name: Name) -> Bool {
-  @is_settled() or @has_begun_for(name) or @still_counted.has(name)
-}
+pub fn Round.is_final_for(self, name: Name) -> Bool { @is_finished() or @has_begun_for(name) }
 
 // A game is named by its players and not by its table. So a request that was sent just before a
 // repair is refused, and never lands on the table's new game.
@@ -95,10 +80,7 @@ pub fn Round.unstart(edit self, one: Name, other: Name) -> Bool {
   proof audit.names_one_game(@games, one, other)
   table = @find_game(one, other)
   if not @games[table].has_begun() { return false }
-  var counted = @counted_absences()
-  if @counted_bye() is some(name) { counted.push(name) }
   @games[table].unstart()
-  @still_counted = counted
   true
 }
 
@@ -130,7 +112,7 @@ pub fn Round.reseat(edit self, games: [Game], take bye: Name?, absent: [Name]) {
 
   // A table where play has begun stays exactly as it is.
   claim audit.has_same_play((old self).games, @games)
-  claim @bye == bye and @absent == absent and @still_counted == old @still_counted
+  claim @bye == bye and @absent == absent
   claim every name: Name {
     audit.seats(@games, none, name)
       == audit.seats((old @games).filter(game => game.has_begun()), none, name)

@@ -17,7 +17,7 @@ test "a report can name its players in either order" {
   })
 
   expect round.games[0].result() == Score { first: 412, second: 388 }
-  expect not round.has_every_result()
+  expect not round.is_finished()
 }
 
 test "only players who are paired can begin" {
@@ -27,9 +27,9 @@ test "only players who are paired can begin" {
   }
 
   round.begin(:player("bola"), "bola", "ada")
-  expect not round.is_settled()
+  expect round.has_begun_for("ada") and not round.has_begun_for("chidi")
   round.begin(:director, "chidi", "dayo")
-  expect round.is_settled()
+  expect round.has_begun_for("chidi") and not round.is_finished()
 }
 
 fn tables(round: Round) -> Text {

@@ -19,7 +19,7 @@ pub fn pair(edit rounds: Rounds, names: [Name], away: [Name], number: Int) {
   if number > max_rounds { fail Refusal.limit }
   if names.size - away.size < 2 { fail Refusal.too_few }
   earlier = rounds.all().values()
-  if earlier.last() is some(last) and not last.has_every_result() { fail Refusal.unfinished }
+  if earlier.last() is some(last) and not last.is_finished() { fail Refusal.unfinished }
   rounds.insert(number, pairing.next_round(names, earlier, away))
 }
 
@@ -122,21 +122,18 @@ pub fn unstart(edit rounds: Rounds, names: [Name], number: Int, one: Name, other
 
   var round = get(rounds, number)
   spec before = round
-  was_settled = round.is_settled()
   if not round.unstart(one, other) { return }
   rounds.put(number, round)
 
   proof audit.absentees_are_players(round, names)
-
-  // If everyone else's part in the round is final, these two can only play each other.
-  if not was_settled { _ = repair(edit rounds, names, number, round.absent) }
+  _ = repair(edit rounds, names, number, round.absent)
   proof if rounds.row(number) is some(now) {
     audit.repair_keeps_unstart(before, round, now, one, other)
   }
 }
 
-// If this corrects an earlier round, the latest is repaired in the same change. No other round can
-// have a table that's waiting.
+// If this corrects an earlier round, the latest is repaired in the same change. Every other round
+// is finished.
 pub fn enter(
   edit rounds: Rounds,
   names: [Name],

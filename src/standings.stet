@@ -61,15 +61,9 @@ fn add_round(edit by_name: Map<Name, Standing>, round: Round) {
 fn add_bye_and_absences(edit by_name: Map<Name, Standing>, round: Round) {
   claim has_gained(by_name, old by_name, name => unplayed_margins(name, round))
 
-  prove every name: Name {
-    absence_margins(name, round.absent.filter(it => round.still_counted.has(it)))
-      == if round.still_counted.has(name) { absence_margins(name, round.absent) } else { [] }
-  } by {
-    only_own_absence_matters(name, round.absent, round.still_counted)
-  }
-
-  if round.counted_bye() is some(name) { by_name[name].add_game(bye_margin) }
-  add_absences(edit by_name, round.counted_absences())
+  if not round.is_finished() { return }
+  if round.bye is some(name) { by_name[name].add_game(bye_margin) }
+  add_absences(edit by_name, round.absent)
 }
 
 // An absence is a bye that's lost.
@@ -107,8 +101,8 @@ pub fn place_of(standing: Standing, standings: [Standing]) -> Int {
 
 // ## What the claims mean
 
-// A player's margin in each result that counts. Once every game of a round has a result, its bye adds
-// 50 and an absence adds -50.
+// A player's margin in each result that counts. Once every game of a round has a result, its bye
+// adds 50 and an absence adds -50.
 pub spec fn margins(name: Name, rounds: [Round]) -> [Int] {
   rounds.flat_map(round => round_margins(name, round))
 }
@@ -144,15 +138,6 @@ spec fn bye_margins(name: Name, round: Round) -> [Int] {
 
 spec fn absence_margins(name: Name, absent: [Name]) -> [Int] {
   absent.flat_map(absentee => if absentee == name { [-50] } else { [] })
-}
-
-proof fn only_own_absence_matters(name: Name, absent: [Name], counted: [Name]) {
-  claim absence_margins(name, absent.filter(it => counted.has(it)))
-    == if counted.has(name) { absence_margins(name, absent) } else { [] }
-
-  if not absent.is_empty() {
-    only_own_absence_matters(name, absent[..absent.size - 1], counted)
-  }
 }
 
 pub spec fn adds_up(standing: Standing, margins: [Int]) -> Bool {

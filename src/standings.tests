@@ -1,5 +1,5 @@
 import ./game { Game, Score }
-import ./values { Points }
+import ./values { Points, Report }
 
 const names: List<Name> = ["ada", "bola", "chidi", "dayo", "efe"]
 
@@ -40,17 +40,19 @@ test "players who are level share a place" {
   ]
 }
 
-test "a bye or an absence that counts goes on counting when starts are taken back" {
+test "a bye and an absence count once every game has a result, and a latecomer's then counts at once" {
   var round = Round([Game("ada", "bola")], "chidi", ["dayo"])
+  uncounted = names.map(name => "1 {name} 0-0-0 0")
   round.begin(:director, "ada", "bola")
-  counted = summary([round])
-  expect counted[0] == "1 chidi 1-0-0 50" and counted[4] == "5 dayo 0-0-1 -50"
-  expect round.unstart("bola", "ada") and summary([round]) == counted
+  expect summary([round]) == uncounted
+  expect round.unstart("bola", "ada") and summary([round]) == uncounted
 
-  // A later absence waits for the table to begin again.
+  draw = Report { one: "ada", one_points: 400, other: "bola", other_points: 400 }
+  expect not round.enter(:player("ada"), draw) and summary([round]) == uncounted
+  expect round.enter(:player("bola"), draw)
+  expect summary([round])[0] == "1 chidi 1-0-0 50" and summary([round])[4] == "5 dayo 0-0-1 -50"
+
   round.add_latecomer("efe")
-  expect not round.unstart("ada", "bola") and summary([round]) == counted
-  round.begin(:director, "ada", "bola")
   expect summary([round])[4] == "4 efe 0-0-1 -50"
 }
 

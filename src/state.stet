@@ -49,27 +49,13 @@ pub State is saved_state.Stored {
 
     tx.guard_rule("each player has exactly one opponent, the bye or an absence", everyone_is_seated)
 
-    counted_byes_stay = after.rounds.all_changes(
+    finished_rounds_stay = after.rounds.all_changes(
       before.rounds,
       (_, was, now) => was is not some(earlier)
-        or (now is some(later) and audit.keeps_counted_bye(earlier, later)),
+        or (now is some(later) and audit.keeps_what_counts(earlier, later)),
     )
-    kept_byes = tx.keeps_rule("a bye that counts stays with its player", counted_byes_stay)
-    proved require kept_byes
-
-    counted_absences_stay = after.rounds.all_changes(
-      before.rounds,
-      (_, was, now) => was is not some(earlier)
-        or (now is some(later) and audit.keeps_counted_absences(earlier, later)),
-    )
-    tx.guard_rule("an absence that counts is final", counted_absences_stay)
-
-    nothing_counts_early = after.rounds.all_changes(
-      before.rounds,
-      (_, was, now) => now is some(round) and audit.counts_nothing_early(was, round),
-    )
-    kept_waiting = tx.keeps_rule("no bye or absence counts early", nothing_counts_early)
-    proved require kept_waiting
+    kept_counting = tx.keeps_rule("a bye or an absence that counts is final", finished_rounds_stay)
+    proved require kept_counting
 
     players_stay = before.rounds.size() == 0
       or after.players.all_changes(
@@ -79,11 +65,10 @@ pub State is saved_state.Stored {
     kept_field = tx.keeps_rule("nobody is removed once round 1 is paired", players_stay)
     proved require kept_field
 
-    // The two guarded rules only hold of a tournament that was valid, so they're proved with that.
+    // The guarded rule only holds of a tournament that was valid, so it's proved with that.
     if not tx.skips_proof {
       proved require if before.is_valid() { after.is_valid() }
       proved require if before.is_valid() { everyone_is_seated }
-      proved require if before.is_valid() { counted_absences_stay }
     }
   }
 }

@@ -68,60 +68,43 @@ test "a table where play has begun can't get other players, be turned round, mov
   expect not may_save(state, Round([Game("ada", "bola"), Game("chidi", "dayo")], "efe"))
 }
 
-test "the bye can't move once every table has begun" {
-  var state = five_players_in_round_one()
-  state.begin(:director, 1, "ada", "bola")
-  moved = Round([begun("ada", "bola"), Game("chidi", "efe")], "dayo")
-  expect audit.keeps_counted_bye(state.round(1), moved)
-
-  // The other rules would refuse these too, so this one is asked directly.
-  state.begin(:director, 1, "chidi", "dayo")
-  settled = state.round(1)
-  expect audit.keeps_counted_bye(settled, settled)
-  expect not audit.keeps_counted_bye(settled, Round(settled.games, none))
-  expect not audit.keeps_counted_bye(settled, Round(settled.games, "ada"))
-}
-
-test "an absence is final once every table has begun" {
+// efe has the bye and femi is absent. Both tables have begun, and the first `count` have a result.
+fn round_one_with_results(count: Size) -> State {
   var state = five_players_in_round_one()
   state.add_player("femi", TokenHash("femi"))
-  state.begin(:director, 1, "ada", "bola")
-  games = [begun("ada", "bola"), begun("chidi", "dayo"), Game("efe", "femi")]
-  expect may_save(state, Round(games, none))
-
-  // The rule about the bye would refuse this too, so this one is asked directly.
-  state.begin(:director, 1, "chidi", "dayo")
-  expect audit.keeps_counted_absences(state.round(1), state.round(1))
-  expect not audit.keeps_counted_absences(state.round(1), Round(games, none))
-}
-
-test "a bye or an absence that counts can't stop counting, and can't be made to count early" {
-  var state = five_players_in_round_one()
-  state.add_player("femi", TokenHash("femi"))
-  state.begin(:director, 1, "ada", "bola")
-  unsettled = state.round(1)
-  state.begin(:director, 1, "chidi", "dayo")
-  settled = state.round(1)
-  var reopened = copy settled
-  expect reopened.unstart("chidi", "dayo")
-
-  expect audit.keeps_counted_bye(settled, reopened)
-    and audit.keeps_counted_absences(settled, reopened)
-  for before in [settled, reopened] {
-    expect audit.counts_nothing_early(before, reopened)
-    expect not audit.keeps_counted_bye(before, unsettled)
-    expect not audit.keeps_counted_absences(before, unsettled)
+  for at, (one, other) in [("ada", "bola"), ("chidi", "dayo")] {
+    state.begin(:director, 1, one, other)
+    report = Report { one, one_points: 400, other, other_points: 300 }
+    if at < count { _ = state.enter(:director, 1, report) }
   }
 
-  state.rounds.put(1, unsettled)
-  expect not may_save(state, reopened) and not audit.counts_nothing_early(none, reopened)
+  state
 }
 
-test "a player whose bye or absence still counts can't leave or come back" {
-  var state = five_players_in_round_one()
-  state.add_player("femi", TokenHash("femi"))
-  for (one, other) in [("ada", "bola"), ("chidi", "dayo")] { state.begin(:director, 1, one, other) }
-  _ = state.rounds.update(1, round => { _ = round.unstart("ada", "bola") })
+test "the bye and the absences can change until every game has a result, and not after" {
+  results = each(0..=2)
+  state = round_one_with_results(results)
+  games = state.round(1).games
+  expect may_save(state, Round(games, "efe", ["femi"]))
+  for changed in [
+    Round(games, "femi", ["efe"]),
+    Round(games, none, ["efe", "femi"]),
+    Round(games + [Game("efe", "femi")], none),
+  ] {
+    expect may_save(state, changed) == (results < 2)
+  }
+}
+
+// The other rules would refuse these too, so this one is asked directly.
+test "a finished round can't be reopened, gain a bye or lose an absence" {
+  finished = round_one_with_results(2).round(1)
+  expect not audit.keeps_what_counts(finished, round_one_with_results(1).round(1))
+  expect not audit.keeps_what_counts(Round(finished.games, none, ["femi"]), finished)
+  expect not audit.keeps_what_counts(finished, Round(finished.games, "efe"))
+}
+
+test "a player whose bye or absence counts can't leave or come back" {
+  var state = round_one_with_results(2)
   expect state.set_away(1, ["efe"], true) fails :begun
   expect state.set_away(1, ["femi"], false) fails :begun
 }

@@ -158,11 +158,15 @@ def most_absences(director):
     screens = [Screen() for _ in range(5)]  # Reading each sheet is slow in Python.
     lines = move(director, "AWAY", NAMES[:1])
 
-    # Starting the only table makes every absence count, and they go on counting.
-    timed(director, f"START {ROUNDS} {NAMES[1]} {NAMES[2]}")
+    # The last round's absences count only once its one table has a result.
     standings, _ = timed(director, "STANDINGS")
+    timed(director, f"START {ROUNDS} {NAMES[1]} {NAMES[2]}")
+    assert timed(director, "STANDINGS")[0] == standings
     assert take_back(director, lines[0]) == lines
     assert timed(director, "STANDINGS")[0] == standings
+    assert standings[-1][5] == f"lost={ROUNDS - 1}"
+    score(director, ROUNDS, lines[:1])
+    assert timed(director, "STANDINGS")[0][-1][5] == f"lost={ROUNDS}"
     return screens, ROUNDS * (PLAYERS - 1)
 
 

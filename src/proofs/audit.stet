@@ -1,55 +1,5 @@
-// The lemmas for taking back a start, and for repairs around a bye that counts.
+// The lemmas for taking back a start.
 part of audit
-
-// The players at the waiting tables are even in number, so none of them needs the bye.
-pub proof fn waiting_players_pair_off(round: Round, names: [Name], free: [Name]) {
-  require is_complete(round, names) and free.all_distinct(name => name)
-  require every name: Name {
-    free.has(name)
-      == (names.has(name)
-        and not round.absent.has(name)
-        and not round.has_begun_for(name)
-        and round.bye != name)
-  }
-
-  claim free.size % 2 == 0
-
-  waiting = round.games.filter(game => not game.has_begun())
-  begun = round.games.filter(game => game.has_begun())
-  seated = waiting.map(game => game.first) + waiting.map(game => game.second)
-  prove every name: Name { seated.count_of(name) == seats(waiting, none, name) }
-  prove every name: Name {
-    seats(waiting, none, name) + seats(begun, none, name) == seats(round.games, none, name)
-  } by {
-    seats_are_waiting_or_begun(round.games, name)
-  }
-
-  prove every name: Name { (seats(begun, none, name) > 0) == round.has_begun_for(name) }
-  prove every name: Name { round.absent.has(name) == (round.absent.count_of(name) > 0) }
-  prove every name: Name {
-    seats(waiting, none, name) >= 0 and seats(begun, none, name) >= 0
-  }
-
-  prove every name: Name {
-    seats(waiting, none, name)
-        + seats(begun, none, name)
-        + Int(round.bye == name)
-        + round.absent.count_of(name)
-      == Int(names.has(name))
-  }
-
-  prove every name: Name { free.count_of(name) == Int(free.has(name)) }
-  prove every name: Name { free.count_of(name) == seated.count_of(name) }
-  prove is_permutation(free, seated)
-}
-
-proof fn seats_are_waiting_or_begun(games: [Game], name: Name) {
-  claim seats(games, none, name)
-    == seats(games.filter(game => not game.has_begun()), none, name)
-      + seats(games.filter(game => game.has_begun()), none, name)
-
-  if not games.is_empty() { seats_are_waiting_or_begun(games[..games.size - 1], name) }
-}
 
 // Two names pick out at most one game.
 pub proof fn names_one_game(games: [Game], one: Name, other: Name) {
