@@ -437,9 +437,9 @@ fn Screen.accepts(edit self, requests: [Str], sender: Str = "director") {
   for request in requests { expect @after(request, sender).starts_with("OK") }
 }
 
-fn Screen.refuses(edit self, request: Str, reason: Str) -> Bool {
+fn Screen.refuses(edit self, request: Str, reason: Str, sender: Str = "director") -> Bool {
   before = copy @shown
-  @after(request).starts_with("ERR {reason} ") and @shown == before
+  @after(request, sender).starts_with("ERR {reason} ") and @shown == before
 }
 
 fn two_no_shows(edit screen: Screen) {
@@ -891,6 +891,28 @@ test "after mistaken starts at every table, the bye still goes to the player who
       TABLE 2 2 efe chidi playing -
       BYE 2 ada
       """
+  })
+}
+
+// ## Old results
+
+test "two players can correct their result until the following round is finished" {
+  with_server(() => {
+    var (screen, _) = open_room(four_players)
+    screen.accepts(["PAIR 1"])
+    for name in ["ada", "bola"] { screen.accepts(["SCORE 1 ada 450 bola 350"], name) }
+    screen.accepts(["SCORE 1 chidi 420 dayo 380", "PAIR 2", "SCORE 2 ada 400 chidi 410"])
+    for name in ["ada", "bola"] { screen.accepts(["SCORE 1 ada 460 bola 350"], name) }
+    expect screen.shown["TABLE 1 1"] == "TABLE 1 1 ada bola agreed 460:350"
+
+    screen.accepts(["SCORE 2 dayo 400 bola 300"])
+    for (sender, reason) in [("ada", "locked"), ("bola", "locked"), ("chidi", "not_yours")] {
+      expect screen.refuses("SCORE 1 ada 9999 bola 0", reason, sender)
+    }
+
+    expect screen.refuses("SCORE 1 chidi 500 dayo 380", "ruled", "chidi")
+    expect screen.refuses("SCORE 1 ada 500 dayo 380", "no_game", "ada")
+    expect screen.after("SCORE 1 ada 450 bola 350") == "OK 1\nTABLE 1 1 ada bola ruled 450:350"
   })
 }
 
