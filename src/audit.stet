@@ -148,6 +148,17 @@ fn may_write(caller: Caller, owner: Name, was: Score?, now: Score?) -> Bool {
   now == was or caller == :player(owner) or (caller is :director and now is none)
 }
 
+// Once the `following` round is finished, only the director changes a result or an entry.
+pub fn keeps_old_scores(caller: Caller, before: Round, after: Round, following: Round?) -> Bool {
+  not is_locked_for(caller, following)
+    or (before.games.all(was => is_unscored(was) or after.games.has(was))
+      and after.games.all(now => is_unscored(now) or before.games.has(now)))
+}
+
+pub fn is_locked_for(caller: Caller, following: Round?) -> Bool {
+  caller is not :director and following is some(round) and is_finished(round)
+}
+
 // Whether the report now stands as the director's ruling or as its sender's entry, with each
 // player's points under their own name.
 pub spec fn has_recorded(round: Round, caller: Caller, report: Report) -> Bool {

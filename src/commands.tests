@@ -366,6 +366,7 @@ fn play_tournament(size: Int, rounds: Int, seed: Int, patience: Int? = none) -> 
     latest = model.rounds.size - 1
     round = if rng.below(2) == 0 { rng.below(max(latest, 1)) } else { latest }
     at = rng.below(size / 2)
+    is_locked = round < latest and is_finished(model.rounds[round + 1])
     edit table = model.rounds[round][at]
     senders: List<Text?> = [none, table.first, table.second, model.names[rng.below(size)]]
     by = senders[rng.below(senders.size)]
@@ -378,7 +379,7 @@ fn play_tournament(size: Int, rounds: Int, seed: Int, patience: Int? = none) -> 
     } else {
       score = scores[rng.below(3)]
       reply = reply_to(edit state, by, table.report(round + 1, score))
-      expect (reply is not none) == table.enter(by, score)
+      expect (reply is not none) == ((by is none or not is_locked) and table.enter(by, score))
     }
 
     was = copy model.rounds[latest]

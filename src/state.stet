@@ -125,6 +125,14 @@ pub fn State.check_rights(
   kept_results = tx.keeps_rule("a result needs both players or the director", results_are_confirmed)
   proved require kept_results
 
+  old_scores_stay = @rounds.all_changes(
+    before.rounds,
+    (number, was, now) => was is not some(earlier)
+      or (now is some(later) and audit.keeps_old_scores(caller, earlier, later, before.rounds.get(number + 1))),
+  )
+  kept_scores = tx.keeps_rule("only the director changes an old result", old_scores_stay)
+  proved require kept_scores
+
   director_manages = caller is :director
     or (@players.all_changes(before.players, (_, _, _) => false)
       and @rounds.all_changes(

@@ -173,6 +173,20 @@ test "nobody can agree a result alone, overrule the director or erase a result" 
   expect who_may_turn(agreed + [(ada, 2)], [(ada, 2), (bola, 1)]).is_empty()
 }
 
+test "once the following round is finished, only the director changes a result or an entry" {
+  var before = round_one_with_results(2)
+  agreed = [(ada, Points(1)), (bola, Points(1))]
+  before.rounds.put(1, round_after(agreed + [(ada, 2)]))
+  results = each(0..=2)
+  before.rounds.put(2, round_one_with_results(results).round(1))
+
+  for entry in [(ada, Points(1)), (ada, 3), (bola, 2), (:director, 2)] {
+    later = round_after(agreed + [(ada, 2), entry])
+    expect who_may(before, state => state.rounds.put(1, later))
+      == if results < 2 or entry.0 is :director { [entry.0] } else { [] }
+  }
+}
+
 test "only those at a table, or the director, can begin its play" {
   expect who_may(five_players_in_round_one(), state => state.begin(ada, 1, "ada", "bola"))
     == [:director, ada, bola]
