@@ -17,12 +17,14 @@ None.
 11. Only the director's `UNSTART` of my game puts my table back to waiting. It changes no other table where play has begun.
 12. Taking back a start never loses or changes a result, or a score that anyone has entered.
 13. My bye or absence counts exactly when every game of its round has a result, and from then on nothing changes it.
+14. Once the following round is finished, only the director can change my result.
 
 ## Other rules
 - A draw is half a win. A bye is a win by 50 points, and an absence is a loss by 50. An absent player stays in the standings.
 - Play begins when one of the table's players or the director says so, or enters a score. One player's `START` holds a pairing against a repair, until the director takes it back.
 - `UNSTART` puts a table back to waiting, whoever started it, and repairs the round as a correction does. If the table is already waiting, it changes nothing. It's refused with the first of `no_round`, `no_game` and `scored` that applies.
 - A result is corrected by the director, or by both players entering the same new score. Once the director has ruled on a game, only the director can change it.
+- `locked` comes after every other refusal of a `SCORE`, and applies even if the score is the one that already counts.
 - A dispute over a result that already counts doesn't hold up the next round. That's paired from the old result, and repaired if the result is corrected.
 - Pairing doesn't look ahead, and the director decides how many rounds to play. So a small field can be forced into a rematch before all have met.
 - A second bye is worse than a rematch, so nobody gets one while someone who could take the bye has had none.

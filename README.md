@@ -51,7 +51,7 @@ A request is one line of words, and case matters only in a token. The reply is `
 | `AWAY round name…` | the director | A listing of those players, and then of the round if it's the latest |
 | `BACK round name…` | the director | The same |
 
-To correct a score, send `SCORE` again. The old result counts until both players or the director have entered the new one.
+To correct a score, send `SCORE` again. The old result counts until both players or the director have entered the new one. Once the following round is finished, only the director can score a game. A player's `SCORE` is then refused with `locked`, and any entry that's already there stays on the sheet. **The last round has none after it, so its players can correct it until the director rules.** To close it, the director sends each game's `SCORE`.
 
 `UNSTART` takes back a mistaken `START`, whoever sent it, and repairs the round as a correction does. It changes nothing if the table is already waiting, and is refused with `scored` if the game has a result or either player has entered a score.
 
@@ -95,6 +95,7 @@ The proofs take the store library on trust, and say nothing about a request that
 
 **Proved of every command,** including any that's added later, and also checked before each save:
 - A result is set or changed only by the director, or by one of its players when both have entered that score and the director hasn't ruled. It's never erased.
+- Once the following round is finished, only the director changes a round's results or entries.
 - Only a player makes or changes their own entry, and only the director clears it.
 - Only a table's players or the director begin its play.
 - Only the director adds a round, or changes the players, their tokens or who is away or absent.
@@ -111,7 +112,7 @@ The proofs take the store library on trust, and say nothing about a request that
 - No command but `AWAY`, `BACK` and `ADD` changes who misses a round that's paired, so no correction seats an absent player or gives them the bye. Only `AWAY`, `BACK` and `REMOVE` change who is away.
 
 **Proved never to be refused,** though the save can still fail:
-- A `SCORE` for a game that's paired, from the director or, until the director has ruled, from one of its players.
+- A `SCORE` for a game that's paired, from the director or, until the director has ruled or the following round is finished, from one of its players.
 - The director's `UNSTART` of a game that has no result and no entry.
 - The director's `AWAY` or `BACK` for the latest round, while it isn't finished, of players whose games haven't begun, if that leaves at least two in it.
 - The director's `PAIR` of the next round, up to round 100, when every game has a result and at least two players aren't away.

@@ -916,6 +916,40 @@ test "two players can correct their result until the following round is finished
   })
 }
 
+test "when a correction races the following round's last result, it counts or it's locked out" {
+  with_server(() => {
+    reach_round_two()
+    _ = send("director", "SCORE 2 ada 400 chidi 410")
+    _ = send("bola", reversal)
+    (reply, _) = simulate(only: [], () => {
+      tasks.all(() => send("ada", reversal), () => send("director", "SCORE 2 dayo 400 bola 300"))
+    })
+
+    if reply.starts_with("ERR locked") {
+      expect send("screen", "TABLES 1").contains("ada bola disputed 450:350 bola=350:450\n")
+    } else {
+      expect reply == "OK 1\nTABLE 1 1 ada bola agreed 350:450"
+    }
+  })
+}
+
+test "an entry that's there stays on the sheet once its game is locked, and the last round isn't" {
+  with_server(() => {
+    reach_round_two()
+    _ = send("bola", reversal)
+    for name in ["ada", "chidi"] { _ = send(name, "SCORE 2 ada 400 chidi 410") }
+
+    // This closes the remaining table, and so finishes round 2.
+    expect send("director", "AWAY 2 dayo").starts_with("OK")
+    for name in ["ada", "bola"] { expect refusal_of(name, reversal) == "locked" }
+    expect send("ada", "START 1 ada bola")
+      == "OK 1\nTABLE 1 1 ada bola disputed 450:350 bola=350:450"
+
+    _ = send("ada", "SCORE 2 ada 410 chidi 400")
+    expect send("chidi", "SCORE 2 ada 410 chidi 400") == "OK 1\nTABLE 2 1 ada chidi agreed 410:400"
+  })
+}
+
 // Plays a tournament in which each player's token is replaced `reissues` times before they sign in.
 // Returns all that was sent to anyone, apart from the replies that hand out a token.
 fn transcript(secret: Str, reissues: Int) -> List<Text> {

@@ -9,6 +9,7 @@ pub table Refusal | explanation: Str {
   forbidden       | "only the director may do that"
   not_yours       | "that isn't your game"
   ruled           | "the director has ruled on that game"
+  locked          | "the following round is finished, so only the director can score that game"
   bad_number      | "that isn't a whole number in range"
   no_round        | "that round hasn't been paired"
   not_next        | "that isn't the next round"

@@ -153,6 +153,10 @@ pub fn enter(
 
   var round = get(rounds, number)
   has_new_result = round.enter(caller, report)
+
+  // The game's own refusals come first, and so far only a copy has changed.
+  is_locked = rounds.get(number + 1) is some(following) and following.is_finished()
+  if is_locked and caller is not :director { fail Refusal.locked }
   rounds.put(number, round)
   if has_new_result and number < rounds.size() {
     latest = get(rounds, rounds.size())

@@ -128,7 +128,8 @@ pub fn State.check_rights(
   old_scores_stay = @rounds.all_changes(
     before.rounds,
     (number, was, now) => was is not some(earlier)
-      or (now is some(later) and audit.keeps_old_scores(caller, earlier, later, before.rounds.get(number + 1))),
+      or (now is some(later)
+        and audit.keeps_old_scores(caller, earlier, later, before.rounds.get(number + 1))),
   )
   kept_scores = tx.keeps_rule("only the director changes an old result", old_scores_stay)
   proved require kept_scores
@@ -396,6 +397,7 @@ pub spec fn State.may_score(self, caller: Caller, number: Int, report: Report) -
   @is_valid()
     and @rounds.row(number) is some(round)
     and audit.may_score(round, caller, report.one, report.other)
+    and not audit.is_locked_for(caller, @rounds.row(number + 1))
 }
 
 pub spec fn State.has_recorded(self, caller: Caller, number: Int, report: Report) -> Bool {
