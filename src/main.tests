@@ -950,6 +950,48 @@ test "an entry that's there stays on the sheet once its game is locked, and the 
   })
 }
 
+// ## Stolen tokens
+
+// Replaces a player's token, and signs their connection in with the new one, which it returns.
+fn Screen.replace_token(edit self, name: Str) -> Text {
+  token = @after("TOKEN {name}").trim_prefix("OK ")
+  expect send(name, "LOGIN {token}") == "OK player {name}"
+  token
+}
+
+test "a score that was entered with a stolen token is withdrawn with it" {
+  with_server(() => {
+    var (screen, tokens) = open_room(four_players)
+    screen.accepts(["PAIR 1"])
+    screen.accepts(["SCORE 1 ada 0 bola 500"], "ada")
+    tokens["ada"] = screen.replace_token("ada")
+    expect screen.shown["TABLE 1 1"] == "TABLE 1 1 ada bola playing -"
+    screen.restart(tokens)
+
+    expect screen.after("SCORE 1 ada 0 bola 500", "bola")
+      == "OK 1\nTABLE 1 1 ada bola playing - bola=0:500"
+    expect screen.refuses("UNSTART 1 ada bola", "scored")
+    _ = screen.replace_token("bola")
+    expect screen.after("UNSTART 1 ada bola") == both_waiting
+  })
+}
+
+test "a result outlasts a token, and an entry that disputes it doesn't" {
+  with_server(() => {
+    var (screen, _) = open_room(four_players)
+    screen.accepts(["PAIR 1"])
+    for name in ["ada", "bola"] { screen.accepts(["SCORE 1 ada 450 bola 350"], name) }
+    agreed = "TABLE 1 1 ada bola agreed 450:350"
+    _ = screen.replace_token("ada")
+    expect screen.shown["TABLE 1 1"] == agreed
+
+    expect screen.after(reversal, "ada") == "OK 1\nTABLE 1 1 ada bola disputed 450:350 ada=350:450"
+    _ = screen.replace_token("ada")
+    expect screen.shown["TABLE 1 1"] == agreed
+    expect screen.after(reversal, "bola") == "OK 1\n{agreed} bola=350:450"
+  })
+}
+
 // Plays a tournament in which each player's token is replaced `reissues` times before they sign in.
 // Returns all that was sent to anyone, apart from the replies that hand out a token.
 fn transcript(secret: Str, reissues: Int) -> List<Text> {
