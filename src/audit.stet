@@ -148,6 +148,14 @@ fn may_write(caller: Caller, owner: Name, was: Score?, now: Score?) -> Bool {
   now == was or caller == :player(owner) or (caller is :director and now is none)
 }
 
+// Whether each entry of this player's is already its game's result. Such an entry can't help to
+// change that, since a new result needs both entries to equal it.
+pub fn has_no_pending_entry(round: Round, name: Name) -> Bool {
+  round.games.all(game => {
+    entry_of(name, game) is not some(entry) or game.progress == :agreed(entry) or game.progress == :ruled(entry)
+  })
+}
+
 // Once the `following` round is finished, only the director changes a result or an entry.
 pub fn keeps_old_scores(caller: Caller, before: Round, after: Round, following: Round?) -> Bool {
   not is_locked_for(caller, following)

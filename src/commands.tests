@@ -701,3 +701,105 @@ test "a large field agrees with the model as starts are taken back" {
   seen = play_with_mistaken_starts(size, steps, size)
   expect seen.has("repaired") and seen.has("moved after all had begun")
 }
+
+// ## Replacing tokens
+
+// Sends a TOKEN, and returns what became of the player's entries.
+fn Model.replace_token(edit self, edit state: State, name: Str) -> List<Text> {
+  expect send(edit state, none, "TOKEN {name}")
+  var seen = List<Text>()
+  for at, edit round in @rounds {
+    edit table = round.first_where(table => table.entries.has(name)) else continue
+    if table.entries[name] == table.result {
+      seen.push("kept")
+    } else {
+      _ = table.entries.swap_remove(name)
+      seen.push(if at == 0 { "withdrawn in round 1" } else { "withdrawn later" })
+    }
+  }
+
+  seen
+}
+
+// Sends a player's score for one of a round's games, and returns what came of it.
+fn Model.enter(
+  edit self,
+  edit state: State,
+  round: Int,
+  at: Int,
+  by: Text,
+  score: (Int, Int),
+) -> Text {
+  is_locked = @rounds.get(round + 1) is some(following) and is_finished(following)
+  edit table = @rounds[round][at]
+  reply = outcome_of(edit state, by, table.report(round + 1, score))
+  if table.is_ruled or is_locked {
+    expect reply == if table.is_ruled { "ERR ruled" } else { "ERR locked" }
+    return reply
+  }
+
+  expect table.enter(by, score) and reply.lines()[1] == table.line(round + 1)
+  latest = @rounds.size - 1
+  @check_pairing(latest_tables(state), copy @rounds[latest])
+  "entered"
+}
+
+// Returns each kind of thing that happened.
+fn play_with_stolen_tokens(size: Int, steps: Int, seed: Int) -> Set<Text> {
+  var rng = random.new(seed), state = State(), screen = Screen {}, seen = Set<Text>()
+  var model = Model { names: List.filled_by(size, i => "p{i}") }
+  for name in model.names { expect send(edit state, none, "ADD {name}") }
+  _ = model.pair(edit state)
+
+  // What each player has last sent for each round with the token that they have now.
+  var confirmed = Map<(Text, Int), (Int, Int)>()
+  for _ in 0..steps {
+    round = max(model.rounds.size - 1 - [0, 0, 0, 0, 1, 1, 2][rng.below(7)], 0)
+    at = rng.below(size / 2)
+    players = [model.rounds[round][at].first, model.rounds[round][at].second]
+    name = players[rng.below(2)]
+    match rng.below(20) {
+      0 if is_finished(model.rounds[model.rounds.size - 1]) => _ = model.pair(edit state)
+      1 if rng.below(4) == 0 => model.finish_round(edit state, edit rng)
+      0..=3 => seen.add(model.unstart(edit state, round, at))
+      4..=6 => {
+        seen.extend(model.replace_token(edit state, name))
+        confirmed.retain((key, _) => key.0 != name)
+      }
+      else => {
+        score = scores[rng.below(2)]
+        counted = state.round(round + 1).games[at].result()
+        outcome = model.enter(edit state, round, at, name, score)
+        seen.add(outcome)
+        confirmed[(name, round)] = score
+
+        // Whatever the rules for entries are, nothing sent with an old token decides a result.
+        if state.round(round + 1).games[at].result() != counted {
+          expect players.all(player => confirmed.get((player, round)) == score)
+          if counted is not none { seen.add("corrected") }
+        }
+      }
+    }
+
+    screen.catch_up(state)
+    expect screen.shown.values().sorted() == model.sheet().sorted()
+  }
+
+  seen
+}
+
+test "as tokens are replaced, only what was entered with the new ones makes or changes a result" {
+  size = each(2..=7)
+  var seen = Set<Text>()
+  for seed in 0..6 { seen.add_all(play_with_stolen_tokens(size, 300, seed)) }
+
+  expect seen.has_all(Set.of<Text>([
+    "kept",
+    "withdrawn in round 1",
+    "withdrawn later",
+    "corrected",
+    "taken back",
+    "ERR ruled",
+    "ERR locked",
+  ]))
+}

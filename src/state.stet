@@ -65,10 +65,20 @@ pub State is saved_state.Stored {
     kept_field = tx.keeps_rule("nobody is removed once round 1 is paired", players_stay)
     proved require kept_field
 
-    // The guarded rule only holds of a tournament that was valid, so it's proved with that.
+    old_entries_go = after.players.all_changes(
+      before.players,
+      (name, was, now) => was is none
+        or now is none
+        or was?.token_hash == now?.token_hash
+        or after.all_rounds().all(round => audit.has_no_pending_entry(round, name)),
+    )
+    tx.guard_rule("a token that's replaced leaves no entry that could make a result", old_entries_go)
+
+    // The two guarded rules only hold of a tournament that was valid, so they're proved with that.
     if not tx.skips_proof {
       proved require if before.is_valid() { after.is_valid() }
       proved require if before.is_valid() { everyone_is_seated }
+      proved require if before.is_valid() { old_entries_go }
     }
   }
 }

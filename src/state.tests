@@ -222,3 +222,19 @@ test "only the director changes a token or adds a round, which can't come with a
   expect who_may(before, state => state.rounds.put(2, round_after([]))) == [:director]
   expect who_may(before, state => state.rounds.put(2, round_after([(ada, 1)]))).is_empty()
 }
+
+// Whether ada's token could be changed by itself, after these entries for either of two rounds.
+fn may_change_token(entries: [(Caller, Points)]) -> Bool {
+  var before = round_one_with_results(2)
+  before.rounds.put(2, before.round(1))
+  before.rounds.put(each(1, 2), round_after(entries))
+  is_allowed(before, state => {
+    _ = state.players.update("ada", player => { player.token_hash = TokenHash("new") })
+  })
+}
+
+test "a token can't be replaced while its player has an entry that isn't the result" {
+  expect may_change_token([(bola, 1)]) and may_change_token([(ada, 1), (bola, 1), (bola, 2)])
+  expect not may_change_token([(ada, 1)])
+  expect not may_change_token([(ada, 1), (bola, 1), (ada, 2)])
+}
