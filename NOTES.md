@@ -18,6 +18,7 @@ None.
 12. Taking back a start never loses or changes a result, or a score that anyone has entered.
 13. My bye or absence counts exactly when every game of its round has a result, and from then on nothing changes it.
 14. Once the following round is finished, only the director can change my result.
+15. Once the director has replaced my token, nothing that was entered with the old one goes on to make or change a result.
 
 ## Other rules
 - A draw is half a win. A bye is a win by 50 points, and an absence is a loss by 50. An absent player stays in the standings.
@@ -40,7 +41,7 @@ None.
 - Opening a tournament that an older build saved moves nobody. If its bye has stopped counting and belongs with someone else, it moves at the next repair.
 - A latecomer is absent from every round that's already paired, and takes part from the next. Adding one moves no table. Nobody can be removed once round 1 is paired.
 - A game is named by its round and its players, so a `START`, an `UNSTART` or a `SCORE` for a pairing that has just been repaired is refused.
-- Replacing a token doesn't withdraw what was entered with it. The player can enter another score, or the director can rule.
+- `TOKEN` can't tell who sent an entry, so it withdraws the player's own too, even from a game that's locked. It doesn't bring back an entry that a thief overwrote.
 - An update doesn't say where a line goes. So a screen that follows may list level players, or a round's absences, in another order than a fresh sheet does.
 - A name is an ASCII letter and up to 31 more letters, digits, hyphens or dots. A score is from -9,999 to 9,999, and a line is up to 512 bytes, even if it has many names.
 - A wrong token, a line that's too long or one that isn't a command closes the connection. A blank line is ignored.

@@ -46,7 +46,7 @@ A request is one line of words, and case matters only in a token. The reply is `
 | `SCORE round name points name points` | those players, or the director | A listing of their table, and then of whatever was repaired |
 | `ADD name` | the director | `OK token`, to hand to that player |
 | `REMOVE name` | the director, before round 1 | `OK` |
-| `TOKEN name` | the director | `OK token`, and the player's old one stops working |
+| `TOKEN name` | the director | `OK token`. The player's old one stops working, and their entries are withdrawn |
 | `PAIR round` | the director, once every game has a result | A listing of the new round |
 | `AWAY round name…` | the director | A listing of those players, and then of the round if it's the latest |
 | `BACK round name…` | the director | The same |
@@ -54,6 +54,8 @@ A request is one line of words, and case matters only in a token. The reply is `
 To correct a score, send `SCORE` again. The old result counts until both players or the director have entered the new one. Once the following round is finished, only the director can score a game. A player's `SCORE` is then refused with `locked`, and any entry that's already there stays on the sheet. **The last round has none after it, so its players can correct it until the director rules.** To close it, the director sends each game's `SCORE`.
 
 `UNSTART` takes back a mistaken `START`, whoever sent it, and repairs the round as a correction does. It changes nothing if the table is already waiting, and is refused with `scored` if the game has a result or either player has entered a score.
+
+`TOKEN` withdraws the player's entries in every round, apart from any that equals its game's result. It's as if they had entered nothing for that game, so `UNSTART` is accepted if there's no result and no other entry. Results and opponents' entries stay, a table that has begun stays begun, and nobody moves. A result that was agreed with a stolen token therefore has to be corrected with `SCORE`. An older build withdrew nothing, so send `TOKEN` again for a player whose stolen token was replaced there.
 
 After `AWAY`, the players miss that round and every later one, and after `BACK` they take part again. The round is the latest, whose waiting tables and bye are then repaired, or the next to be paired. An absence is a loss by 50 points. It's too late for `AWAY` once the player's table has begun.
 
@@ -97,6 +99,7 @@ The proofs take the store library on trust, and say nothing about a request that
 - A result is set or changed only by the director, or by one of its players when both have entered that score and the director hasn't ruled. It's never erased.
 - Once the following round is finished, only the director changes a round's results or entries.
 - Only a player makes or changes their own entry, and only the director clears it.
+- A change that replaces a player's token leaves them no entry, in any round, that isn't already its game's result.
 - Only a table's players or the director begin its play.
 - Only the director adds a round, or changes the players, their tokens or who is away or absent.
 - Each player has exactly one opponent, the bye or an absence in each round. Nobody is removed once round 1 is paired.
@@ -107,6 +110,7 @@ The proofs take the store library on trust, and say nothing about a request that
 - `START` and `SCORE` begin play at that table. `SCORE` records each player with the points that follow their name in the line.
 - After `UNSTART`, those two have no game in play in that round. Every other game that had begun, every other round, and every result and entry is as it was. If the table was already waiting, the round doesn't change.
 - `AWAY` and `BACK` take the named players out of, or put them into, that round and the next to be paired. Nobody else becomes absent or present. Every other round, and every game that has begun, is as it was.
+- `TOKEN` withdraws just that player's entries that aren't their game's result, and changes nothing else in any round.
 - `ADD` makes the newcomer absent from each round so far, and changes nothing else in those rounds.
 - `PAIR` leaves out just those who are away.
 - No command but `AWAY`, `BACK` and `ADD` changes who misses a round that's paired, so no correction seats an absent player or gives them the bye. Only `AWAY`, `BACK` and `REMOVE` change who is away.
@@ -131,7 +135,7 @@ That any other fair request is accepted, and which word a refusal has, are only 
 - That pairing a round always finishes, even with the worst faults that 100 rounds allow.
 - That pairings are the best and repairs the smallest, on all nine points, with the right player going first, one player staying at each repaired table and a new table taking the lowest free number. Random tournaments of up to 255 players, small ones of 100 rounds, and ones where players come and go and starts are taken back, are compared with a model. It tries every pairing of up to 10 players. For more, it gives its own weights to the server's matching code, whose answers are checked against a lower bound in tests of up to 256.
 - That a correction or an `UNSTART` repairs the latest round, that only those or a change in who's present move a waiting table, and that the director's score for one game leaves the other results alone.
-- That what was answered with `OK` survives a crash, a power failure or a bad disk, and that a correction, an `AWAY` or an `UNSTART` is saved with its repair.
+- That what was answered with `OK` survives a crash, a power failure or a bad disk, and that a correction, an `AWAY` or an `UNSTART` is saved with its repair, and a new token with its withdrawals.
 - That a tournament which was saved before there were absences opens as it was, and that one whose bye and absence counted in an unfinished round opens with them uncounted and free to change.
 - Requests that race, the text of each reply, that screens match the sheet, and that one device can't fill the server.
 - That the whole server sends the same replies and updates when every token is different, and never saves or logs a token.

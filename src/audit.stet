@@ -151,9 +151,11 @@ fn may_write(caller: Caller, owner: Name, was: Score?, now: Score?) -> Bool {
 // Whether each entry of this player's is already its game's result. Such an entry can't help to
 // change that, since a new result needs both entries to equal it.
 pub fn has_no_pending_entry(round: Round, name: Name) -> Bool {
-  round.games.all(game => {
-    entry_of(name, game) is not some(entry) or game.progress == :agreed(entry) or game.progress == :ruled(entry)
-  })
+  round.games.all(game => not is_pending(entry_of(name, game), game))
+}
+
+fn is_pending(entry: Score?, game: Game) -> Bool {
+  entry is some(score) and game.progress != :agreed(score) and game.progress != :ruled(score)
 }
 
 // Once the `following` round is finished, only the director changes a result or an entry.
@@ -203,6 +205,32 @@ pub spec fn has_taken_back(before: Round, after: Round, one: Name, other: Name) 
 // Each game that has a result or an entry is just the same.
 pub spec fn has_every_score(before: Round, after: Round) -> Bool {
   every was in before.games { is_unscored(was) or after.games.has(was) }
+}
+
+// The only change is that this player's entry has gone, unless it's the result.
+pub spec fn has_withdrawn(before: Round, after: Round, name: Name) -> Bool {
+  after.bye == before.bye
+    and after.absent == before.absent
+    and after.games.size == before.games.size
+    and every at, was in before.games {
+      now = after.games[at]
+      now.table == was.table
+        and now.first == was.first
+        and now.second == was.second
+        and now.progress == was.progress
+        and now.first_entry
+          == (if was.first == name and is_pending(was.first_entry, was) {
+            none
+          } else {
+            was.first_entry
+          })
+        and now.second_entry
+          == (if was.second == name and is_pending(was.second_entry, was) {
+            none
+          } else {
+            was.second_entry
+          })
+    }
 }
 
 // Whether these two have a game in the round that has no result and no entry.

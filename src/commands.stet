@@ -42,6 +42,9 @@ pub fn run(edit state: State, caller: Caller, command: Command) -> Text {
     state.has_moved(old state, number, names, false) and state.has_same_play(old state)
   }
 
+  // TOKEN withdraws that player's entries, and changes nothing else in any round.
+  claim if succeeds and command is :token(name) { state.has_withdrawn(old state, name) }
+
   // A latecomer misses the rounds so far, in which nothing else changes.
   claim if succeeds and command is :add(name) { state.has_joined_late(old state, name) }
 

@@ -81,6 +81,12 @@ pub fn Game.unstart(edit self) {
   @progress = :waiting
 }
 
+// Withdraws this player's entry, unless it's the result.
+pub fn Game.withdraw_entry(edit self, name: Name) {
+  if @first == name and @first_entry != @result() { @first_entry = none }
+  if @second == name and @second_entry != @result() { @second_entry = none }
+}
+
 // Enters a score, for the first time or as a correction. An earlier result goes on counting until
 // the new one is confirmed.
 pub fn Game.enter(edit self, caller: Caller, score: Score) {

@@ -992,6 +992,36 @@ test "a result outlasts a token, and an entry that disputes it doesn't" {
   })
 }
 
+test "when a stolen token's score races its replacement, it never stands" {
+  with_server(() => {
+    pair_four_players()
+    _ = send("ada", "START 1 ada bola")
+    _ = simulate(only: [], () => {
+      tasks.all(() => send("ada", "SCORE 1 ada 0 bola 500"), () => send("director", "TOKEN ada"))
+    })
+
+    expect send("screen", "TABLES") == first_playing
+  })
+}
+
+test "whatever fails, a new token is saved with its withdrawals or not at all, and OK means saved" {
+  with_server(() => {
+    reach_round_two()
+    token = send("director", "TOKEN ada").trim_prefix("OK ")
+    _ = send("thief", "LOGIN {token}")
+    for request in [reversal, "SCORE 2 ada 0 chidi 500"] { _ = send("thief", request) }
+    reply = simulate(() => send("director", "TOKEN ada"))
+
+    wait(1s)
+    entries = send("reader", "WATCH").count(" ada=")
+    if send("later thief", "LOGIN {token}") == "OK player ada" {
+      expect entries == 2 and not reply.starts_with("OK")
+    } else {
+      expect entries == 0 and not reply.starts_with("ERR unsaved")
+    }
+  })
+}
+
 // Plays a tournament in which each player's token is replaced `reissues` times before they sign in.
 // Returns all that was sent to anyone, apart from the replies that hand out a token.
 fn transcript(secret: Str, reissues: Int) -> List<Text> {

@@ -103,6 +103,12 @@ pub fn Round.enter(edit self, caller: Caller, report: Report) -> Bool {
   game.result() != counted
 }
 
+pub fn Round.withdraw_entry(edit self, name: Name) {
+  claim audit.has_withdrawn(old self, self, name)
+
+  for edit game in @games { game.withdraw_entry(name) }
+}
+
 pub fn Round.add_latecomer(edit self, name: Name) { @absent.push(name) }
 
 // Replaces the games that are waiting with these, and also the bye and the absences. A table that

@@ -47,6 +47,28 @@ pub spec fn has_missed(now: Rounds, was: Rounds, name: Name, count: Int) -> Bool
   }
 }
 
+pub fn withdraw_entries(edit rounds: Rounds, name: Name) {
+  claim has_withdrawn(rounds, old rounds, name, rounds.size())
+
+  for done in 0..rounds.size() {
+    invariant has_withdrawn(rounds, old rounds, name, done)
+
+    _ = rounds.update(done + 1, round => round.withdraw_entry(name))
+  }
+}
+
+// Whether the only change is that this player's entries are withdrawn from the first `count`
+// rounds.
+pub spec fn has_withdrawn(now: Rounds, was: Rounds, name: Name, count: Int) -> Bool {
+  now.size() == was.size() and every number: Int {
+    if was.row(number) is some(earlier) and 1 <= number <= count {
+      now.row(number) is some(later) and audit.has_withdrawn(earlier, later, name)
+    } else {
+      now.row(number) == was.row(number)
+    }
+  }
+}
+
 // Takes these players out of the latest round or puts them in, and repairs it. Naming the next
 // round leaves the latest alone.
 pub fn set_absent(edit rounds: Rounds, names: [Name], number: Int, named: [Name], is_absent: Bool) {

@@ -72,7 +72,10 @@ pub State is saved_state.Stored {
         or was?.token_hash == now?.token_hash
         or after.all_rounds().all(round => audit.has_no_pending_entry(round, name)),
     )
-    tx.guard_rule("a token that's replaced leaves no entry that could make a result", old_entries_go)
+    tx.guard_rule(
+      "a token that's replaced leaves no entry that could make a result",
+      old_entries_go,
+    )
 
     // The two guarded rules only hold of a tournament that was valid, so they're proved with that.
     if not tx.skips_proof {
@@ -186,9 +189,12 @@ spec fn seeds_in(players: [(Name, Player)]) -> [(Name, Int)] {
 }
 
 pub spec fn State.is_same_but_for_tokens(self, other: State) -> Bool {
-  @revision == other.revision
-    and identical(@rounds, other.rounds)
-    and every name: Name { @players.row(name)?.seed == other.players.row(name)?.seed }
+  @revision == other.revision and identical(@rounds, other.rounds) and @has_same_players(other)
+}
+
+// Their tokens may differ.
+spec fn State.has_same_players(self, other: State) -> Bool {
+  (every name: Name { @players.row(name)?.seed == other.players.row(name)?.seed })
     and every name: Name { @is_away(name) == other.is_away(name) }
 }
 
@@ -256,12 +262,22 @@ spec fn is_marked(now: Players, was: Players, named: [Name], is_away: Bool) -> B
   }
 }
 
+// Someone else may have had the old token, so the player's entries go with it.
 pub fn State.replace_token(edit self, name: Name, token_hash: TokenHash) {
-  claim @is_same_but_for_tokens(old self)
-  claim if succeeds { @has_token(name, token_hash) }
+  claim @revision == old @revision and @has_same_players(old self)
+  claim if succeeds {
+    @has_token(name, token_hash) and @has_withdrawn(old self, name)
+  }
+
+  claim if succeeds and (old self).is_valid() { @is_valid() }
 
   exists = @players.update(name, player => { player.token_hash = token_hash })
   if not exists { fail Refusal.no_player }
+  schedule.withdraw_entries(edit @rounds, name)
+}
+
+pub spec fn State.has_withdrawn(self, before: State, name: Name) -> Bool {
+  schedule.has_withdrawn(@rounds, before.rounds, name, before.rounds.size())
 }
 
 pub spec fn State.has_token(self, name: Name, token_hash: TokenHash) -> Bool {

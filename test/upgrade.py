@@ -78,6 +78,10 @@ def before_finished_rounds(director):
     ]
     assert "ABSENT 2 femi" not in ask(director, "BACK 2 femi")
 
+    print("TOKEN dayo", file=director, flush=True)
+    assert director.readline().startswith("OK ")
+    assert ask(director, "TABLES 1")[1] == "TABLE 1 2 chidi dayo agreed 420:380"
+
 
 @contextlib.contextmanager
 def serving(folder):
