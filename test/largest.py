@@ -73,10 +73,21 @@ def timed(director, request):
     return director.read_listing(), time.monotonic() - began
 
 
+def dispute(tokens, table):
+    """Both players agree a score, and then the first of NAMES enters another."""
+    _, number, _, first, second, *_ = table
+    phone = Client()
+    for name, points in [(first, 400), (second, 400), (NAMES[0], 9999)]:
+        assert phone.ask(f"LOGIN {tokens[name]}") == ["OK", "player", name]
+        timed(phone, f"SCORE {number} {first} {points} {second} 390")
+
+
 def play(director):
-    """Leaves the last round waiting, and returns every round's tables."""
+    """Leaves a dispute in each round but the last, which is waiting. Returns all the tables."""
+    tokens = {}
     for name in NAMES:
-        assert director.ask(f"ADD {name}")[0] == "OK"
+        status, tokens[name] = director.ask(f"ADD {name}")
+        assert status == "OK"
     assert director.ask("ADD extra")[:2] == ["ERR", "limit"]
 
     rounds, slowest = [], 0
@@ -86,12 +97,25 @@ def play(director):
         rounds.append(tables)
         slowest = max(slowest, seconds)
         if number < ROUNDS:
-            score(director, number, tables)
+            score(director, number, [table for table in tables if NAMES[0] not in table])
+            dispute(tokens, next(table for table in tables if NAMES[0] in table))
 
     pairs = [frozenset(table[3:5]) for tables in rounds for table in tables]
     assert len(set(pairs)) == len(pairs), "there was a rematch"
     print(f"slowest pairing: {slowest:.2f} s")
     return rounds
+
+
+def replace_token(director):
+    before = Screen().sheet
+    assert sum("disputed" in line for line in before.values()) == ROUNDS - 1
+    began = time.monotonic()
+    assert director.ask(f"TOKEN {NAMES[0]}")[0] == "OK"
+    print(f"TOKEN: {time.monotonic() - began:.2f} s")
+    assert Screen().sheet == {
+        key: line[:5] + ["agreed", "400:390"] if "disputed" in line else line
+        for key, line in before.items()
+    }
 
 
 def correct(director, tables):
@@ -125,6 +149,7 @@ def move(director, verb, names):
 def most_games(director):
     rounds = play(director)
     screens = [Screen() for _ in range(SCREENS)]
+    replace_token(director)
     held = rounds[-1][0]
     timed(director, f"START {ROUNDS} {held[3]} {held[4]}")
     correct(director, rounds[0][:8])
