@@ -87,6 +87,8 @@ pub fn set_absent(edit rounds: Rounds, names: [Name], number: Int, named: [Name]
     every name in named { names.has(name) }
   }
 
+  claim if may_move(old rounds, names, number, named, is_absent) { succeeds }
+
   is_latest = number == rounds.size() and number > 0
   if not is_latest and number != rounds.size() + 1 { fail Refusal.not_next }
   if not named.all(name => names.has(name)) { fail Refusal.no_player }
@@ -110,7 +112,26 @@ pub fn set_absent(edit rounds: Rounds, names: [Name], number: Int, named: [Name]
   _ = repair(edit rounds, names, number, absent)
 }
 
+// Whether these players are free to leave or join the latest round, and two would be left in it.
+pub spec fn may_move(
+  rounds: Rounds,
+  names: [Name],
+  number: Int,
+  named: [Name],
+  is_absent: Bool,
+) -> Bool {
+  number == rounds.size()
+    and number > 0
+    and rounds.row(number) is some(round)
+    and audit.may_move(round, named)
+    and (every name in named { names.has(name) })
+    and names.filter(name => if named.has(name) { is_absent } else { round.absent.has(name) }).size
+      <= names.size - 2
+}
+
 pub fn begin(edit rounds: Rounds, caller: Caller, number: Int, one: Name, other: Name) {
+  claim keeps_old_scores(rounds, old rounds, caller)
+
   var round = get(rounds, number)
   round.begin(caller, one, other)
   rounds.put(number, round)
@@ -173,6 +194,8 @@ pub fn enter(
     }
   }
 
+  claim if succeeds { keeps_old_scores(rounds, old rounds, caller) }
+
   var round = get(rounds, number)
   has_new_result = round.enter(caller, report)
 
@@ -186,6 +209,15 @@ pub fn enter(
     repair(edit rounds, names, rounds.size(), latest.absent)
   } else {
     none
+  }
+}
+
+pub spec fn keeps_old_scores(now: Rounds, was: Rounds, caller: Caller) -> Bool {
+  every number: Int {
+    if number < Int.max_value() and was.row(number) is some(earlier) {
+      now.row(number) is some(later)
+        and audit.keeps_old_scores(caller, earlier, later, was.row(number + 1))
+    }
   }
 }
 

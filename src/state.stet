@@ -70,7 +70,7 @@ pub State is saved_state.Stored {
       (name, was, now) => was is none
         or now is none
         or was?.token_hash == now?.token_hash
-        or after.all_rounds().all(round => audit.has_no_pending_entry(round, name)),
+        or not after.has_pending_entry(name),
     )
     tx.guard_rule(
       "a token that's replaced leaves no entry that could make a result",
@@ -91,6 +91,12 @@ fn State.seats_everyone_in_every_round(self) -> Bool {
 
   names = @names()
   @all_rounds().all(round => audit.seats_everyone_once(round, names))
+}
+
+fn State.has_pending_entry(self, name: Name) -> Bool {
+  claim if @has_no_pending_entry(name) { not result }
+
+  not @all_rounds().all(round => audit.has_no_pending_entry(round, name))
 }
 
 // What's true of every tournament that the server can save.
@@ -269,7 +275,10 @@ pub fn State.replace_token(edit self, name: Name, token_hash: TokenHash) {
     @has_token(name, token_hash) and @has_withdrawn(old self, name)
   }
 
-  claim if succeeds and (old self).is_valid() { @is_valid() }
+  claim if succeeds and (old self).is_valid() { @is_valid() and @has_no_pending_entry(name) }
+  claim every other: Name {
+    other == name or @players.row(other) == (old self).players.row(other)
+  }
 
   exists = @players.update(name, player => { player.token_hash = token_hash })
   if not exists { fail Refusal.no_player }
@@ -278,6 +287,12 @@ pub fn State.replace_token(edit self, name: Name, token_hash: TokenHash) {
 
 pub spec fn State.has_withdrawn(self, before: State, name: Name) -> Bool {
   schedule.has_withdrawn(@rounds, before.rounds, name, before.rounds.size())
+}
+
+spec fn State.has_no_pending_entry(self, name: Name) -> Bool {
+  every number: Int {
+    if @rounds.row(number) is some(round) { audit.has_no_pending_entry(round, name) }
+  }
 }
 
 pub spec fn State.has_token(self, name: Name, token_hash: TokenHash) -> Bool {
@@ -361,15 +376,8 @@ pub spec fn State.has_moved(
   }
 }
 
-// Whether these players are free to leave or join the latest round, and two would be left in it.
 pub spec fn State.may_move(self, number: Int, named: [Name], is_away: Bool) -> Bool {
-  number == @rounds.size()
-    and @is_valid()
-    and @rounds.row(number) is some(round)
-    and audit.may_move(round, named)
-    and (every name in named { @players.row(name) is not none })
-    and @names().count(name => if named.has(name) { is_away } else { round.absent.has(name) })
-      <= @players.size() - 2
+  schedule.may_move(@rounds, @names(), number, named, is_away)
 }
 
 pub spec fn State.has_joined_late(self, before: State, name: Name) -> Bool {
@@ -383,7 +391,9 @@ pub spec fn State.has_begun(self, number: Int, one: Name, other: Name) -> Bool {
 }
 
 pub fn State.begin(edit self, caller: Caller, number: Int, one: Name, other: Name) {
-  claim if succeeds { @has_begun(number, one, other) }
+  claim if succeeds {
+    @has_begun(number, one, other) and @keeps_old_scores(old self, caller)
+  }
 
   schedule.begin(edit @rounds, caller, number, one, other)
 }
@@ -426,6 +436,10 @@ pub spec fn State.may_score(self, caller: Caller, number: Int, report: Report) -
     and not audit.is_locked_for(caller, @rounds.row(number + 1))
 }
 
+pub spec fn State.keeps_old_scores(self, before: State, caller: Caller) -> Bool {
+  schedule.keeps_old_scores(@rounds, before.rounds, caller)
+}
+
 pub spec fn State.has_recorded(self, caller: Caller, number: Int, report: Report) -> Bool {
   @rounds.row(number) is some(round) and audit.has_recorded(round, caller, report)
 }
@@ -433,6 +447,7 @@ pub spec fn State.has_recorded(self, caller: Caller, number: Int, report: Report
 pub fn State.enter(edit self, caller: Caller, number: Int, report: Report) -> schedule.Repair? {
   claim if succeeds { @has_recorded(caller, number, report) }
   claim if succeeds and (old self).is_valid() { @is_valid() }
+  claim if succeeds { @keeps_old_scores(old self, caller) }
   claim if (old self).may_score(caller, number, report) { succeeds }
 
   schedule.enter(edit @rounds, @names(), caller, number, report)
