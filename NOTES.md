@@ -38,7 +38,7 @@ None.
 - An `AWAY` or a `BACK` that changes who's in the latest round repairs it, and may close or open tables. Those that remain keep their numbers, and a new one takes the lowest free number. If several open, the leaders get the lowest.
 - Naming the latest round in `AWAY` or `BACK` also decides the later ones, even for a player who already misses it or takes part in it. So `AWAY 2 ada` undoes an earlier `BACK 3 ada`, and `BACK 2 ada` undoes an earlier `AWAY 3 ada`.
 - `AWAY` and `BACK` are refused with the first of `not_next`, `no_player`, `begun` and `too_few` that applies to any of their names. After round 100, they still take 101 as the next round.
-- Opening a tournament that an older build saved moves nobody. If its bye has stopped counting and belongs with someone else, it moves at the next repair.
+- Opening a tournament that an older build saved moves nobody. If its bye has stopped counting and belongs with someone else, it moves at the next repair. Nor does opening withdraw what was entered with a token that the older build replaced, since nothing records which token made an entry.
 - A latecomer is absent from every round that's already paired, and takes part from the next. Adding one moves no table. Nobody can be removed once round 1 is paired.
 - A game is named by its round and its players, so a `START`, an `UNSTART` or a `SCORE` for a pairing that has just been repaired is refused.
 - `TOKEN` can't tell who sent an entry, so it withdraws the player's own too, even from a game that's locked. It doesn't bring back an entry that a thief overwrote.

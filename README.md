@@ -134,6 +134,7 @@ That any other fair request is accepted, and which word a refusal has, are only 
 **Only tested:**
 - That pairing a round always finishes, even with the worst faults that 100 rounds allow.
 - That pairings are the best and repairs the smallest, on all nine points, with the right player going first, one player staying at each repaired table and a new table taking the lowest free number. Random tournaments of up to 255 players, small ones of 100 rounds, and ones where players come and go and starts are taken back, are compared with a model. It tries every pairing of up to 10 players. For more, it gives its own weights to the server's matching code, whose answers are checked against a lower bound in tests of up to 256.
+- That in random tournaments where tokens are replaced, players make or change a result only when both have sent it with their present tokens.
 - That a correction or an `UNSTART` repairs the latest round, that only those or a change in who's present move a waiting table, and that the director's score for one game leaves the other results alone.
 - That what was answered with `OK` survives a crash, a power failure or a bad disk, and that a correction, an `AWAY` or an `UNSTART` is saved with its repair, and a new token with its withdrawals.
 - That a tournament which was saved before there were absences opens as it was, and that one whose bye and absence counted in an unfinished round opens with them uncounted and free to change.

@@ -218,19 +218,14 @@ pub spec fn has_withdrawn(before: Round, after: Round, name: Name) -> Bool {
         and now.first == was.first
         and now.second == was.second
         and now.progress == was.progress
-        and now.first_entry
-          == (if was.first == name and is_pending(was.first_entry, was) {
-            none
-          } else {
-            was.first_entry
-          })
-        and now.second_entry
-          == (if was.second == name and is_pending(was.second_entry, was) {
-            none
-          } else {
-            was.second_entry
-          })
+        and now.first_entry == entry_left(was, was.first, name)
+        and now.second_entry == entry_left(was, was.second, name)
     }
+}
+
+spec fn entry_left(game: Game, owner: Name, withdrawn: Name) -> Score? {
+  entry = entry_of(owner, game)
+  if owner == withdrawn and is_pending(entry, game) { none } else { entry }
 }
 
 // Whether these two have a game in the round that has no result and no entry.

@@ -212,6 +212,7 @@ pub fn enter(
   }
 }
 
+// The largest number is left out only because it has no following one.
 pub spec fn keeps_old_scores(now: Rounds, was: Rounds, caller: Caller) -> Bool {
   every number: Int {
     if number < Int.max_value() and was.row(number) is some(earlier) {
