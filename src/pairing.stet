@@ -152,6 +152,7 @@ fn best_partners(entrants: [Entrant], former: [Size?] = []) -> List<Size> {
 // Returns the best games for these entrants, with the leaders' first, and who has the bye.
 fn best_games(entrants: [Entrant], former: [Size?] = []) -> (List<Game>, Name?) {
   claim every game in result.0 { not game.has_begun() }
+  claim entrants.size % 2 == 1 or result.1 is none
   claim if entrants.all_distinct(it => it.name) {
     every name: Name {
       audit.seats(result.0, result.1, name) == Int(entrants.any(it => it.name == name))
