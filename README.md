@@ -7,7 +7,7 @@ Build it with `stet build`, and give the director a long random token, with no s
     export DIRECTOR_TOKEN=$(od -An -N16 -tx1 /dev/urandom | tr -d ' ')
     tmp/main --listen 127.0.0.1:7000 --data data
 
-Use `0.0.0.0:7000` to let the room in, and a new folder for each tournament. The connection isn't encrypted, so anyone who can read the network's traffic can take a token. A folder from an older build still opens, but that build can't go back to it afterward.
+Use `0.0.0.0:7000` to let the room in, and a new folder for each tournament. The connection isn't encrypted, so anyone who can read the network's traffic can take a token. A folder from an older build still opens, but that build can't go back to it afterward. Opening it moves nobody, so a bye that has stopped counting and belongs with someone else moves at the next repair.
 
 Any line client will do, such as `nc 127.0.0.1 7000`. Here the director, whose lines are marked `>`, has added ada, bola, chidi and dayo, and finds that a score was entered the wrong way round:
 
