@@ -3,6 +3,7 @@
 import random
 import ./matching
 import ./mirror { Mirror }
+import ./screen { Screen }
 import ./values { max_players, max_rounds }
 
 const bye = "(bye)"
@@ -287,21 +288,14 @@ fn Model.sheet(self) -> List<Text> {
 }
 
 // A client that has sent WATCH, and the server's side of it.
-type Screen { mirror: Mirror = Mirror.empty(), shown: Map<Text, Text> = Map() }
+type Follower { mirror: Mirror = Mirror.empty(), screen: Screen = Screen() }
 
-fn Screen.catch_up(edit self, state: State) {
+// Returns the lines that it then shows.
+fn Follower.catch_up(edit self, state: State) -> List<Text> {
   seen = @mirror.revision
   @mirror = @mirror.advanced_to(max(seen, 0) + 1, sheet.whole(state))
-  for line in @mirror.news(seen).lines() {
-    words = line.words().list()
-    match words[0] {
-      "SHEET" => @shown.clear()
-      "UPDATE" => {}
-      "ROUND" => @shown["ROUND"] = line
-      "TABLE" | "ABSENT" => @shown[words[..3].join(" ")] = line
-      else => @shown[words[..2].join(" ")] = line
-    }
-  }
+  @screen.show(@mirror.news(seen))
+  @screen.shown.values()
 }
 
 // Returns the reply, or "ERR" and the reason.
@@ -341,7 +335,7 @@ const scores = [(400, 400), (450, 400), (400, 410)]
 // Returns how many corrections changed a table. After `patience` requests in one round, the
 // director enters all of its missing results.
 fn play_tournament(size: Int, rounds: Int, seed: Int, patience: Int? = none) -> Int {
-  var rng = random.new(seed), state = State(), screen = Screen {}, repairs = 0, requests = 0
+  var rng = random.new(seed), state = State(), follower = Follower {}, repairs = 0, requests = 0
   var model = Model { names: List.filled_by(size, i => "p{i}") }
   for name in model.names { expect send(edit state, none, "ADD {name}") }
 
@@ -395,8 +389,7 @@ fn play_tournament(size: Int, rounds: Int, seed: Int, patience: Int? = none) -> 
     expect sheet.players(state).map(line => "{line.key.trim_prefix("PLAYER ")} {line.value}")
       == model.standings()
     if requests % 4 == 0 {
-      screen.catch_up(state)
-      expect screen.shown.values().sorted() == model.sheet().sorted()
+      expect follower.catch_up(state).sorted() == model.sheet().sorted()
     }
   }
 
@@ -553,7 +546,7 @@ fn Model.add_latecomer(edit self, edit state: State) {
 
 // Returns each kind of thing that happened.
 fn play_with_absences(size: Int, steps: Int, seed: Int) -> Set<Text> {
-  var rng = random.new(seed), state = State(), screen = Screen {}, seen = Set<Text>()
+  var rng = random.new(seed), state = State(), follower = Follower {}, seen = Set<Text>()
   var model = Model { names: List.filled_by(size, i => "p{i}") }
   for name in model.names { expect send(edit state, none, "ADD {name}") }
 
@@ -568,8 +561,7 @@ fn play_with_absences(size: Int, steps: Int, seed: Int) -> Set<Text> {
       else => seen.add(model.move_at_random(edit state, edit rng))
     }
 
-    screen.catch_up(state)
-    expect screen.shown.values().sorted() == model.sheet().sorted()
+    expect follower.catch_up(state).sorted() == model.sheet().sorted()
   }
 
   seen
@@ -632,7 +624,7 @@ fn Model.correct_at_random(edit self, edit state: State, edit rng: random.Rng) {
 // Returns each kind of thing that happened. Results for the latest round are rare, so that its
 // tables are started and taken back many times.
 fn play_with_mistaken_starts(size: Int, steps: Int, seed: Int) -> Set<Text> {
-  var rng = random.new(seed), state = State(), screen = Screen {}, seen = Set<Text>()
+  var rng = random.new(seed), state = State(), follower = Follower {}, seen = Set<Text>()
   var model = Model { names: List.filled_by(size, i => "p{i}") }
   for name in model.names { expect send(edit state, none, "ADD {name}") }
   _ = model.pair(edit state)
@@ -674,8 +666,7 @@ fn play_with_mistaken_starts(size: Int, steps: Int, seed: Int) -> Set<Text> {
       else => seen.add(model.unstart(edit state, latest, at))
     }
 
-    screen.catch_up(state)
-    expect screen.shown.values().sorted() == model.sheet().sorted()
+    expect follower.catch_up(state).sorted() == model.sheet().sorted()
   }
 
   seen
@@ -746,7 +737,7 @@ fn Model.enter(
 
 // Returns each kind of thing that happened.
 fn play_with_stolen_tokens(size: Int, steps: Int, seed: Int) -> Set<Text> {
-  var rng = random.new(seed), state = State(), screen = Screen {}, seen = Set<Text>()
+  var rng = random.new(seed), state = State(), follower = Follower {}, seen = Set<Text>()
   var model = Model { names: List.filled_by(size, i => "p{i}") }
   for name in model.names { expect send(edit state, none, "ADD {name}") }
   _ = model.pair(edit state)
@@ -781,8 +772,7 @@ fn play_with_stolen_tokens(size: Int, steps: Int, seed: Int) -> Set<Text> {
       }
     }
 
-    screen.catch_up(state)
-    expect screen.shown.values().sorted() == model.sheet().sorted()
+    expect follower.catch_up(state).sorted() == model.sheet().sorted()
   }
 
   seen

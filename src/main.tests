@@ -6,6 +6,7 @@ import server/scenarios {
   write_bytes,
 }
 import ./access
+import ./screen { Screen }
 
 with scenarios
 
@@ -37,6 +38,13 @@ fn send(connection: Str, request: Str) -> Text {
 
 fn receive(connection: Str) -> Text {
   write_bytes(connection, "", 1s).bytes().utf8_lossy().trim_end()
+}
+
+// Returns the sheet's message, and any that follow it at once.
+fn watch(connection: Str) -> Text {
+  reply = send(connection, "WATCH")
+  expect reply.starts_with("OK\nSHEET ")
+  reply.trim_prefix("OK\n")
 }
 
 // Returns the word that says why the request was refused.
@@ -403,22 +411,6 @@ test "AWAY and BACK take each name once, or none of them, and PAIR seats those w
   })
 }
 
-// A connection named "screen" that has sent WATCH.
-type Screen { shown: Map<Text, Text> = Map() }
-
-fn Screen.show(edit self, message: Str) {
-  for line in message.lines() {
-    words = line.words().list()
-    match words[0] {
-      "OK" | "SHEET" => @shown.clear()
-      "UPDATE" => {}
-      "ROUND" => @shown["ROUND"] = line
-      "TABLE" | "ABSENT" => @shown[words[..3].join(" ")] = line
-      else => @shown[words[..2].join(" ")] = line
-    }
-  }
-}
-
 // Sends a request, and checks that one message at most brings the screen up to date.
 fn Screen.after(edit self, request: Str, sender: Str = "director") -> Text {
   reply = send(sender, request)
@@ -426,8 +418,8 @@ fn Screen.after(edit self, request: Str, sender: Str = "director") -> Text {
   expect news.count("SHEET") + news.count("UPDATE") <= 1
   @show(news)
 
-  var fresh = Screen {}
-  fresh.show(send("fresh", "WATCH"))
+  var fresh = Screen()
+  fresh.show(watch("fresh"))
   close("fresh")
   expect @shown == fresh.shown
   reply
@@ -585,16 +577,16 @@ fn a_latecomer_in_round_two_and_a_restart(edit screen: Screen) {
     PLAYER hauwa place=7 won=0 drawn=0 lost=2 spread=-100
     """
 
-  var restarted = Screen {}
-  restarted.show(send("later", "WATCH"))
+  var restarted = Screen()
+  restarted.show(watch("later"))
   expect restarted.shown == screen.shown
 }
 
 test "players leave, come back and join late, and a screen follows it all" {
   with_server(() => {
     for name in ["ada", "bola", "chidi", "dayo", "efe", "femi"] { add_player(name) }
-    var screen = Screen {}
-    screen.show(send("screen", "WATCH"))
+    var screen = Screen()
+    screen.show(watch("screen"))
 
     two_no_shows(edit screen)
     one_turns_up_and_so_does_a_latecomer(edit screen)
@@ -694,7 +686,7 @@ fn Screen.restart(edit self, tokens: Map<Text, Text>) {
   for name, token in tokens { expect send(name, "LOGIN {token}") == "OK player {name}" }
 
   before = copy @shown
-  @show(send("screen", "WATCH"))
+  @show(watch("screen"))
   expect @shown == before
 }
 
@@ -729,8 +721,8 @@ fn a_correction_that_was_held_off(edit screen: Screen) {
 fn open_room(names: [Text]) -> (Screen, Map<Text, Text>) {
   tokens = Map.of(names, name => (name, Text(send("director", "ADD {name}").trim_prefix("OK "))))
   for name, token in tokens { expect send(name, "LOGIN {token}") == "OK player {name}" }
-  var screen = Screen {}
-  screen.show(send("screen", "WATCH"))
+  var screen = Screen()
+  screen.show(watch("screen"))
   (screen, tokens)
 }
 
