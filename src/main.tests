@@ -1,16 +1,127 @@
-// These tests run the real main on a simulated network, disk and clock.
+// The room in which the tests in scenes/ run the real main, on a simulated network, disk and clock.
+// Each file there has the tests of one subject.
 import codec
 import tasks
 import server/scenarios {
   checkpoint, close, count_writes_containing, power_loss, send_sigterm, set_disk_fault, start, wait,
   write_bytes,
 }
-import ./access
 import ./screen { Screen }
 
 with scenarios
 
-const director_token = "The-Director's-Own-Token"
+pub const director_token = "The-Director's-Own-Token"
+pub const four_players: List<Text> = ["ada", "bola", "chidi", "dayo"]
+pub const five_players: List<Text> = four_players + ["efe"]
+
+// ## The server and its connections
+
+pub fn with_bare_server(token: Str, scene: fn()) {
+  scenarios.run(main, settings: ["DIRECTOR_TOKEN={token}", "--listen", "127.0.0.1:8090"], scene)
+}
+
+// Sends a request on the named connection, which stays open, and returns all that comes back.
+pub fn send(connection: Str, request: Str) -> Text {
+  write_bytes(connection, "{request}\n", 10s).bytes().utf8_lossy().trim_end()
+}
+
+pub fn receive(connection: Str) -> Text {
+  write_bytes(connection, "", 1s).bytes().utf8_lossy().trim_end()
+}
+
+// Returns the sheet's message, and any that follow it at once.
+pub fn watch(connection: Str) -> Text {
+  reply = send(connection, "WATCH")
+  expect reply.starts_with("OK\nSHEET ")
+  reply.trim_prefix("OK\n")
+}
+
+// ## The room
+
+// The director and each player are signed in on a connection of their own name, and the connection
+// named "screen" follows the sheet. Any other name is a stranger's.
+//
+// Its methods check the screen after each request. A test of a race or a fault goes on with `send`,
+// which doesn't.
+pub type Room { tokens: Map<Text, Text> = Map(), screen: Screen = Screen() }
+
+// Starts a new server, and adds these players in order.
+pub fn with_room(names: [Text], scene: fn(edit Room)) {
+  with_bare_server(director_token, () => {
+    var room = Room {}
+    room.sign_in("director", director_token)
+    room.screen.show(watch("screen"))
+    for name in names { room.add(name) }
+    scene(edit room)
+  })
+}
+
+fn Room.sign_in(edit self, name: Str, token: Str) {
+  role = if name == "director" { "director" } else { "player {name}" }
+  expect send(name, "LOGIN {token}") == "OK {role}"
+  @tokens[name] = token
+}
+
+pub fn Room.token_of(self, name: Str) -> Text { @tokens[name] }
+
+// The screen's line with this key, such as "TABLE 1 2".
+pub fn Room.line(self, key: Str) -> Text? { @screen.shown.get(key) }
+
+pub fn Room.sheet(self) -> Map<Text, Text> { @screen.shown }
+
+// Returns the reply, and checks that one message at most brings the screen up to date.
+pub fn Room.ask(edit self, request: Str, from: Str = "director") -> Text {
+  reply = send(from, request)
+  news = receive("screen")
+  expect news.count("SHEET") + news.count("UPDATE") <= 1
+  @screen.show(news)
+
+  var fresh = Screen()
+  fresh.show(watch("fresh"))
+  close("fresh")
+  expect @screen.shown == fresh.shown
+  reply
+}
+
+pub fn Room.accepts(edit self, requests: [Str], from: Str = "director") {
+  for request in requests { expect @ask(request, from).starts_with("OK") }
+}
+
+// Returns the word that says why the request was refused, and checks that the sheet didn't change.
+pub fn Room.refusal_of(edit self, request: Str, from: Str = "director") -> Text {
+  before = @sheet()
+  reply = @ask(request, from)
+  ["ERR", reason, _, ..] = reply.words().list()[..] else return "not refused: {reply}"
+  expect @sheet() == before
+  reason
+}
+
+pub fn Room.add(edit self, name: Str) { @hand_out_token("ADD", name) }
+
+pub fn Room.replace_token(edit self, name: Str) { @hand_out_token("TOKEN", name) }
+
+fn Room.hand_out_token(edit self, verb: Str, name: Str) {
+  token = @ask("{verb} {name}").trim_prefix("OK ")
+  expect codec.from_hex(token)?.size == 16
+  @sign_in(name, token)
+}
+
+// Cuts the power, connects everyone again and checks that the sheet is as it was.
+pub fn Room.restart(edit self) {
+  power_loss()
+  start([])
+  for name, token in copy @tokens {
+    close(name)
+    @sign_in(name, token)
+  }
+
+  before = @sheet()
+  close("screen")
+  @screen.show(watch("screen"))
+  expect @sheet() == before
+}
+
+// ## Tests that have yet to move to scenes/
 
 // Starts the server, and signs in the connection named "director".
 fn with_server(scenario: fn()) {
@@ -29,22 +140,6 @@ fn sign_in_as_director(connection: Str) {
 fn add_player(name: Str) {
   token = send("director", "ADD {name}").trim_prefix("OK ")
   expect send(name, "LOGIN {token}") == "OK player {name}"
-}
-
-// Sends a request on the named connection, which stays open, and returns all that comes back.
-fn send(connection: Str, request: Str) -> Text {
-  write_bytes(connection, "{request}\n", 10s).bytes().utf8_lossy().trim_end()
-}
-
-fn receive(connection: Str) -> Text {
-  write_bytes(connection, "", 1s).bytes().utf8_lossy().trim_end()
-}
-
-// Returns the sheet's message, and any that follow it at once.
-fn watch(connection: Str) -> Text {
-  reply = send(connection, "WATCH")
-  expect reply.starts_with("OK\nSHEET ")
-  reply.trim_prefix("OK\n")
 }
 
 // Returns the word that says why the request was refused.
@@ -70,35 +165,6 @@ test "a name is taken once, whatever its case, even after a power failure" {
     start([])
     sign_in_as_director("later")
     expect refusal_of("later", "add ADA") == "taken"
-  })
-}
-
-test "only the director manages the players and pairs" {
-  with_server(() => {
-    add_player("ada")
-    for request in [
-      "ADD bola", "TOKEN ada", "REMOVE ada", "AWAY 1 ada", "BACK 1 ada", "PAIR 1",
-      "UNSTART 1 ada bola",
-    ] {
-      expect refusal_of("stranger", request) == "sign_in"
-      expect refusal_of("ada", request) == "forbidden"
-    }
-
-    expect refusal_of("director", "TOKEN bola") == "no_player"
-    expect refusal_of("director", "REMOVE bola") == "no_player"
-  })
-}
-
-test "a token that's replaced or removed stops working, even on an open connection" {
-  with_server(() => {
-    add_player("ada")
-    token = send("director", "TOKEN ada").trim_prefix("OK ")
-    expect refusal_of("ada", "ADD bola") == "sign_in"
-    expect send("new phone", "LOGIN {token}") == "OK player ada"
-
-    expect send("director", "REMOVE ada") == "OK"
-    add_player("ada")
-    expect refusal_of("new phone", "ADD bola") == "sign_in"
   })
 }
 
@@ -800,9 +866,6 @@ test "whatever fails, an UNSTART is saved with its repair or not at all, and OK 
 
 // ## When a bye or an absence counts
 
-const four_players: List<Text> = ["ada", "bola", "chidi", "dayo"]
-const five_players: List<Text> = four_players + ["efe"]
-
 fn listing_of_no_games(names: [Text]) -> Text {
   lines = names.map(name => "PLAYER {name} place=1 won=0 drawn=0 lost=0 spread=0")
   "OK {lines.size}\n{lines.join("\n")}"
@@ -1011,108 +1074,5 @@ test "whatever fails, a new token is saved with its withdrawals or not at all, a
     } else {
       expect entries == 0 and not reply.starts_with("ERR unsaved")
     }
-  })
-}
-
-// Plays a tournament in which each player's token is replaced `reissues` times before they sign in.
-// Returns all that was sent to anyone, apart from the replies that hand out a token.
-fn transcript(secret: Str, reissues: Int) -> List<Text> {
-  var sent = List<Text>(), tokens: List<Text> = [secret]
-  scenarios.run(main, settings: ["DIRECTOR_TOKEN={secret}", "--listen", "127.0.0.1:8090"], () => {
-    since = checkpoint()
-    sent.push(send("screen", "WATCH"))
-    sent.push(send("director", "LOGIN {secret}"))
-    for name in ["chidi", "ada", "efe", "bola", "dayo", "femi"] {
-      for request in ["ADD"] + List.filled(reissues, "TOKEN") {
-        token = send("director", "{request} {name}").trim_prefix("OK ")
-        expect codec.from_hex(token)?.size == 16
-        tokens.push_unique(token)
-      }
-
-      sent.push(send(name, "LOGIN {tokens[tokens.size - 1]}"))
-    }
-
-    expect tokens.size == 1 + 6 * (1 + reissues)
-    for request in [
-      "ADD ada",
-      "TOKEN gbenga",
-      "REMOVE femi",
-      "TABLES",
-      "PAIR 1",
-      "AWAY 1 dayo",
-      "BACK 1 dayo",
-      "START 1 chidi ada",
-      "UNSTART 1 chidi ada",
-      "SCORE 1 chidi 400 ada 300",
-      "SCORE 1 efe 1 bola 2",
-      "PAIR 2",
-      "SCORE 1 efe 2 bola 1",
-      "AWAY 3 efe",
-      "STANDINGS",
-      "TABLES",
-      "PING",
-    ] {
-      for sender in ["stranger", "femi", "ada", "chidi", "director"] {
-        sent.push(send(sender, request))
-      }
-
-      sent.push(receive("screen"))
-    }
-
-    sent.push(send("guesser", "LOGIN guess"))
-    sent.push(send("late screen", "WATCH"))
-    for token in tokens {
-      expect count_writes_containing(token) == 0
-      expect since.places_reached(token).is_empty()
-      expect since.places_reached(Text(access.hash(token))).is_empty()
-    }
-  })
-
-  sent
-}
-
-test "no reply or update depends on a token, and none is saved or logged" {
-  one = transcript(director_token, 0)
-  expect one == transcript("a-longer-token-for-another-director", 2)
-  expect one.last()?.contains("TABLE 2 2") == true
-}
-
-test "a token's hash is no use as a token" {
-  with_server(() => {
-    token = send("director", "ADD ada").trim_prefix("OK ")
-    expect refusal_of("thief", "LOGIN {Text(access.hash(token))}") == "bad_token"
-  })
-}
-
-test "a wrong token closes the connection" {
-  with_server(() => {
-    reply = write_bytes("guesser", "LOGIN guess\nLOGIN {director_token}\n", 1s)
-    expect reply.bytes() == "ERR bad_token that token wasn't accepted\n"
-    expect reply.is_closed()
-  })
-}
-
-test "a line that isn't a command closes the connection, and later lines aren't run" {
-  with_server(() => {
-    reply = write_bytes("stranger", "HELLO\nADD ada\n", 1s)
-    expect reply.bytes() == "ERR unknown that isn't a command\n"
-    expect reply.is_closed()
-    expect write_bytes("binary", [0xff, '\n'], 1s).is_closed()
-    expect refusal_of("rambler", "ADD {"a".repeat(600)}") == "long"
-  })
-}
-
-test "a blank line is ignored, and a line may end in CR LF" {
-  with_server(() => { expect send("typist", "\r\n \nping\r") == "OK" })
-}
-
-test "a shutdown doesn't wait for an idle client or a screen" {
-  with_server(() => {
-    expect refusal_of("idler", "ADD") == "usage"
-    _ = send("screen", "WATCH")
-    since = checkpoint()
-    send_sigterm()
-    expect since.exit_codes() == [0]
-    expect checkpoint().at - since.at < 1000
   })
 }
