@@ -36,13 +36,17 @@ pub fn watch(connection: Str) -> Text {
   reply.trim_prefix("OK\n")
 }
 
+// Sets a scene, before its screen follows. This checks little, since the more work a test does, the
+// fewer races and faults `simulate` tries.
+pub fn prepare(requests: [Str], from: Str = "director") {
+  for request in requests { expect send(from, request).starts_with("OK") }
+}
+
 // ## The room
 
-// The director and each player are signed in on a connection of their own name, and the connection
-// named "screen" follows the sheet. Any other name is a stranger's.
-//
-// Its methods check the screen after each request. A test of a race or a fault goes on with `send`,
-// which doesn't.
+// The director and each player are signed in on a connection of their own name, and any other name
+// is a stranger's. From the first request that's made through the room, the connection named
+// "screen" follows the sheet.
 pub type Room { tokens: Map<Text, Text> = Map(), screen: Screen = Screen() }
 
 // Starts a new server, and adds these players in order.
@@ -50,8 +54,7 @@ pub fn with_room(names: [Text], scene: fn(edit Room)) {
   with_bare_server(director_token, () => {
     var room = Room {}
     room.sign_in("director", director_token)
-    room.screen.show(watch("screen"))
-    for name in names { room.add(name) }
+    for name in names { room.sign_in(name, token_in(send("director", "ADD {name}"))) }
     scene(edit room)
   })
 }
@@ -62,15 +65,29 @@ fn Room.sign_in(edit self, name: Str, token: Str) {
   @tokens[name] = token
 }
 
+fn token_in(reply: Str) -> Text {
+  token = reply.trim_prefix("OK ")
+  expect codec.from_hex(token)?.size == 16
+  token
+}
+
 pub fn Room.token_of(self, name: Str) -> Text { @tokens[name] }
 
-// The screen's line with this key, such as "TABLE 1 2".
-pub fn Room.line(self, key: Str) -> Text? { @screen.shown.get(key) }
+fn Room.follow(edit self) {
+  if @screen.shown.is_empty() { @screen.show(watch("screen")) }
+}
 
-pub fn Room.sheet(self) -> Map<Text, Text> { @screen.shown }
+// Each of the screen's lines, by its key.
+pub fn Room.sheet(edit self) -> Map<Text, Text> {
+  @follow()
+  @screen.shown
+}
+
+pub fn Room.line(edit self, key: Str) -> Text? { @sheet().get(key) }
 
 // Returns the reply, and checks that one message at most brings the screen up to date.
 pub fn Room.ask(edit self, request: Str, from: Str = "director") -> Text {
+  @follow()
   reply = send(from, request)
   news = receive("screen")
   expect news.count("SHEET") + news.count("UPDATE") <= 1
@@ -96,18 +113,13 @@ pub fn Room.refusal_of(edit self, request: Str, from: Str = "director") -> Text 
   reason
 }
 
-pub fn Room.add(edit self, name: Str) { @hand_out_token("ADD", name) }
+pub fn Room.add(edit self, name: Str) { @sign_in(name, token_in(@ask("ADD {name}"))) }
 
-pub fn Room.replace_token(edit self, name: Str) { @hand_out_token("TOKEN", name) }
-
-fn Room.hand_out_token(edit self, verb: Str, name: Str) {
-  token = @ask("{verb} {name}").trim_prefix("OK ")
-  expect codec.from_hex(token)?.size == 16
-  @sign_in(name, token)
-}
+pub fn Room.replace_token(edit self, name: Str) { @sign_in(name, token_in(@ask("TOKEN {name}"))) }
 
 // Cuts the power, connects everyone again and checks that the sheet is as it was.
 pub fn Room.restart(edit self) {
+  before = @sheet()
   power_loss()
   start([])
   for name, token in copy @tokens {
@@ -115,10 +127,32 @@ pub fn Room.restart(edit self) {
     @sign_in(name, token)
   }
 
-  before = @sheet()
   close("screen")
   @screen.show(watch("screen"))
   expect @sheet() == before
+}
+
+// ## A tournament of `four_players`
+
+// Round 1, before and after ada and bola begin.
+pub const both_waiting = "OK 2\nTABLE 1 1 ada bola waiting -\nTABLE 1 2 chidi dayo waiting -"
+pub const first_playing = "OK 2\nTABLE 1 1 ada bola playing -\nTABLE 1 2 chidi dayo waiting -"
+
+// Round 2, before and after a correction that gives bola the win in round 1.
+pub const reversal = "SCORE 1 ada 350 bola 450"
+pub const unrepaired = "OK 2\nTABLE 2 1 ada chidi waiting -\nTABLE 2 2 dayo bola waiting -"
+pub const repaired = "OK 2\nTABLE 2 1 bola chidi waiting -\nTABLE 2 2 dayo ada waiting -"
+
+// Pairs round 1, whose players agree that ada and chidi won.
+pub fn play_round_one() {
+  expect send("director", "PAIR 1") == both_waiting
+  for name in ["ada", "bola"] { prepare(["SCORE 1 ada 450 bola 350"], from: name) }
+  for name in ["chidi", "dayo"] { prepare(["SCORE 1 chidi 420 dayo 380"], from: name) }
+}
+
+pub fn reach_round_two() {
+  play_round_one()
+  expect send("director", "PAIR 2") == unrepaired
 }
 
 // ## Tests that have yet to move to scenes/
@@ -155,192 +189,9 @@ fn pair_four_players() {
   expect send("director", "PAIR 1").starts_with("OK 2")
 }
 
-test "a name is taken once, whatever its case, even after a power failure" {
-  with_server(() => {
-    add_player("ada")
-    expect refusal_of("director", "ADD") == "usage"
-    expect refusal_of("director", "ADD a=b") == "bad_name"
-
-    power_loss()
-    start([])
-    sign_in_as_director("later")
-    expect refusal_of("later", "add ADA") == "taken"
-  })
-}
-
-test "the director pairs round 1, after which nobody is removed, and anyone can read the sheet" {
-  with_server(() => {
-    add_player("chidi")
-    expect refusal_of("director", "PAIR 1") == "too_few"
-    for name in ["ada", "bola"] { add_player(name) }
-    expect refusal_of("screen", "TABLES") == "no_round"
-    expect refusal_of("director", "PAIR 2") == "not_next"
-    expect refusal_of("director", "PAIR one") == "bad_number"
-
-    tables = "OK 2\nTABLE 1 1 chidi ada waiting -\nBYE 1 bola"
-    expect send("director", "PAIR 1") == tables
-    expect send("screen", "TABLES") == tables and send("screen", "TABLES 1") == tables
-    expect send("screen", "STANDINGS") == """
-      OK 3
-      PLAYER chidi place=1 won=0 drawn=0 lost=0 spread=0
-      PLAYER ada place=1 won=0 drawn=0 lost=0 spread=0
-      PLAYER bola place=1 won=0 drawn=0 lost=0 spread=0
-      """
-
-    expect refusal_of("director", "PAIR 1") == "not_next"
-    expect refusal_of("director", "PAIR 2") == "unfinished"
-    expect refusal_of("director", "REMOVE ada") == "closed"
-  })
-}
-
-test "players start a game and agree its score, and the director settles a dispute" {
-  with_server(() => {
-    pair_four_players()
-    expect send("bola", "START 1 bola ada") == "OK 1\nTABLE 1 1 ada bola playing -"
-    expect send("ada", "SCORE 1 ada 412 bola 388")
-      == "OK 1\nTABLE 1 1 ada bola playing - ada=412:388"
-    expect send("bola", "score 1 Bola 388 Ada 412") == "OK 1\nTABLE 1 1 ada bola agreed 412:388"
-
-    expect send("chidi", "SCORE 1 chidi 350 dayo -5")
-      == "OK 1\nTABLE 1 2 chidi dayo playing - chidi=350:-5"
-    expect send("dayo", "SCORE 1 chidi 305 dayo 0")
-      == "OK 1\nTABLE 1 2 chidi dayo disputed - chidi=350:-5 dayo=305:0"
-    expect refusal_of("director", "PAIR 2") == "unfinished"
-    expect send("director", "SCORE 1 dayo 0 chidi 350") == "OK 1\nTABLE 1 2 chidi dayo ruled 350:0"
-    expect refusal_of("dayo", "SCORE 1 chidi 305 dayo 0") == "ruled"
-
-    expect send("screen", "STANDINGS") == """
-      OK 4
-      PLAYER chidi place=1 won=1 drawn=0 lost=0 spread=350
-      PLAYER ada place=2 won=1 drawn=0 lost=0 spread=24
-      PLAYER bola place=3 won=0 drawn=0 lost=1 spread=-24
-      PLAYER dayo place=4 won=0 drawn=0 lost=1 spread=-350
-      """
-    expect send("director", "PAIR 2")
-      == "OK 2\nTABLE 2 1 chidi ada waiting -\nTABLE 2 2 bola dayo waiting -"
-  })
-}
-
-test "a score for the wrong game, or from the wrong person, changes nothing" {
-  with_server(() => {
-    pair_four_players()
-    before = send("screen", "TABLES")
-    for (connection, request, reason) in [
-      ("screen", "START 1 ada bola", "sign_in"),
-      ("screen", "SCORE 1 ada 1 bola 2", "sign_in"),
-      ("chidi", "START 1 ada bola", "not_yours"),
-      ("chidi", "SCORE 1 ada 1 bola 2", "not_yours"),
-      ("ada", "SCORE 1 ada 1 chidi 2", "no_game"),
-      ("ada", "SCORE 1 ada 1 ada 2", "no_game"),
-      ("ada", "SCORE 2 ada 1 bola 2", "no_round"),
-      ("ada", "SCORE -9223372036854775808 ada 1 bola 2", "no_round"),
-      ("ada", "SCORE 1 ada 10000 bola 2", "bad_number"),
-      ("ada", "SCORE 1 ada 1 bola", "usage"),
-    ] {
-      expect refusal_of(connection, request) == reason
-    }
-
-    expect send("screen", "TABLES") == before
-  })
-}
-
-test "when both players enter a score at once, neither entry is lost" {
-  with_server(() => {
-    pair_four_players()
-    simulate(only: [], () => {
-      _ = tasks.map(["ada", "bola"], name => send(name, "SCORE 1 ada 412 bola 388"))
-    })
-
-    expect send("screen", "TABLES").contains("ada bola agreed 412:388\n")
-  })
-}
-
-// Pairs round 2 as ada-chidi and dayo-bola, after both players have agreed each score of round 1.
-fn reach_round_two() {
-  pair_four_players()
-  for name in ["ada", "bola"] { _ = send(name, "SCORE 1 ada 450 bola 350") }
-  for name in ["chidi", "dayo"] { _ = send(name, "SCORE 1 chidi 420 dayo 380") }
-  expect send("director", "PAIR 2") == unrepaired
-}
-
-const reversal = "SCORE 1 ada 350 bola 450"
-const unrepaired = "OK 2\nTABLE 2 1 ada chidi waiting -\nTABLE 2 2 dayo bola waiting -"
-const repaired = "OK 2\nTABLE 2 1 bola chidi waiting -\nTABLE 2 2 dayo ada waiting -"
-
-test "a correction repairs the latest round once both players have entered it" {
-  with_server(() => {
-    reach_round_two()
-    expect send("bola", reversal) == "OK 1\nTABLE 1 1 ada bola disputed 450:350 bola=350:450"
-    expect send("screen", "TABLES") == unrepaired
-
-    expect send("ada", reversal) == """
-      OK 3
-      TABLE 1 1 ada bola agreed 350:450
-      TABLE 2 1 bola chidi waiting -
-      TABLE 2 2 dayo ada waiting -
-      """
-    expect send("screen", "STANDINGS")
-      .contains("PLAYER bola place=1 won=1 drawn=0 lost=0 spread=100")
-    expect refusal_of("chidi", "START 2 ada chidi") == "no_game"
-  })
-}
-
-test "when a start races a correction, either the table stays or the start is refused" {
-  with_server(() => {
-    reach_round_two()
-    (reply, _) = simulate(only: [], () => {
-      tasks.all(() => send("chidi", "START 2 ada chidi"), () => send("director", reversal))
-    })
-
-    if reply.starts_with("ERR no_game") {
-      expect send("screen", "TABLES") == repaired
-    } else {
-      expect reply == "OK 1\nTABLE 2 1 ada chidi playing -"
-      expect send("screen", "TABLES") == unrepaired.replace("chidi waiting", "chidi playing")
-    }
-  })
-}
-
-// A save can finish after its connection has gone, and so between two requests for tables. The
-// sheet has both rounds as of one moment.
-fn check_reversal_is_whole(reply: Str) {
-  for reader in ["prompt reader", "later reader"] {
-    (sheet, _) = send(reader, "WATCH").cut_text("\nUPDATE")
-    if sheet.contains("TABLE 1 1 ada bola ruled 350:450") {
-      expect sheet.ends_with(repaired.trim_prefix("OK 2"))
-      expect not reply.starts_with("ERR unsaved")
-    } else {
-      expect sheet.ends_with(unrepaired.trim_prefix("OK 2"))
-      expect not reply.starts_with("OK")
-    }
-
-    wait(1s)
-  }
-}
-
-// This runs many times, with a crash, a power loss or a bad disk at each write in turn.
-test "whatever fails, a correction is saved with its repair or not at all, and OK means saved" {
-  with_server(() => {
-    reach_round_two()
-    check_reversal_is_whole(simulate(() => send("director", reversal)))
-  })
-}
-
-test "a correction and its repair appear together when a slow save outlasts its connection" {
-  with_server(() => {
-    reach_round_two()
-    set_disk_fault(:slow(500ms))
-    reply = write_bytes("director", "{reversal}\n", 10ms).bytes().utf8_lossy()
-    close("director")
-    expect reply == "" and send("reader", "TABLES") == unrepaired
-
-    check_reversal_is_whole(reply)
-    expect send("reader", "TABLES") == repaired
-  })
-}
-
 test "a screen gets the sheet, and then a correction and its repair as one update" {
   with_server(() => {
+    for name in four_players { add_player(name) }
     reach_round_two()
     expect send("screen", "WATCH") == """
       OK
@@ -414,6 +265,7 @@ test "a screen that stops reading holds nobody up, and skips ahead when it reads
 
 test "a latecomer is absent from every round so far, moves no table and plays in the next" {
   with_server(() => {
+    for name in four_players { add_player(name) }
     reach_round_two()
     _ = send("screen", "WATCH")
     add_player("efe")
@@ -703,9 +555,6 @@ test "whatever fails, an AWAY is saved with its repair or not at all, and OK mea
 
 // ## Taking back a start
 
-const both_waiting = "OK 2\nTABLE 1 1 ada bola waiting -\nTABLE 1 2 chidi dayo waiting -"
-const first_playing = "OK 2\nTABLE 1 1 ada bola playing -\nTABLE 1 2 chidi dayo waiting -"
-
 fn the_wrong_table(edit screen: Screen) {
   _ = screen.after("PAIR 1")
   expect screen.after("START 1 ada bola", "ada").starts_with("OK")
@@ -850,6 +699,7 @@ test "when a score races an UNSTART, it's never lost" {
 
 test "whatever fails, an UNSTART is saved with its repair or not at all, and OK means saved" {
   with_server(() => {
+    for name in four_players { add_player(name) }
     reach_round_two()
     for request in ["START 2 ada chidi", reversal] { _ = send("director", request) }
     reply = simulate(() => send("director", "UNSTART 2 ada chidi"))
@@ -973,6 +823,7 @@ test "two players can correct their result until the following round is finished
 
 test "when a correction races the following round's last result, it counts or it's locked out" {
   with_server(() => {
+    for name in four_players { add_player(name) }
     reach_round_two()
     _ = send("director", "SCORE 2 ada 400 chidi 410")
     _ = send("bola", reversal)
@@ -990,6 +841,7 @@ test "when a correction races the following round's last result, it counts or it
 
 test "an entry that's there stays on the sheet once its game is locked, and the last round isn't" {
   with_server(() => {
+    for name in four_players { add_player(name) }
     reach_round_two()
     _ = send("bola", reversal)
     for name in ["ada", "chidi"] { _ = send(name, "SCORE 2 ada 400 chidi 410") }
@@ -1061,6 +913,7 @@ test "when a stolen token's score races its replacement, it never stands" {
 
 test "whatever fails, a new token is saved with its withdrawals or not at all, and OK means saved" {
   with_server(() => {
+    for name in four_players { add_player(name) }
     reach_round_two()
     token = send("director", "TOKEN ada").trim_prefix("OK ")
     _ = send("thief", "LOGIN {token}")

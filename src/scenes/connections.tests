@@ -21,6 +21,7 @@ test "a blank line is ignored, and a line may end in CR LF" {
 test "a shutdown doesn't wait for an idle client or a screen" {
   with_room([], room => {
     expect room.refusal_of("ADD", from: "idler") == "usage"
+    expect room.line("ROUND") == "ROUND 0"
     since = checkpoint()
     send_sigterm()
     expect since.exit_codes() == [0]
