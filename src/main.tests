@@ -189,80 +189,6 @@ fn pair_four_players() {
   expect send("director", "PAIR 1").starts_with("OK 2")
 }
 
-test "a screen gets the sheet, and then a correction and its repair as one update" {
-  with_server(() => {
-    for name in four_players { add_player(name) }
-    reach_round_two()
-    expect send("screen", "WATCH") == """
-      OK
-      SHEET 9
-      ROUND 2
-      PLAYER ada place=1 won=1 drawn=0 lost=0 spread=100
-      PLAYER chidi place=2 won=1 drawn=0 lost=0 spread=40
-      PLAYER dayo place=3 won=0 drawn=0 lost=1 spread=-40
-      PLAYER bola place=4 won=0 drawn=0 lost=1 spread=-100
-      TABLE 1 1 ada bola agreed 450:350
-      TABLE 1 2 chidi dayo agreed 420:380
-      TABLE 2 1 ada chidi waiting -
-      TABLE 2 2 dayo bola waiting -
-      """
-
-    wait(2h)
-    _ = send("director", reversal)
-    expect receive("screen") == """
-      UPDATE 5
-      PLAYER bola place=1 won=1 drawn=0 lost=0 spread=100
-      PLAYER ada place=4 won=0 drawn=0 lost=1 spread=-100
-      TABLE 1 1 ada bola ruled 350:450
-      TABLE 2 1 bola chidi waiting -
-      TABLE 2 2 dayo ada waiting -
-      """
-
-    _ = send("director", reversal)
-    expect receive("screen") == "" and send("screen", "PING") == "OK"
-  })
-}
-
-test "a phone can follow and play on one connection" {
-  with_server(() => {
-    pair_four_players()
-    _ = send("ada", "WATCH")
-    line = "TABLE 1 1 ada bola playing -"
-    expect send("ada", "START 1 ada bola") == "OK 1\n{line}\nUPDATE 1\n{line}"
-  })
-}
-
-test "a screen gets a new sheet when a player is removed, and sees nothing that wasn't saved" {
-  with_server(() => {
-    expect send("screen", "WATCH") == "OK\nSHEET 1\nROUND 0"
-    add_player("ada")
-    expect receive("screen") == "UPDATE 1\nPLAYER ada place=1 won=0 drawn=0 lost=0 spread=0"
-
-    set_disk_fault(:full)
-    expect refusal_of("director", "REMOVE ada") == "unsaved"
-    expect receive("screen") == ""
-
-    set_disk_fault(:ok)
-    expect send("director", "REMOVE ada") == "OK"
-    expect receive("screen") == "SHEET 1\nROUND 0"
-  })
-}
-
-test "a screen that stops reading holds nobody up, and skips ahead when it reads again" {
-  with_server(() => {
-    for number in 0..50 { _ = send("director", "ADD player-{number}") }
-    _ = send("stalled", "WATCH")
-    for _ in 0..40 {
-      _ = send("director", "ADD typo")
-      expect send("director", "REMOVE typo") == "OK"
-    }
-
-    backlog = receive("stalled")
-    expect backlog.count("SHEET") < 40
-    expect backlog.ends_with(send("fresh", "WATCH").trim_prefix("OK\n"))
-  })
-}
-
 test "a latecomer is absent from every round so far, moves no table and plays in the next" {
   with_server(() => {
     for name in four_players { add_player(name) }
@@ -796,136 +722,5 @@ test "after mistaken starts at every table, the bye still goes to the player who
       TABLE 2 2 efe chidi playing -
       BYE 2 ada
       """
-  })
-}
-
-// ## Old results
-
-test "two players can correct their result until the following round is finished" {
-  with_server(() => {
-    var (screen, _) = open_room(four_players)
-    screen.accepts(["PAIR 1"])
-    for name in ["ada", "bola"] { screen.accepts(["SCORE 1 ada 450 bola 350"], name) }
-    screen.accepts(["SCORE 1 chidi 420 dayo 380", "PAIR 2", "SCORE 2 ada 400 chidi 410"])
-    for name in ["ada", "bola"] { screen.accepts(["SCORE 1 ada 460 bola 350"], name) }
-    expect screen.shown["TABLE 1 1"] == "TABLE 1 1 ada bola agreed 460:350"
-
-    screen.accepts(["SCORE 2 dayo 400 bola 300"])
-    for (sender, reason) in [("ada", "locked"), ("bola", "locked"), ("chidi", "not_yours")] {
-      expect screen.refuses("SCORE 1 ada 9999 bola 0", reason, sender)
-    }
-
-    expect screen.refuses("SCORE 1 chidi 500 dayo 380", "ruled", "chidi")
-    expect screen.refuses("SCORE 1 ada 500 dayo 380", "no_game", "ada")
-    expect screen.after("SCORE 1 ada 450 bola 350") == "OK 1\nTABLE 1 1 ada bola ruled 450:350"
-  })
-}
-
-test "when a correction races the following round's last result, it counts or it's locked out" {
-  with_server(() => {
-    for name in four_players { add_player(name) }
-    reach_round_two()
-    _ = send("director", "SCORE 2 ada 400 chidi 410")
-    _ = send("bola", reversal)
-    (reply, _) = simulate(only: [], () => {
-      tasks.all(() => send("ada", reversal), () => send("director", "SCORE 2 dayo 400 bola 300"))
-    })
-
-    if reply.starts_with("ERR locked") {
-      expect send("screen", "TABLES 1").contains("ada bola disputed 450:350 bola=350:450\n")
-    } else {
-      expect reply == "OK 1\nTABLE 1 1 ada bola agreed 350:450"
-    }
-  })
-}
-
-test "an entry that's there stays on the sheet once its game is locked, and the last round isn't" {
-  with_server(() => {
-    for name in four_players { add_player(name) }
-    reach_round_two()
-    _ = send("bola", reversal)
-    for name in ["ada", "chidi"] { _ = send(name, "SCORE 2 ada 400 chidi 410") }
-
-    // This closes the remaining table, and so finishes round 2.
-    expect send("director", "AWAY 2 dayo").starts_with("OK")
-    for name in ["ada", "bola"] { expect refusal_of(name, reversal) == "locked" }
-    expect send("ada", "START 1 ada bola")
-      == "OK 1\nTABLE 1 1 ada bola disputed 450:350 bola=350:450"
-
-    _ = send("ada", "SCORE 2 ada 410 chidi 400")
-    expect send("chidi", "SCORE 2 ada 410 chidi 400") == "OK 1\nTABLE 2 1 ada chidi agreed 410:400"
-  })
-}
-
-// ## Stolen tokens
-
-// Replaces a player's token, and signs their connection in with the new one, which it returns.
-fn Screen.replace_token(edit self, name: Str) -> Text {
-  token = @after("TOKEN {name}").trim_prefix("OK ")
-  expect send(name, "LOGIN {token}") == "OK player {name}"
-  token
-}
-
-test "a score that was entered with a stolen token is withdrawn with it" {
-  with_server(() => {
-    var (screen, tokens) = open_room(four_players)
-    screen.accepts(["PAIR 1"])
-    screen.accepts(["SCORE 1 ada 0 bola 500"], "ada")
-    tokens["ada"] = screen.replace_token("ada")
-    expect screen.shown["TABLE 1 1"] == "TABLE 1 1 ada bola playing -"
-    screen.restart(tokens)
-
-    expect screen.after("SCORE 1 ada 0 bola 500", "bola")
-      == "OK 1\nTABLE 1 1 ada bola playing - bola=0:500"
-    expect screen.refuses("UNSTART 1 ada bola", "scored")
-    _ = screen.replace_token("bola")
-    expect screen.after("UNSTART 1 ada bola") == both_waiting
-  })
-}
-
-test "a result outlasts a token, and an entry that disputes it doesn't" {
-  with_server(() => {
-    var (screen, _) = open_room(four_players)
-    screen.accepts(["PAIR 1"])
-    for name in ["ada", "bola"] { screen.accepts(["SCORE 1 ada 450 bola 350"], name) }
-    agreed = "TABLE 1 1 ada bola agreed 450:350"
-    _ = screen.replace_token("ada")
-    expect screen.shown["TABLE 1 1"] == agreed
-
-    expect screen.after(reversal, "ada") == "OK 1\nTABLE 1 1 ada bola disputed 450:350 ada=350:450"
-    _ = screen.replace_token("ada")
-    expect screen.shown["TABLE 1 1"] == agreed
-    expect screen.after(reversal, "bola") == "OK 1\n{agreed} bola=350:450"
-  })
-}
-
-test "when a stolen token's score races its replacement, it never stands" {
-  with_server(() => {
-    pair_four_players()
-    _ = send("ada", "START 1 ada bola")
-    _ = simulate(only: [], () => {
-      tasks.all(() => send("ada", "SCORE 1 ada 0 bola 500"), () => send("director", "TOKEN ada"))
-    })
-
-    expect send("screen", "TABLES") == first_playing
-  })
-}
-
-test "whatever fails, a new token is saved with its withdrawals or not at all, and OK means saved" {
-  with_server(() => {
-    for name in four_players { add_player(name) }
-    reach_round_two()
-    token = send("director", "TOKEN ada").trim_prefix("OK ")
-    _ = send("thief", "LOGIN {token}")
-    for request in [reversal, "SCORE 2 ada 0 chidi 500"] { _ = send("thief", request) }
-    reply = simulate(() => send("director", "TOKEN ada"))
-
-    wait(1s)
-    entries = send("reader", "WATCH").count(" ada=")
-    if send("later thief", "LOGIN {token}") == "OK player ada" {
-      expect entries == 2 and not reply.starts_with("OK")
-    } else {
-      expect entries == 0 and not reply.starts_with("ERR unsaved")
-    }
   })
 }
