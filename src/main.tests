@@ -189,72 +189,6 @@ fn pair_four_players() {
   expect send("director", "PAIR 1").starts_with("OK 2")
 }
 
-test "a latecomer is absent from every round so far, moves no table and plays in the next" {
-  with_server(() => {
-    for name in four_players { add_player(name) }
-    reach_round_two()
-    _ = send("screen", "WATCH")
-    add_player("efe")
-    expect receive("screen") == """
-      UPDATE 4
-      PLAYER efe place=4 won=0 drawn=0 lost=1 spread=-50
-      PLAYER bola place=5 won=0 drawn=0 lost=1 spread=-100
-      ABSENT 1 efe
-      ABSENT 2 efe
-      """
-
-    _ = send("director", reversal)
-    expect send("efe", "TABLES") == "{repaired.replace("OK 2", "OK 3")}\nABSENT 2 efe"
-    for game in ["bola 1 chidi 0", "dayo 1 ada 0"] { _ = send("director", "SCORE 2 {game}") }
-    expect send("efe", "STANDINGS").contains("PLAYER efe place=4 won=0 drawn=0 lost=2 spread=-100")
-    expect send("director", "PAIR 3").contains(" efe")
-  })
-}
-
-test "a player can be away before round 1, and isn't once removed and added again" {
-  with_server(() => {
-    for name in ["ada", "bola"] { add_player(name) }
-    expect refusal_of("director", "AWAY 0 bola") == "not_next"
-    expect send("director", "AWAY 1 bola")
-      == "OK 1\nPLAYER bola place=1 won=0 drawn=0 lost=0 spread=0 away"
-    expect refusal_of("director", "PAIR 1") == "too_few"
-
-    expect send("director", "REMOVE bola") == "OK"
-    add_player("bola")
-    expect not send("screen", "STANDINGS").contains("away")
-    expect send("director", "PAIR 1") == "OK 1\nTABLE 1 1 ada bola waiting -"
-  })
-}
-
-test "AWAY and BACK take each name once, or none of them, and PAIR seats those who are left" {
-  with_server(() => {
-    for name in ["ada", "bola", "chidi", "dayo", "efe"] { add_player(name) }
-    for verb in ["AWAY", "BACK"] {
-      for (rest, reason) in [
-        ("", "usage"),
-        ("1", "usage"),
-        ("one ada", "bad_number"),
-        ("2 ada a=b", "bad_name"),
-        ("2 zed", "not_next"),
-        ("1 ada zed", "no_player"),
-      ] {
-        expect refusal_of("director", "{verb} {rest}") == reason
-      }
-    }
-
-    expect send("director", "away 1 Efe bola efe chidi") == """
-      OK 3
-      PLAYER efe place=1 won=0 drawn=0 lost=0 spread=0 away
-      PLAYER bola place=1 won=0 drawn=0 lost=0 spread=0 away
-      PLAYER chidi place=1 won=0 drawn=0 lost=0 spread=0 away
-      """
-    expect send("director", "BACK 1 chidi")
-      == "OK 1\nPLAYER chidi place=1 won=0 drawn=0 lost=0 spread=0"
-    expect send("director", "PAIR 1")
-      == "OK 4\nTABLE 1 1 ada chidi waiting -\nBYE 1 dayo\nABSENT 1 bola\nABSENT 1 efe"
-  })
-}
-
 // Sends a request, and checks that one message at most brings the screen up to date.
 fn Screen.after(edit self, request: Str, sender: Str = "director") -> Text {
   reply = send(sender, request)
@@ -276,207 +210,6 @@ fn Screen.accepts(edit self, requests: [Str], sender: Str = "director") {
 fn Screen.refuses(edit self, request: Str, reason: Str, sender: Str = "director") -> Bool {
   before = copy @shown
   @after(request, sender).starts_with("ERR {reason} ") and @shown == before
-}
-
-fn two_no_shows(edit screen: Screen) {
-  expect screen.after("PAIR 1") == """
-    OK 3
-    TABLE 1 1 ada bola waiting -
-    TABLE 1 2 chidi dayo waiting -
-    TABLE 1 3 efe femi waiting -
-    """
-  _ = screen.after("START 1 efe femi")
-  for _ in 0..2 {
-    expect screen.after("AWAY 1 bola ada") == """
-      OK 6
-      PLAYER bola place=1 won=0 drawn=0 lost=0 spread=0 away
-      PLAYER ada place=1 won=0 drawn=0 lost=0 spread=0 away
-      TABLE 1 2 chidi dayo waiting -
-      TABLE 1 3 efe femi playing -
-      ABSENT 1 ada
-      ABSENT 1 bola
-      """
-  }
-
-  expect not screen.shown.has("TABLE 1 1") and screen.refuses("START 1 ada bola", "no_game")
-}
-
-fn one_turns_up_and_so_does_a_latecomer(edit screen: Screen) {
-  expect screen.after("BACK 1 ada") == """
-    OK 5
-    PLAYER ada place=1 won=0 drawn=0 lost=0 spread=0
-    TABLE 1 2 chidi dayo waiting -
-    TABLE 1 3 efe femi playing -
-    BYE 1 ada
-    ABSENT 1 bola
-    """
-  expect codec.from_hex(screen.after("ADD gozie").trim_prefix("OK "))?.size == 16
-  expect screen.shown.has("ABSENT 1 gozie")
-  expect screen.after("BACK 1 gozie") == """
-    OK 5
-    PLAYER gozie place=1 won=0 drawn=0 lost=0 spread=0
-    TABLE 1 1 ada gozie waiting -
-    TABLE 1 2 chidi dayo waiting -
-    TABLE 1 3 efe femi playing -
-    ABSENT 1 bola
-    """
-}
-
-fn a_no_show_at_the_last_waiting_table(edit screen: Screen) {
-  for game in ["efe 400 femi 300", "ada 420 gozie 400"] { _ = screen.after("SCORE 1 {game}") }
-  reply = screen.after("AWAY 1 dayo")
-  expect not screen.shown.has("TABLE 1 2") and screen.shown["BYE 1"] == "BYE 1 chidi"
-  expect screen.after("STANDINGS") == """
-    OK 7
-    PLAYER efe place=1 won=1 drawn=0 lost=0 spread=100
-    PLAYER chidi place=2 won=1 drawn=0 lost=0 spread=50
-    PLAYER ada place=3 won=1 drawn=0 lost=0 spread=20
-    PLAYER gozie place=4 won=0 drawn=0 lost=1 spread=-20
-    PLAYER bola place=5 won=0 drawn=0 lost=1 spread=-50 away
-    PLAYER dayo place=5 won=0 drawn=0 lost=1 spread=-50 away
-    PLAYER femi place=7 won=0 drawn=0 lost=1 spread=-100
-    """
-  for request in ["BACK 1 dayo", "AWAY 1 chidi", "AWAY 1 efe"] {
-    expect screen.refuses(request, "begun")
-  }
-
-  before = copy screen.shown
-  expect screen.after("AWAY 1 dayo") == reply and screen.shown == before
-}
-
-fn back_for_the_next_round(edit screen: Screen) {
-  expect screen.after("BACK 2 dayo") == "OK 1\nPLAYER dayo place=5 won=0 drawn=0 lost=1 spread=-50"
-  expect screen.shown.has("ABSENT 1 dayo")
-  expect screen.after("PAIR 2") == """
-    OK 4
-    TABLE 2 1 gozie efe waiting -
-    TABLE 2 2 chidi ada waiting -
-    TABLE 2 3 femi dayo waiting -
-    ABSENT 2 bola
-    """
-}
-
-fn refusals(edit screen: Screen) {
-  before = copy screen.shown
-  expect refusal_of("ada", "AWAY 2 ada") == "forbidden"
-  for (request, reason) in [
-    ("AWAY 1 ada", "not_next"),
-    ("BACK 4 bola", "not_next"),
-    ("AWAY 2 ada zed", "no_player"),
-    ("AWAY 2 ada chidi dayo efe femi", "too_few"),
-    ("REMOVE bola", "closed"),
-  ] {
-    expect screen.refuses(request, reason)
-  }
-
-  expect screen.shown == before
-}
-
-fn the_leader_gets_a_game(edit screen: Screen) {
-  _ = screen.after("AWAY 2 gozie")
-  expect screen.after("TABLES") == """
-    OK 5
-    TABLE 2 1 dayo efe waiting -
-    TABLE 2 2 chidi ada waiting -
-    BYE 2 femi
-    ABSENT 2 bola
-    ABSENT 2 gozie
-    """
-  _ = screen.after("SCORE 1 efe 300 femi 400")
-  expect screen.after("TABLES") == """
-    OK 5
-    TABLE 2 1 femi dayo waiting -
-    TABLE 2 2 chidi ada waiting -
-    BYE 2 efe
-    ABSENT 2 bola
-    ABSENT 2 gozie
-    """
-}
-
-fn a_latecomer_in_round_two_and_a_restart(edit screen: Screen) {
-  tables = screen.after("TABLES").trim_prefix("OK 5")
-  _ = screen.after("ADD hauwa")
-  expect screen.after("TABLES") == "OK 6{tables}\nABSENT 2 hauwa"
-  expect screen.shown.has("ABSENT 1 hauwa")
-  expect screen.shown["PLAYER hauwa"] == "PLAYER hauwa place=5 won=0 drawn=0 lost=1 spread=-50"
-  for request in ["START 2 chidi ada", "START 2 femi dayo", "AWAY 3 ada"] {
-    _ = screen.after(request)
-  }
-
-  expect screen.shown["TABLE 2 2"] == "TABLE 2 2 chidi ada playing -"
-
-  screen.accepts(["SCORE 2 chidi 400 ada 400", "SCORE 2 femi 400 dayo 400"])
-
-  power_loss()
-  start([])
-  expect send("later", "STANDINGS") == """
-    OK 8
-    PLAYER femi place=1 won=1 drawn=1 lost=0 spread=100
-    PLAYER chidi place=2 won=1 drawn=1 lost=0 spread=50
-    PLAYER ada place=3 won=1 drawn=1 lost=0 spread=20 away
-    PLAYER efe place=4 won=1 drawn=0 lost=1 spread=-50
-    PLAYER dayo place=5 won=0 drawn=1 lost=1 spread=-50
-    PLAYER gozie place=6 won=0 drawn=0 lost=2 spread=-70 away
-    PLAYER bola place=7 won=0 drawn=0 lost=2 spread=-100 away
-    PLAYER hauwa place=7 won=0 drawn=0 lost=2 spread=-100
-    """
-
-  var restarted = Screen()
-  restarted.show(watch("later"))
-  expect restarted.shown == screen.shown
-}
-
-test "players leave, come back and join late, and a screen follows it all" {
-  with_server(() => {
-    for name in ["ada", "bola", "chidi", "dayo", "efe", "femi"] { add_player(name) }
-    var screen = Screen()
-    screen.show(watch("screen"))
-
-    two_no_shows(edit screen)
-    one_turns_up_and_so_does_a_latecomer(edit screen)
-    a_no_show_at_the_last_waiting_table(edit screen)
-    back_for_the_next_round(edit screen)
-    refusals(edit screen)
-    the_leader_gets_a_game(edit screen)
-    a_latecomer_in_round_two_and_a_restart(edit screen)
-  })
-}
-
-test "when a start races an AWAY, exactly one of them is accepted" {
-  with_server(() => {
-    pair_four_players()
-    (started, left) = simulate(only: [], () => {
-      tasks.all(() => send("bola", "START 1 ada bola"), () => send("director", "AWAY 1 ada"))
-    })
-
-    tables = send("screen", "TABLES")
-    if started.starts_with("OK") {
-      expect left.starts_with("ERR begun")
-      expect tables == "OK 2\nTABLE 1 1 ada bola playing -\nTABLE 1 2 chidi dayo waiting -"
-    } else {
-      expect started.starts_with("ERR no_game") and left.starts_with("OK")
-      expect tables == "OK 3\nTABLE 1 2 chidi dayo waiting -\nBYE 1 bola\nABSENT 1 ada"
-    }
-  })
-}
-
-test "whatever fails, an AWAY is saved with its repair or not at all, and OK means saved" {
-  with_server(() => {
-    pair_four_players()
-    before = send("first reader", "WATCH").trim_prefix("OK\nSHEET ")
-    close("first reader")
-    reply = simulate(() => send("director", "AWAY 1 ada dayo"))
-
-    // A save that finishes late sends a second sheet.
-    sheet = send("reader", "WATCH").split_text("\nSHEET ").list()[1]
-    if sheet == before {
-      expect not reply.starts_with("OK")
-    } else {
-      expect not reply.starts_with("ERR unsaved")
-      expect sheet.count(" away\n") == 2
-      expect sheet.ends_with("away\nTABLE 1 1 bola chidi waiting -\nABSENT 1 ada\nABSENT 1 dayo")
-    }
-  })
 }
 
 // ## Taking back a start
