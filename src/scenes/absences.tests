@@ -2,8 +2,8 @@
 import tasks
 import server/scenarios { close }
 import ../main {
-  five_players, four_players, prepare, reach_round_two, receive, repaired, reversal, Room, send,
-  watch, with_room,
+  five_players, four_players, play_round_one, prepare, reach_round_two, receive, repaired, reversal,
+  Room, send, watch, with_room,
 }
 
 with scenarios
@@ -216,6 +216,27 @@ test "when the leader's opponent leaves, the bye goes to the last player, even a
   })
 }
 
+test "naming the latest round decides the later ones, even if it changes nothing in that round" {
+  with_room(four_players, room => {
+    room.accepts(["PAIR 1", "AWAY 2 ada"])
+    expect room.ask("BACK 1 ada") == """
+      OK 3
+      PLAYER ada place=1 won=0 drawn=0 lost=0 spread=0
+      TABLE 1 1 ada bola waiting -
+      TABLE 1 2 chidi dayo waiting -
+      """
+
+    room.accepts(["AWAY 1 dayo", "BACK 2 dayo"])
+    expect room.ask("AWAY 1 dayo") == """
+      OK 4
+      PLAYER dayo place=1 won=0 drawn=0 lost=0 spread=0 away
+      TABLE 1 1 ada bola waiting -
+      BYE 1 chidi
+      ABSENT 1 dayo
+      """
+  })
+}
+
 test "AWAY and BACK are for the latest round or the next, and have to leave two players in it" {
   with_room(four_players, room => {
     reach_round_two()
@@ -302,5 +323,14 @@ test "a latecomer isn't paired with the player who has the bye, and is the last 
     expect room.ask("TABLES") == "OK 6{tables}\nABSENT 2 hauwa"
     expect room.line("ABSENT 1 hauwa") is not none
     expect room.line("PLAYER hauwa") == "PLAYER hauwa place=5 won=0 drawn=0 lost=1 spread=-50"
+  })
+}
+
+test "a latecomer can't join a round that's finished, and their absence from it counts at once" {
+  with_room(four_players, room => {
+    play_round_one()
+    room.add("efe")
+    expect room.refusal_of("BACK 1 efe") == "begun"
+    expect room.ask("BACK 2 efe") == "OK 1\nPLAYER efe place=4 won=0 drawn=0 lost=1 spread=-50"
   })
 }

@@ -1,6 +1,6 @@
 // How lines are read, and when a connection ends.
-import server/scenarios { checkpoint, send_sigterm, write_bytes }
-import ../main { send, with_room }
+import server/scenarios { checkpoint, send_sigterm, wait, write_bytes }
+import ../main { four_players, receive, send, watch, with_room }
 
 with scenarios
 
@@ -16,6 +16,25 @@ test "a line that isn't a command closes the connection, and later lines aren't 
 
 test "a blank line is ignored, and a line may end in CR LF" {
   with_room([], _ => { expect send("typist", "\r\n \nping\r") == "OK" })
+}
+
+test "a quiet minute closes a stranger's connection, but not one that has signed in or follows" {
+  with_room(four_players, _ => {
+    _ = watch("wall")
+    expect send("stranger", "PING") == "OK"
+
+    // An empty write sends nothing, and only listens.
+    expect not write_bytes("stranger", "", 50s).is_closed()
+    expect write_bytes("stranger", "", 20s).is_closed()
+    wait(10s)
+
+    for connection in ["director", "ada", "wall"] { expect send(connection, "PING") == "OK" }
+
+    // These are the same connections, and not new ones.
+    expect send("director", "PAIR 1").starts_with("OK")
+    expect send("ada", "START 1 ada bola").starts_with("OK")
+    expect receive("wall").contains("TABLE 1 1 ada bola playing -")
+  })
 }
 
 test "a shutdown doesn't wait for an idle client or a screen" {

@@ -1,11 +1,11 @@
 // Correcting a result, and the repair that follows.
 import tasks
 import server/scenarios { close, set_disk_fault, wait, write_bytes }
-import ../main { four_players, reach_round_two, repaired, reversal, send, unrepaired, with_room }
+import ../main {
+  four_players, play_round_one, reach_round_two, repaired, reversal, send, unrepaired, with_room,
+}
 
 with scenarios
-
-// ## Repairs
 
 test "a correction repairs the latest round once both players have entered it" {
   with_room(four_players, room => {
@@ -22,6 +22,15 @@ test "a correction repairs the latest round once both players have entered it" {
       """
     expect room.ask("STANDINGS").contains("PLAYER bola place=1 won=1 drawn=0 lost=0 spread=100")
     expect room.refusal_of("START 2 ada chidi", from: "chidi") == "no_game"
+  })
+}
+
+test "a dispute over a result that counts doesn't hold up the next round" {
+  with_room(four_players, room => {
+    play_round_one()
+    room.accepts([reversal], from: "bola")
+    expect room.ask("PAIR 2") == unrepaired
+    expect room.line("TABLE 1 1") == "TABLE 1 1 ada bola disputed 450:350 bola=350:450"
   })
 }
 

@@ -1,7 +1,7 @@
 // Once the following round is finished, a game is locked, and only the director can score it.
 import tasks
 import server/scenarios
-import ../main { four_players, prepare, reach_round_two, reversal, send, with_room }
+import ../main { four_players, play_round_one, prepare, reach_round_two, reversal, send, with_room }
 
 with scenarios
 
@@ -39,6 +39,19 @@ test "an entry that's there stays on the sheet once its game is locked, and the 
     room.accepts(["SCORE 2 ada 410 chidi 400"], from: "ada")
     expect room.ask("SCORE 2 ada 410 chidi 400", from: "chidi")
       == "OK 1\nTABLE 2 1 ada chidi agreed 410:400"
+  })
+}
+
+test "a locked game refuses even the score that counts, but TOKEN still withdraws its dispute" {
+  with_room(four_players, room => {
+    play_round_one()
+    room.accepts([reversal], from: "bola")
+    room.accepts(["PAIR 2", "SCORE 2 ada 400 chidi 410", "SCORE 2 dayo 400 bola 300"])
+    expect room.refusal_of("SCORE 1 ada 450 bola 350", from: "bola") == "locked"
+    expect room.line("TABLE 1 1") == "TABLE 1 1 ada bola disputed 450:350 bola=350:450"
+
+    room.replace_token("bola")
+    expect room.line("TABLE 1 1") == "TABLE 1 1 ada bola agreed 450:350"
   })
 }
 

@@ -56,6 +56,16 @@ test "a score for the wrong game, or from the wrong person, changes nothing" {
   })
 }
 
+test "a score is from -9,999 to 9,999" {
+  with_room(four_players, room => {
+    room.accepts(["PAIR 1"])
+    expect room.refusal_of("SCORE 1 ada -10000 bola 0") == "bad_number"
+    room.accepts(["SCORE 1 ada -9999 bola 9999"])
+    expect room.ask("STANDINGS").lines()[1]
+      == "PLAYER bola place=1 won=1 drawn=0 lost=0 spread=19998"
+  })
+}
+
 test "when both players enter a score at once, neither entry is lost" {
   with_room(four_players, _ => {
     prepare(["PAIR 1"])
