@@ -1,291 +1,12 @@
-// Plays random tournaments through the commands, beside a model that's written from the rules in
-// NOTES.md. It knows the server only by its text.
+// Plays random tournaments through the commands, beside the model in model/.
 import random
-import ./matching
 import ./mirror { Mirror }
+import ./model/pairings { check_pairing }
+import ./model/rules { bye, games_of, is_finished, Model, Table }
 import ./screen { Screen }
 import ./values { max_players, max_rounds }
 
-const bye = "(bye)"
-
-data Table {
-  first: Text,
-  second: Text,  // This is `bye` for the bye.
-  number: Int = 0,
-  has_begun: Bool = false,
-  entries: Map<Text, (Int, Int)> = Map(),
-  result: (Int, Int)? = none,
-  is_ruled: Bool = false,
-}
-
-fn Table.has(self, name: Str) -> Bool { @first == name or @second == name }
-
-fn games_of(round: [Table]) -> List<Table> { round.filter(table => table.second != bye) }
-
 fn all_have_begun(round: [Table]) -> Bool { round.all(it => it.has_begun or it.second == bye) }
-
-// Its bye and absences count only from then.
-fn is_finished(round: [Table]) -> Bool {
-  round.all(it => it.result is not none or it.second == bye)
-}
-
-// A player who is at none of a round's tables is absent from it.
-type Model { names: List<Text>, rounds: List<List<Table>> = [], away: Set<Text> = Set() }
-
-fn Model.absent_from(self, round: Int) -> List<Text> {
-  seated = Set.of(@rounds[round].flat_map(table => [table.first, table.second]))
-  @names.filter(name => not seated.has(name))
-}
-
-// The margins of a player's results in the first `count` rounds.
-fn Model.margins(self, name: Str, count: Int) -> List<Int> {
-  @rounds[..count].filter_map(round => {
-    table = round.first_where(table => table.has(name))
-      else return if is_finished(round) { some(-50) } else { none }
-    if table.second == bye {
-      return if is_finished(round) { some(50) } else { none }
-    }
-
-    (first, second) = try table.result
-    if table.first == name { first - second } else { second - first }
-  })
-}
-
-fn Model.record(self, name: Str, count: Int) -> (Int, Int) {
-  margins = @margins(name, count)
-  (margins.sum(margin => margin.sign() + 1), margins.sum())
-}
-
-// What the rounds before the latest say about one player.
-data Past {
-  rank: Int,
-  half_wins: Int,
-  opponents: List<Text> = [],
-  extra_firsts: Int = 0,
-  went_second_last: Bool = false,
-}
-
-type History { players: Map<Text, Past> }
-
-fn Model.history(self) -> History {
-  count = @rounds.size - 1
-  var players = Map<Text, Past>()
-  for rank, (name, record) in @ranking(count) { players[name] = Past { rank, half_wins: record.0 } }
-
-  for table in @rounds[..count].flat_map(round => round) {
-    players[table.first].opponents.push(table.second)
-    if table.second == bye { continue }
-    players[table.second].opponents.push(table.first)
-    players[table.first].extra_firsts += 1
-    players[table.second].extra_firsts -= 1
-    players[table.first].went_second_last = false
-    players[table.second].went_second_last = true
-  }
-
-  History { players }
-}
-
-// Each name with its record, best first.
-fn Model.ranking(self, count: Int) -> List<(Text, (Int, Int))> {
-  @names
-    .map(name => (name, @record(name, count)))
-    .sorted_by(((_, record)) => (-record.0, -record.1))
-}
-
-// How badly a table does on each of README.md's nine points.
-fn History.faults_at(self, first: Str, second: Str, is_new: Bool) -> [Int; 9] {
-  one = @players[first]
-  repeats = one.opponents.count(opponent => opponent == second)
-  other = @players.get(second)
-    else return [repeats, 0, one.half_wins, 0, 0, Int(is_new), @players.size - one.rank, 0, 0]
-  win_gap = (one.half_wins - other.half_wins).pow(2)
-
-  // The further apart two players are on firsts, the more their game evens those out.
-  likeness = -(one.extra_firsts - other.extra_firsts).abs()
-  [0, repeats, 0, win_gap, Int(is_new), 0, 0, likeness, (one.rank - other.rank).pow(2)]
-}
-
-// The totals for these tables. `was` is what they replace.
-fn History.faults(self, tables: [Table], was: [Table]) -> List<Int> {
-  var totals = List.filled(9, 0)
-  for table in tables {
-    is_new = not was.any(other => same_players(table, other))
-    for point, fault in @faults_at(table.first, table.second, is_new) { totals[point] += fault }
-  }
-
-  totals
-}
-
-// A field of more than 10 has too many pairings to try. So this asks `matching`, which has tests of
-// its own, with weights that are scaled to the faults in hand.
-fn History.best_pairing(self, names: [Text], was: [Table]) -> List<Table> {
-  size = names.size
-  former = Map.of_pairs(was.flat_map(it => [(it.first, it.second), (it.second, it.first)]))
-  edges = List.filled_by(size * size, edge => {
-    (one, other) = (min(edge / size, edge % size), max(edge / size, edge % size))
-    if one == other { return [0; 9] }
-    @faults_at(names[one], names[other], former.get(names[one]) != names[other])
-  })
-
-  var weights = List.filled(edges.size, i128(0))
-  for point in 0..9 {
-    faults = edges.map(edge => edge[point])
-    (least, most) = (faults.min() else 0, faults.max() else 0)
-    room = size / 2 * (most - least) + 1
-    for edge, fault in faults { weights[edge] = weights[edge] * room + (fault - least) }
-  }
-
-  var tables = List<Table>()
-  for one, other in matching.cheapest(size, weights) {
-    if one < other {
-      tables.push(Table { first: names[one], second: names[other] })
-    }
-  }
-
-  tables
-}
-
-// The lower of two players' turns goes first.
-fn History.turn(self, name: Str) -> (Int, Bool, Int) {
-  past = @players[name]
-  (past.extra_firsts, not past.went_second_last, past.rank)
-}
-
-fn same_players(one: Table, other: Table) -> Bool { one.has(other.first) and one.has(other.second) }
-
-// The bye, if any, is the last of `names`.
-fn all_pairings(names: [Text]) -> List<List<Table>> {
-  first = names.first() else return [[]]
-  var found = List<List<Table>>()
-  for second in names[1..] {
-    for rest in all_pairings(names[1..].filter(name => name != second)) {
-      found.push([Table { first, second }] + rest)
-    }
-  }
-
-  found
-}
-
-// Tables close or open only as the count of games changes. One player stays at each that remains,
-// and a new one takes the lowest free number.
-fn check_numbers(now: [Table], was: [Table]) {
-  kept = now.filter(table => was.any(other => other.number == table.number))
-  expect kept.size == min(now.size, was.size)
-  for table in kept {
-    expect was.any(
-      it => it.number == table.number and (it.has(table.first) or it.has(table.second))
-    )
-  }
-
-  numbers = kept.map(table => table.number)
-  free = List.filled_by(now.size, at => at + 1).filter(number => not numbers.has(number))
-  expect now.map(table => table.number) == (numbers + free[..now.size - kept.size]).sorted()
-}
-
-// Checks the server's tables for the latest round, which were `was`, and then adopts them.
-fn Model.check_pairing(edit self, now: [Table], was: [Table], absent: [Text] = []) {
-  latest = @rounds.size - 1
-  present = @names.filter(name => not absent.has(name))
-  everyone = if present.size % 2 == 1 { present + [bye] } else { present }
-  expect now.flat_map(table => [table.first, table.second]).sorted() == everyone.sorted()
-
-  var adopted = copy now
-  for table in was {
-    if now.find_where(other => same_players(table, other)) is some(at) {
-      expect now[at].first == table.first and now[at].number == table.number
-      adopted[at] = table
-    } else {
-      expect not table.has_begun
-    }
-  }
-
-  check_numbers(games_of(now), games_of(was))
-
-  history = @history()
-  open = adopted.filter(table => not table.has_begun)
-  free = everyone.filter(name => open.any(table => table.has(name)))
-  rivals = if free.size <= 10 { all_pairings(free) } else { [history.best_pairing(free, was)] }
-  expect history.faults(open, was) == rivals.map(tables => history.faults(tables, was)).min()
-
-  games = games_of(open)
-  for table in games {
-    (first, second) = (history.turn(table.first), history.turn(table.second))
-    expect first.0 <= second.0
-    expect first < second or was.any(other => same_players(table, other))
-  }
-
-  leaders = games.map(it => min(history.players[it.first].rank, history.players[it.second].rank))
-  expect leaders.is_sorted() or not was.is_empty()
-  @rounds[latest] = adopted
-}
-
-fn Model.standings(self) -> List<Text> {
-  ranking = @ranking(@rounds.size)
-  ranking.map(((name, record)) => {
-    place = 1 + ranking.count(other => other.1 > record)
-    margins = @margins(name, @rounds.size)
-    won = margins.count(margin => margin > 0)
-    drawn = margins.count(margin => margin == 0)
-    lost = margins.count(margin => margin < 0)
-    mark = if @away.has(name) { " away" } else { "" }
-    "{name} place={place} won={won} drawn={drawn} lost={lost} spread={margins.sum()}{mark}"
-  })
-}
-
-// Returns whether the score is accepted. `by` is none for the director.
-fn Table.enter(edit self, by: Text?, score: (Int, Int)) -> Bool {
-  if by is some(name) {
-    if @is_ruled or not @has(name) { return false }
-    @entries[name] = score
-    if @entries.values() == [score, score] { @result = score }
-  } else {
-    @is_ruled = true
-    @entries.clear()
-    @result = score
-  }
-
-  @has_begun = true
-  true
-}
-
-// The table's line on the sheet, as README.md describes it.
-fn Table.line(self, round: Int) -> Text {
-  if @second == bye { return "BYE {round} {@first}" }
-  status = if Set.of(@entries.values()).size > 1 {
-    "disputed"
-  } else if @is_ruled {
-    "ruled"
-  } else if @result is not none {
-    "agreed"
-  } else if @has_begun {
-    "playing"
-  } else {
-    "waiting"
-  }
-
-  counted = @result.map(((first, second)) => "{first}:{second}") else "-"
-  var line = "TABLE {round} {@number} {@first} {@second} {status} {counted}"
-  for name in [@first, @second] {
-    if @entries.get(name) is some(entry) and entry != @result {
-      line.add(" {name}={entry.0}:{entry.1}")
-    }
-  }
-
-  line
-}
-
-fn Model.lines_of(self, round: Int) -> List<Text> {
-  @rounds[round].map(table => table.line(round + 1))
-    + @absent_from(round).map(name => "ABSENT {round + 1} {name}")
-}
-
-fn Model.sheet(self) -> List<Text> {
-  var lines: List<Text> = ["ROUND {@rounds.size}"]
-  lines.append(@standings().map(line => "PLAYER {line}"))
-  for round in 0..@rounds.size { lines.append(@lines_of(round)) }
-
-  lines
-}
 
 // A client that has sent WATCH, and the server's side of it.
 type Follower { mirror: Mirror = Mirror.empty(), screen: Screen = Screen() }
@@ -352,7 +73,7 @@ fn play_tournament(size: Int, rounds: Int, seed: Int, patience: Int? = none) -> 
     expect send(edit state, none, "PAIR {model.rounds.size + 1}") == is_due
     if is_due {
       model.rounds.push([])
-      model.check_pairing(latest_tables(state), [])
+      check_pairing(edit model, latest_tables(state), [])
       requests = 0
     }
 
@@ -378,7 +99,7 @@ fn play_tournament(size: Int, rounds: Int, seed: Int, patience: Int? = none) -> 
 
     was = copy model.rounds[latest]
     earlier = model.lines_of(latest)
-    model.check_pairing(latest_tables(state), was)
+    check_pairing(edit model, latest_tables(state), was)
     if model.rounds[latest] != was { repairs += 1 }
     if reply is some(text) {
       listed =
@@ -431,10 +152,10 @@ test "corrections before a round begins change the fewest tables, with or withou
   for latest in 0..6 {
     expect send(edit state, none, "PAIR {latest + 1}")
     model.rounds.push([])
-    model.check_pairing(latest_tables(state), [])
+    check_pairing(edit model, latest_tables(state), [])
     for _ in 0..4 * latest {
       model.rule(edit state, rng.below(latest), rng.below(size / 2), scores[rng.below(3)])
-      model.check_pairing(latest_tables(state), copy model.rounds[latest])
+      check_pairing(edit model, latest_tables(state), copy model.rounds[latest])
     }
 
     for at in 0..size / 2 { model.rule(edit state, latest, at, scores[rng.below(3)]) }
@@ -447,25 +168,6 @@ fn Model.rule(edit self, edit state: State, round: Int, at: Int, score: (Int, In
 }
 
 // ## Coming and going
-
-// Why the director's AWAY or BACK is refused, if it is.
-fn Model.refusal(self, is_away: Bool, number: Int, named: [Text]) -> Text? {
-  if number < 1 or not (0 <= number - @rounds.size <= 1) { return "not_next" }
-  if named.any(name => not @names.has(name)) { return "no_player" }
-  round = try @rounds.get(number - 1)
-  for name in named {
-    is_final = match round.first_where(table => table.has(name)) {
-      none => not is_away and is_finished(round)
-      some(table) if table.second == bye => is_away and is_finished(round)
-      some(table) => is_away and table.has_begun
-    }
-
-    if is_final { return "begun" }
-  }
-
-  staying = @names.count(name => not named.has(name) and round.any(table => table.has(name)))
-  if is_away and staying < 2 { "too_few" } else { none }
-}
 
 // Sends an AWAY or a BACK, and returns what came of it.
 fn Model.move(edit self, edit state: State, is_away: Bool, number: Int, named: [Text]) -> Text {
@@ -484,7 +186,12 @@ fn Model.move(edit self, edit state: State, is_away: Bool, number: Int, named: [
   if number == @rounds.size {
     was = copy @rounds[number - 1]
     others = @absent_from(number - 1).filter(name => not named.has(name))
-    @check_pairing(latest_tables(state), was, if is_away { others + named } else { others })
+    check_pairing(
+      edit self,
+      latest_tables(state),
+      was,
+      if is_away { others + named } else { others },
+    )
     change = games_of(@rounds[number - 1]).size - games_of(was).size
     tables = @lines_of(number - 1)
   }
@@ -505,7 +212,7 @@ fn Model.pair(edit self, edit state: State) -> Text {
   }
 
   @rounds.push([])
-  @check_pairing(latest_tables(state), [], @away.keys())
+  check_pairing(edit self, latest_tables(state), [], @away.keys())
   listed = @lines_of(@rounds.size - 1)
   expect reply == "OK {listed.size}\n{listed.join("\n")}\n"
   "paired"
@@ -524,7 +231,7 @@ fn Model.rule_at_random(edit self, edit state: State, edit rng: random.Rng) {
   latest = @rounds.size - 1
   round = rng.below(@rounds.size)
   @rule(edit state, round, rng.below(games_of(@rounds[round]).size), scores[rng.below(3)])
-  @check_pairing(latest_tables(state), copy @rounds[latest], @absent_from(latest))
+  check_pairing(edit self, latest_tables(state), copy @rounds[latest], @absent_from(latest))
 }
 
 fn Model.move_at_random(edit self, edit state: State, edit rng: random.Rng) -> Text {
@@ -604,7 +311,7 @@ fn Model.unstart(edit self, edit state: State, round: Int, at: Int) -> Text {
   @rounds[round][at].has_begun = false
   was = copy @rounds[round]
   if table.has_begun {
-    @check_pairing(latest_tables(state), was, @absent_from(round))
+    check_pairing(edit self, latest_tables(state), was, @absent_from(round))
   }
 
   listed = @lines_of(round)
@@ -618,7 +325,7 @@ fn Model.correct_at_random(edit self, edit state: State, edit rng: random.Rng) {
   latest = @rounds.size - 1
   round = rng.below(latest)
   @rule(edit state, round, rng.below(games_of(@rounds[round]).size), scores[rng.below(3)])
-  @check_pairing(latest_tables(state), copy @rounds[latest], @absent_from(latest))
+  check_pairing(edit self, latest_tables(state), copy @rounds[latest], @absent_from(latest))
 }
 
 // Returns each kind of thing that happened. Results for the latest round are rare, so that its
@@ -731,7 +438,7 @@ fn Model.enter(
 
   expect table.enter(by, score) and reply.lines()[1] == table.line(round + 1)
   latest = @rounds.size - 1
-  @check_pairing(latest_tables(state), copy @rounds[latest])
+  check_pairing(edit self, latest_tables(state), copy @rounds[latest])
   "entered"
 }
 

@@ -23,11 +23,11 @@ test "a quiet minute closes a stranger's connection, but not one that has signed
     _ = watch("wall")
     expect send("stranger", "PING") == "OK"
 
-    // An empty write sends nothing, and only listens.
+    // An empty write only listens, and returns as soon as the connection is closed.
     expect not write_bytes("stranger", "", 50s).is_closed()
     expect write_bytes("stranger", "", 20s).is_closed()
-    wait(10s)
 
+    wait(10s)
     for connection in ["director", "ada", "wall"] { expect send(connection, "PING") == "OK" }
 
     // These are the same connections, and not new ones.
