@@ -3,9 +3,10 @@
 import ../matching
 import ./rules { bye, games_of, Model, Table }
 
-// Checks the server's tables for the latest round, which were `was`, and then adopts them.
-pub fn check_pairing(edit model: Model, now: [Table], was: [Table], absent: [Text] = []) {
-  latest = model.rounds.size - 1
+// Checks the server's tables for the latest round, and then adopts them in place of the model's.
+pub fn check_pairing(edit model: Model, now: [Table], absent: [Text]) {
+  latest = model.latest()
+  was = copy model.rounds[latest]
   present = model.names.filter(name => not absent.has(name))
   everyone = if present.size % 2 == 1 { present + [bye] } else { present }
   expect now.flat_map(table => [table.first, table.second]).sorted() == everyone.sorted()
@@ -72,7 +73,7 @@ data Past {
 type History { players: Map<Text, Past> }
 
 fn Model.history(self) -> History {
-  count = @rounds.size - 1
+  count = @latest()
   var players = Map<Text, Past>()
   for rank, (name, record) in @ranking(count) { players[name] = Past { rank, half_wins: record.0 } }
 

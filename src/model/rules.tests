@@ -30,26 +30,74 @@ pub fn Model.absent_from(self, round: Int) -> List<Text> {
   @names.filter(name => not seated.has(name))
 }
 
+pub fn Model.latest(self) -> Int { @rounds.size - 1 }
+
 // ## Commands
+// One that can be refused returns the reason, or none once it has made its change. `by` is none for
+// the director. None of them seats anyone, which is left to pairings.tests.
 
-// Returns whether the score is accepted. `by` is none for the director.
-pub fn Table.enter(edit self, by: Text?, score: (Int, Int)) -> Bool {
-  if by is some(name) {
-    if @is_ruled or not @has(name) { return false }
-    @entries[name] = score
-    if @entries.values() == [score, score] { @result = score }
-  } else {
-    @is_ruled = true
-    @entries.clear()
-    @result = score
-  }
+pub fn Model.add(edit self, name: Str) { @names.push(name) }
 
-  @has_begun = true
-  true
+pub fn Model.pair(edit self) -> Text? {
+  if @rounds.size == 100 { return "limit" }
+  if @names.size - @away.size < 2 { return "too_few" }
+  if not @rounds.all(round => is_finished(round)) { return "unfinished" }
+  @rounds.push([])
+  none
 }
 
-// Why the director's AWAY or BACK is refused, if it is.
-pub fn Model.refusal(self, is_away: Bool, number: Int, named: [Text]) -> Text? {
+pub fn Model.start(edit self, by: Text?, round: Int, at: Int) -> Text? {
+  edit table = @rounds[round][at]
+  if by is some(name) and not table.has(name) { return "not_yours" }
+  table.has_begun = true
+  none
+}
+
+pub fn Model.unstart(edit self, by: Text?, round: Int, at: Int) -> Text? {
+  edit table = @rounds[round][at]
+  if by is not none { return "forbidden" }
+  if table.result is not none or not table.entries.is_empty() { return "scored" }
+  table.has_begun = false
+  none
+}
+
+pub fn Model.score(edit self, by: Text?, round: Int, at: Int, score: (Int, Int)) -> Text? {
+  is_locked = @rounds.get(round + 1) is some(following) and is_finished(following)
+  edit table = @rounds[round][at]
+  if by is some(name) {
+    if not table.has(name) { return "not_yours" }
+    if table.is_ruled { return "ruled" }
+    if is_locked { return "locked" }
+    table.entries[name] = score
+    if table.entries.values() == [score, score] { table.result = score }
+  } else {
+    table.is_ruled = true
+    table.entries.clear()
+    table.result = score
+  }
+
+  table.has_begun = true
+  none
+}
+
+pub fn Model.replace_token(edit self, name: Str) {
+  for edit round in @rounds {
+    edit table = round.first_where(table => table.entries.has(name)) else continue
+    if table.entries[name] != table.result { _ = table.entries.swap_remove(name) }
+  }
+}
+
+// An AWAY or a BACK. `number` is as it's sent, from 1.
+pub fn Model.move(edit self, is_away: Bool, number: Int, named: [Text]) -> Text? {
+  if @refusal_to_move(is_away, number, named) is some(reason) { return reason }
+  for name in named {
+    if is_away { @away.add(name) } else { @away.swap_remove(name) }
+  }
+
+  none
+}
+
+fn Model.refusal_to_move(self, is_away: Bool, number: Int, named: [Text]) -> Text? {
   if number < 1 or not (0 <= number - @rounds.size <= 1) { return "not_next" }
   if named.any(name => not @names.has(name)) { return "no_player" }
   round = try @rounds.get(number - 1)
@@ -65,6 +113,12 @@ pub fn Model.refusal(self, is_away: Bool, number: Int, named: [Text]) -> Text? {
 
   staying = @names.count(name => not named.has(name) and round.any(table => table.has(name)))
   if is_away and staying < 2 { "too_few" } else { none }
+}
+
+// Who misses the latest round after an AWAY or a BACK that names it.
+pub fn Model.absent_after(self, is_away: Bool, named: [Text]) -> List<Text> {
+  others = @absent_from(@latest()).filter(name => not named.has(name))
+  if is_away { others + named } else { others }
 }
 
 // ## Standings
@@ -104,14 +158,15 @@ pub fn Model.standings(self) -> List<Text> {
     drawn = margins.count(margin => margin == 0)
     lost = margins.count(margin => margin < 0)
     mark = if @away.has(name) { " away" } else { "" }
-    "{name} place={place} won={won} drawn={drawn} lost={lost} spread={margins.sum()}{mark}"
+    spread = margins.sum()
+    "PLAYER {name} place={place} won={won} drawn={drawn} lost={lost} spread={spread}{mark}"
   })
 }
 
 // ## The sheet
 
 // The table's line on the sheet, as README.md describes it.
-pub fn Table.line(self, round: Int) -> Text {
+fn Table.line(self, round: Int) -> Text {
   if @second == bye { return "BYE {round} {@first}" }
   status = if Set.of(@entries.values()).size > 1 {
     "disputed"
@@ -143,7 +198,7 @@ pub fn Model.lines_of(self, round: Int) -> List<Text> {
 
 pub fn Model.sheet(self) -> List<Text> {
   var lines: List<Text> = ["ROUND {@rounds.size}"]
-  lines.append(@standings().map(line => "PLAYER {line}"))
+  lines.append(@standings())
   for round in 0..@rounds.size { lines.append(@lines_of(round)) }
 
   lines
