@@ -7,7 +7,7 @@ import ./refusal { Refusal }
 import ./round { Round }
 import ./values { Caller, max_rounds, Name, Report }
 
-pub type Rounds = store.Table<Int, Round>
+pub type Rounds = store.Table<Int, Round>  // Numbered from 1.
 
 pub data Repair { number: Int, was: Round, now: Round }
 

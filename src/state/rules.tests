@@ -1,6 +1,6 @@
-// These tests break each rule in state.stet on purpose, which the commands never do.
-import ./game { Game, Score }
-import ./values { Points }
+// These tests break each rule in rules.stet on purpose, which the commands never do.
+import ../game { Game, Score }
+import ../values { Points }
 
 fn five_players_in_round_one() -> State {
   var state = State()
