@@ -22,21 +22,21 @@ pub State is saved_state.Stored {
 
     tx.guard_rule("each player has exactly one opponent, the bye or an absence", everyone_is_seated)
 
-    finished_rounds_stay = after.rounds.all_changes(
-      before.rounds,
-      (_, was, now) => was is not some(earlier)
-        or (now is some(later) and audit.keeps_what_counts(earlier, later)),
+    finished_rounds_stay = tx.keeps_rule(
+      "a bye or an absence that counts is final",
+      after.keeps_each_round(before, (_, was, now) => audit.keeps_what_counts(was, now)),
     )
-    kept_counting = tx.keeps_rule("a bye or an absence that counts is final", finished_rounds_stay)
-    proved require kept_counting
+    proved require finished_rounds_stay
 
-    players_stay = before.rounds.size() == 0
-      or after.players.all_changes(
-        before.players,
-        (_, was, now) => was is none or was?.seed == now?.seed,
-      )
-    kept_field = tx.keeps_rule("nobody is removed once round 1 is paired", players_stay)
-    proved require kept_field
+    players_stay = tx.keeps_rule(
+      "nobody is removed once round 1 is paired",
+      before.rounds.size() == 0
+        or after.players.all_changes(
+          before.players,
+          (_, was, now) => was is none or was?.seed == now?.seed,
+        ),
+    )
+    proved require players_stay
 
     old_entries_go = after.players.all_changes(
       before.players,
@@ -67,43 +67,61 @@ pub fn State.check_rights(
   command: Command,
   edit tx: saved_state.Tx,
 ) {
-  begun_tables_stay = @rounds.all_changes(before.rounds, (number, was, now) => {
-    unstarted = match (caller, command) {
-      (:director, :unstart(round, one, other)) if round == number => some((one, other))
-      else => none
-    }
-
-    was is not some(earlier)
-      or (now is some(later) and audit.keeps_begun_tables(earlier, later, unstarted))
-  })
-
-  kept_tables = tx.keeps_rule("only its UNSTART changes a table that has begun", begun_tables_stay)
-  proved require kept_tables
-
-  results_are_confirmed = @rounds.all_changes(
-    before.rounds,
-    (_, was, now) => now is some(round) and audit.is_within_rights(caller, was, round),
+  begun_tables_stay = tx.keeps_rule(
+    "only its UNSTART changes a table that has begun",
+    @keeps_each_round(
+      before,
+      (number, was, now) => audit.keeps_begun_tables(was, now, unstarted(caller, command, number)),
+    ),
   )
-  kept_results = tx.keeps_rule("a result needs both players or the director", results_are_confirmed)
-  proved require kept_results
+  proved require begun_tables_stay
 
-  old_scores_stay = @rounds.all_changes(
+  results_are_confirmed = tx.keeps_rule(
+    "a result needs both players or the director",
+    @rounds.all_changes(
+      before.rounds,
+      (_, was, now) => now is some(round) and audit.is_within_rights(caller, was, round),
+    ),
+  )
+  proved require results_are_confirmed
+
+  old_scores_stay = tx.keeps_rule(
+    "only the director changes an old result",
+    @keeps_each_round(
+      before,
+      (number, was, now) => audit.keeps_old_scores(caller, was, now, before.rounds.get(number + 1)),
+    ),
+  )
+  proved require old_scores_stay
+
+  director_manages = tx.keeps_rule(
+    "only the director manages who plays",
+    caller is :director
+      or (@players.all_changes(before.players, (_, _, _) => false)
+        and @rounds.all_changes(
+          before.rounds,
+          (_, was, now) => was is not none and was?.absent == now?.absent,
+        )),
+  )
+  proved require director_manages
+}
+
+// Whether each round that existed is still there, and `rule` allows any change to it. That's given
+// the round's number, what it was and what it is now.
+inline fn State.keeps_each_round(self, before: State, rule: fn(Int, Round, Round) -> Bool) -> Bool {
+  @rounds.all_changes(
     before.rounds,
     (number, was, now) => was is not some(earlier)
-      or (now is some(later)
-        and audit.keeps_old_scores(caller, earlier, later, before.rounds.get(number + 1))),
+      or (now is some(later) and rule(number, earlier, later)),
   )
-  kept_scores = tx.keeps_rule("only the director changes an old result", old_scores_stay)
-  proved require kept_scores
+}
 
-  director_manages = caller is :director
-    or (@players.all_changes(before.players, (_, _, _) => false)
-      and @rounds.all_changes(
-        before.rounds,
-        (_, was, now) => was is not none and was?.absent == now?.absent,
-      ))
-  kept_managing = tx.keeps_rule("only the director manages who plays", director_manages)
-  proved require kept_managing
+// The players of the game in round `number` whose start the director is taking back, if any.
+fn unstarted(caller: Caller, command: Command, number: Int) -> (Name, Name)? {
+  match (caller, command) {
+    (:director, :unstart(round, one, other)) if round == number => some((one, other))
+    else => none
+  }
 }
 
 fn State.seats_everyone_in_every_round(self) -> Bool {
