@@ -36,7 +36,8 @@ pub proof fn absentees_are_players(round: Round, names: [Name]) {
   }
 }
 
-pub spec fn has_same_players(before: Round, after: Round) -> Bool {
+// The same players are absent, and the same ones have a game or the bye.
+pub spec fn has_same_seats(before: Round, after: Round) -> Bool {
   after.absent == before.absent and every name: Name {
     seats(after.games, after.bye, name) == seats(before.games, before.bye, name)
   }

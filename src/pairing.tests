@@ -3,8 +3,8 @@ import ./values { max_players, max_rounds, Points, Report }
 
 fn field(size: Int) -> List<Name> { List.filled_by(size, i => "p{i}") }
 
-fn rule(edit round: Round, table: Size, margin: Points) {
-  Game { first, second, .. } = round.games[table]
+fn rule(edit round: Round, at: Size, margin: Points) {
+  Game { first, second, .. } = round.games[at]
   _ = round.enter(:director, Report {
     one: first,
     one_points: margin,
@@ -16,7 +16,7 @@ fn rule(edit round: Round, table: Size, margin: Points) {
 // Pairs a round, and has the first player at each table win by its margin.
 fn play(names: [Name], edit rounds: List<Round>, margins: [Points]) {
   var round = next_round(names, rounds)
-  for table, margin in margins { rule(edit round, table, margin) }
+  for at, margin in margins { rule(edit round, at, margin) }
   rounds.push(round)
 }
 

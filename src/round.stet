@@ -49,24 +49,25 @@ pub fn Round.has_begun_for(self, name: Name) -> Bool {
 // Whether this player's game has begun, or their bye or absence counts.
 pub fn Round.is_final_for(self, name: Name) -> Bool { @is_finished() or @has_begun_for(name) }
 
-// A game is named by its players and not by its table. So a request that was sent just before a
-// repair is refused, and never lands on the table's new game.
+// Returns the game's position in `games`, which isn't its table's number. A game is named by its
+// players, so a request that was sent just before a repair is refused, and never lands on the
+// table's new game.
 pub fn Round.find_game(self, one: Name, other: Name) -> Size {
   @games.find_where(game => game.is_between(one, other)) else fail Refusal.no_game
 }
 
 pub fn Round.begin(edit self, caller: Caller, one: Name, other: Name) {
   claim audit.is_within_rights(caller, old self, self)
-  claim audit.has_same_players(old self, self)
+  claim audit.has_same_seats(old self, self)
   claim if succeeds { audit.has_begun(self, one, other) }
 
-  table = @find_game(one, other)
-  @games[table].begin(caller)
+  at = @find_game(one, other)
+  @games[at].begin(caller)
 }
 
 // Returns whether the table had begun.
 pub fn Round.unstart(edit self, one: Name, other: Name) -> Bool {
-  claim audit.has_same_players(old self, self)
+  claim audit.has_same_seats(old self, self)
   claim if audit.may_unstart(old self, one, other) { succeeds }
   claim audit.is_within_rights(:director, old self, self)
   claim audit.keeps_what_counts(old self, self) and audit.has_every_score(old self, self)
@@ -78,16 +79,16 @@ pub fn Round.unstart(edit self, one: Name, other: Name) -> Bool {
   claim if fails or not result { self == old self }
 
   proof audit.names_one_game(@games, one, other)
-  table = @find_game(one, other)
-  if not @games[table].has_begun() { return false }
-  @games[table].unstart()
+  at = @find_game(one, other)
+  if not @games[at].has_begun() { return false }
+  @games[at].unstart()
   true
 }
 
 // Returns whether the result that counts has changed.
 pub fn Round.enter(edit self, caller: Caller, report: Report) -> Bool {
   claim audit.is_within_rights(caller, old self, self)
-  claim audit.has_same_players(old self, self)
+  claim audit.has_same_seats(old self, self)
   claim if succeeds { audit.has_recorded(self, caller, report) }
   claim if audit.may_score(old self, caller, report.one, report.other) { succeeds }
 

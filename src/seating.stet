@@ -2,11 +2,11 @@
 import ./game { Game }
 import ./values { Name }
 
-// Returns the waiting table, if any, that each of `games` takes over. One of a table's players has
-// to stay at it, and as many tables are kept as that allows.
+// For each of `games`, returns the waiting game whose table it takes over, if any. One of a table's
+// players has to stay at it, and as many tables are kept as that allows.
 pub fn inherited_tables(waiting: [Game], games: [Game]) -> List<Game?> {
   claim result.size == games.size
-  claim every table in result { table is not some(was) or waiting.has(was) }
+  claim every replaced in result { replaced is not some(was) or waiting.has(was) }
 
   var unseated = Map<Name, Size>()
   for at, game in games {
@@ -22,9 +22,9 @@ pub fn inherited_tables(waiting: [Game], games: [Game]) -> List<Game?> {
 
     // A table with one player left goes first, since another could take that player's game.
     next = choices.find_where(it => it.size == 1) else choices.find_last_where(it => it.size == 2)
-    table = next else return inherited
-    at = choices[table][0]
-    inherited[at] = vacant.remove(table)
+    vacant_at = next else return inherited
+    at = choices[vacant_at][0]
+    inherited[at] = vacant.remove(vacant_at)
     _ = unseated.swap_remove(games[at].first)
     _ = unseated.swap_remove(games[at].second)
   }
