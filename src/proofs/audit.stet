@@ -1,5 +1,11 @@
-// The lemmas for taking back a start.
+// The lemmas about rounds.
 part of audit
+
+pub proof fn absentees_are_players(round: Round, names: [Name]) {
+  claim if names.all_distinct(name => name) and is_complete(round, names) {
+    is_part_of(round.absent, names)
+  }
+}
 
 // Two names pick out at most one game.
 pub proof fn names_one_game(games: [Game], one: Name, other: Name) {
