@@ -97,7 +97,7 @@ fn mark_away(edit players: Players, named: [Name], is_away: Bool) {
 
 // Someone else may have had the old token, so the player's entries go with it.
 pub fn State.replace_token(edit self, name: Name, token_hash: TokenHash) {
-  claim @revision == old @revision and @has_same_players(old self)
+  claim @revision == old @revision and @has_same_roster(old self)
   claim if succeeds {
     @has_token(name, token_hash) and @has_withdrawn(old self, name)
   }

@@ -29,11 +29,11 @@ pub spec fn State.has_token(self, name: Name, token_hash: TokenHash) -> Bool {
 }
 
 pub spec fn State.is_same_but_for_tokens(self, other: State) -> Bool {
-  @revision == other.revision and identical(@rounds, other.rounds) and @has_same_players(other)
+  @revision == other.revision and identical(@rounds, other.rounds) and @has_same_roster(other)
 }
 
 // The same players were added in the same order, and the same ones are away. Tokens may differ.
-spec fn State.has_same_players(self, other: State) -> Bool {
+spec fn State.has_same_roster(self, other: State) -> Bool {
   (every name: Name { @players.row(name)?.seed == other.players.row(name)?.seed })
     and every name: Name { @is_away(name) == other.is_away(name) }
 }
