@@ -9,8 +9,8 @@ fn played(first: Name, first_points: Points, second: Name, second_points: Points
   game
 }
 
-fn summary(rounds: [Round]) -> List<Text> {
-  standings = after(names, rounds)
+fn summary(rounds: [Round], players: [Name] = names) -> List<Text> {
+  standings = after(players, rounds)
   standings.map(
     it => "{place_of(it, standings)} {it.name} {it.wins}-{it.draws}-{it.losses} {it.spread}"
   )
@@ -40,26 +40,30 @@ test "players who are level share a place" {
   ]
 }
 
-test "a bye and an absence count once every game has a result, and a latecomer's then counts at once" {
-  var round = Round([Game("ada", "bola")], "chidi", ["dayo"])
-  uncounted = names.map(name => "1 {name} 0-0-0 0")
-  round.begin(:director, "ada", "bola")
-  expect summary([round]) == uncounted
-  expect round.unstart("bola", "ada") and summary([round]) == uncounted
-
-  draw = Report { one: "ada", one_points: 400, other: "bola", other_points: 400 }
-  expect not round.enter(:player("ada"), draw) and summary([round]) == uncounted
-  expect round.enter(:player("bola"), draw)
-  expect summary([round])[0] == "1 chidi 1-0-0 50" and summary([round])[4] == "5 dayo 0-0-1 -50"
-
-  round.add_latecomer("efe")
-  expect summary([round])[4] == "4 efe 0-0-1 -50"
+fn draw(one: Name, other: Name) -> Report {
+  Report { one, one_points: 400, other, other_points: 400 }
 }
 
-test "taking back a start doesn't make a bye count that didn't" {
-  var round = Round([Game("ada", "bola"), Game("chidi", "dayo")], "efe")
+test "a bye and an absence count once every game has a result, and a latecomer's then counts at once" {
+  players: List<Name> = names + ["femi", "gozie"]
+  var round = Round([Game("ada", "bola"), Game("chidi", "dayo")], "efe", ["femi"])
+  uncounted = players.map(name => "1 {name} 0-0-0 0")
   round.begin(:director, "ada", "bola")
-  expect round.unstart("ada", "bola")
+  expect summary([round], players) == uncounted
+  expect round.unstart("bola", "ada") and summary([round], players) == uncounted
   round.begin(:director, "chidi", "dayo")
-  expect summary([round]) == names.map(name => "1 {name} 0-0-0 0")
+  expect summary([round], players) == uncounted
+
+  // Every table has now begun.
+  expect not round.enter(:player("ada"), draw("ada", "bola"))
+  expect summary([round], players) == uncounted
+  expect round.enter(:director, draw("chidi", "dayo"))
+  expect summary([round], players)[4..6] == ["3 efe 0-0-0 0", "3 femi 0-0-0 0"]
+
+  expect round.enter(:player("bola"), draw("ada", "bola"))
+  finished = summary([round], players)
+  expect finished[0] == "1 efe 1-0-0 50" and finished[6] == "7 femi 0-0-1 -50"
+
+  round.add_latecomer("gozie")
+  expect summary([round], players)[6] == "6 gozie 0-0-1 -50"
 }
