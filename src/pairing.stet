@@ -217,19 +217,25 @@ pub fn repair(edit round: Round, names: [Name], earlier: [Round], absent: [Name]
   entrants =
     entrants_among(names, earlier, name => not absent.has(name) and not round.has_begun_for(name))
   (games, bye) = best_games(entrants, entrants.map(it => partner_in(round, entrants, it.name)))
+
+  // These steps are for the last claim. It counts a player's absences, begun games and new seats,
+  // and needs just one of the three. First, a player who is now absent is counted once for that.
   prove if absent.all_distinct(name => name) {
     every name: Name { absent.count_of(name) == Int(absent.has(name)) }
   }
 
+  // A player is in no more begun games than games, which is at most one.
   spec begun = round.games.filter(game => game.has_begun())
   prove every name: Name {
     audit.seats(begun, none, name) <= audit.seats(round.games, none, name)
   }
 
+  // Those who are in a begun game are just those who were left out of `entrants` for it.
   prove every name: Name {
     (audit.seats(begun, none, name) > 0) == round.has_begun_for(name)
   }
 
+  // A player who was already absent has no begun game, so isn't counted for both.
   prove if audit.is_complete(round, names) {
     every name in round.absent {
       audit.seats(round.games, round.bye, name) == 0 and not round.has_begun_for(name)

@@ -161,6 +161,9 @@ pub fn Round.reseat(edit self, games: [Game], take bye: Name?, absent: [Name]) {
   @absent = absent
 }
 
+// Nothing proves that `seating` picks a free table, so that's checked here on every call. It's what
+// keeps two games from sharing one.
+// allow(slow-guard): a round has at most 128 games.
 fn seat(edit seated: List<Game>, game: Game, table: Int) {
   require seated.all(other => other.table != table)
 

@@ -100,15 +100,21 @@ pub fn set_absent(edit rounds: Rounds, names: [Name], number: Int, named: [Name]
   if movers.any(name => round.is_final_for(name)) { fail Refusal.begun }
   absent = names.filter(name => if named.has(name) { is_absent } else { round.absent.has(name) })
   if names.size - absent.size < 2 { fail Refusal.too_few }
+
+  // Only a mover becomes absent, and no mover's game has begun. The repair needs that to give each
+  // player exactly one opponent, the bye or an absence.
   prove if is_absent {
     every name in named { round.absent.has(name) or movers.has(name) }
   }
 
+  // `absent` is drawn from the players, and that loses nobody, since each absentee is one of them.
   prove if audit.is_complete(round, names) {
     every name in round.absent { names.has(name) }
   }
 
+  // So only a mover stops being absent, and everyone else's absence stays as it was.
   prove every name in round.absent { absent.has(name) or movers.has(name) or not names.has(name) }
+
   _ = repair(edit rounds, names, number, absent)
 }
 
@@ -141,26 +147,19 @@ pub fn begin(edit rounds: Rounds, caller: Caller, number: Int, one: Name, other:
 pub fn unstart(edit rounds: Rounds, names: [Name], number: Int, one: Name, other: Name) {
   claim rounds.size() == (old rounds).size() and rounds.differs_only_at(old rounds, number)
   claim (rounds.row(number) is none) == ((old rounds).row(number) is none)
+
+  // The round follows the rules for saving it, and just that game's start is taken back.
   claim if succeeds and (old rounds).row(number) is some(was) and rounds.row(number) is some(now) {
     now.absent == was.absent
       and audit.has_every_score(was, now)
       and audit.keeps_begun_tables(was, now, (one, other))
-  }
-
-  claim if succeeds and (old rounds).row(number) is some(was) and rounds.row(number) is some(now) {
-    audit.keeps_what_counts(was, now)
-  }
-
-  claim if succeeds and (old rounds).row(number) is some(was) and rounds.row(number) is some(now) {
-    audit.is_within_rights(:director, was, now)
-  }
-
-  claim if succeeds and (old rounds).row(number) is some(was) and rounds.row(number) is some(now) {
-    if names.all_distinct(name => name) and audit.is_complete(was, names) {
-      audit.is_complete(now, names)
-        and audit.has_taken_back(was, now, one, other)
-        and (audit.has_begun(was, one, other) or now == was)
-    }
+      and audit.keeps_what_counts(was, now)
+      and audit.is_within_rights(:director, was, now)
+      and if names.all_distinct(name => name) and audit.is_complete(was, names) {
+        audit.is_complete(now, names)
+          and audit.has_taken_back(was, now, one, other)
+          and (audit.has_begun(was, one, other) or now == was)
+      }
   }
 
   var round = get(rounds, number)
