@@ -1,61 +1,32 @@
 #!/usr/bin/env python3
 """Plays the largest tournaments on the built server, with screens following, and kills it."""
-import os
 import random
-import socket
-import subprocess
 import time
+
+from room import Client, connect_director, serving
 
 PLAYERS, ROUNDS, SCREENS = 256, 100, 50
 NAMES = [f"player-{number:025}" for number in range(PLAYERS)]
 NAMES_PER_LINE = 15
-PORT = int(os.environ["PORT"])
-TOKEN = "a-token-for-this-test-only"
 KEY_WORDS = {"ROUND": 1, "PLAYER": 2, "BYE": 2, "TABLE": 3, "ABSENT": 3}
 
 
-def start_server(folder):
-    command = [os.environ["PROGRAM"], "--listen", f"127.0.0.1:{PORT}", "--data", folder]
-    environment = {**os.environ, "DIRECTOR_TOKEN": TOKEN}
-    server = subprocess.Popen(command, env=environment, stdout=subprocess.PIPE)
-    assert server.stdout.readline().startswith(b"listening")
-    return server
+class Screen:
+    """Follows the sheet, and has the words of each line by its key."""
 
-
-class Client:
     def __init__(self):
-        self.socket = socket.create_connection(("127.0.0.1", PORT), timeout=60)
-        self.input = self.socket.makefile()
-
-    def send(self, *requests):
-        self.socket.sendall("".join(f"{request}\n" for request in requests).encode())
-
-    def read(self):
-        return self.input.readline().split()
-
-    def ask(self, request):
-        self.send(request)
-        return self.read()
-
-    def read_listing(self):
-        self.heading, count = self.read()
-        assert self.heading in ("OK", "SHEET", "UPDATE"), self.heading
-        return [self.read() for _ in range(int(count))]
-
-
-class Screen(Client):
-    def __init__(self):
-        super().__init__()
-        self.sheet = {}
-        assert self.ask("WATCH") == ["OK"]
-        self.update()
+        self.client, self.sheet = Client(), {}
+        self.show(self.client.watch())
 
     def update(self):
-        lines = self.read_listing()
-        if self.heading == "SHEET":
+        heading, lines = self.client.read_listing()
+        if heading == "SHEET":
             self.sheet.clear()
-        for line in lines:
-            self.sheet[tuple(line[: KEY_WORDS[line[0]]])] = line
+        self.show(lines)
+
+    def show(self, lines):
+        for words in map(str.split, lines):
+            self.sheet[tuple(words[: KEY_WORDS[words[0]]])] = words
 
 
 def score(director, number, tables):
@@ -68,9 +39,10 @@ def score(director, number, tables):
 
 
 def timed(director, request):
+    """Returns the words of each line that's listed, and how many seconds the request took."""
     began = time.monotonic()
-    director.send(request)
-    return director.read_listing(), time.monotonic() - began
+    lines = director.ask_for_listing(request)
+    return [line.split() for line in lines], time.monotonic() - began
 
 
 def dispute(tokens, table):
@@ -78,17 +50,14 @@ def dispute(tokens, table):
     _, number, _, first, second, *_ = table
     phone = Client()
     for name, points in [(first, 400), (second, 400), (NAMES[0], 9999)]:
-        assert phone.ask(f"LOGIN {tokens[name]}") == ["OK", "player", name]
-        timed(phone, f"SCORE {number} {first} {points} {second} 390")
+        phone.sign_in(name, tokens[name])
+        phone.ask_for_listing(f"SCORE {number} {first} {points} {second} 390")
 
 
 def play(director):
     """Leaves a dispute in each round but the last, which is waiting. Returns all the tables."""
-    tokens = {}
-    for name in NAMES:
-        status, tokens[name] = director.ask(f"ADD {name}")
-        assert status == "OK"
-    assert director.ask("ADD extra")[:2] == ["ERR", "limit"]
+    tokens = {name: director.ask_for_token(f"ADD {name}") for name in NAMES}
+    assert director.ask("ADD extra").startswith("ERR limit ")
 
     rounds, slowest = [], 0
     for number in range(1, ROUNDS + 1):
@@ -110,7 +79,7 @@ def replace_token(director):
     before = Screen().sheet
     assert sum("disputed" in line for line in before.values()) == ROUNDS - 1
     began = time.monotonic()
-    assert director.ask(f"TOKEN {NAMES[0]}")[0] == "OK"
+    director.ask_for_token(f"TOKEN {NAMES[0]}")
     print(f"TOKEN: {time.monotonic() - began:.2f} s")
     assert Screen().sheet == {
         key: line[:5] + ["agreed", "400:390"] if "disputed" in line else line
@@ -151,7 +120,7 @@ def most_games(director):
     screens = [Screen() for _ in range(SCREENS)]
     replace_token(director)
     held = rounds[-1][0]
-    timed(director, f"START {ROUNDS} {held[3]} {held[4]}")
+    director.ask_for_listing(f"START {ROUNDS} {held[3]} {held[4]}")
     correct(director, rounds[0][:8])
     assert len(take_back(director, held)) == PLAYERS // 2
 
@@ -162,21 +131,21 @@ def most_games(director):
     assert [int(table[2]) for table in tables] == list(range(1, PLAYERS // 2 + 1))
 
     score(director, ROUNDS, tables)
-    assert director.ask(f"PAIR {ROUNDS + 1}")[:2] == ["ERR", "limit"]
+    assert director.ask(f"PAIR {ROUNDS + 1}").startswith("ERR limit ")
     return screens, ROUNDS * PLAYERS // 2
 
 
 def most_absences(director):
     """Two players reach the last round before the rest arrive, which makes the longest sheet."""
     for name in NAMES[:2]:
-        assert director.ask(f"ADD {name}")[0] == "OK"
+        director.ask_for_token(f"ADD {name}")
     for number in range(1, ROUNDS + 1):
         tables, _ = timed(director, f"PAIR {number}")
         if number < ROUNDS:
             score(director, number, tables)
     for name in NAMES[2:]:
-        assert director.ask(f"ADD {name}")[0] == "OK"
-    assert director.ask("ADD extra")[:2] == ["ERR", "limit"]
+        director.ask_for_token(f"ADD {name}")
+    assert director.ask("ADD extra").startswith("ERR limit ")
 
     assert len(move(director, "BACK", NAMES)) == PLAYERS // 2
     assert len(move(director, "AWAY", NAMES[3:])) == PLAYERS - 1
@@ -185,7 +154,7 @@ def most_absences(director):
 
     # The last round's absences count only once its one table has a result.
     standings, _ = timed(director, "STANDINGS")
-    timed(director, f"START {ROUNDS} {NAMES[1]} {NAMES[2]}")
+    director.ask_for_listing(f"START {ROUNDS} {NAMES[1]} {NAMES[2]}")
     assert timed(director, "STANDINGS")[0] == standings
     assert take_back(director, lines[0]) == lines
     assert timed(director, "STANDINGS")[0] == standings
@@ -197,10 +166,8 @@ def most_absences(director):
 
 random.seed(1)
 for tournament in [most_games, most_absences]:
-    server = start_server(tournament.__name__)
-    try:
-        director = Client()
-        assert director.ask(f"LOGIN {TOKEN}") == ["OK", "director"]
+    with serving(tournament.__name__):
+        director = connect_director()
         screens, round_lines = tournament(director)
 
         sheet = Screen().sheet
@@ -209,11 +176,8 @@ for tournament in [most_games, most_absences]:
             while screen.sheet != sheet:
                 screen.update()
 
-        server.kill()
-        server.wait()
-        server = start_server(tournament.__name__)
+    # That server was killed.
+    with serving(tournament.__name__) as server:
         assert Screen().sheet == sheet
         server.terminate()
         assert server.wait(10) == 0
-    finally:
-        server.kill()

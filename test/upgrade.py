@@ -1,14 +1,9 @@
 #!/usr/bin/env python3
 """Opens tournaments that older builds saved, and carries on with them."""
-import contextlib
-import os
 import pathlib
-import socket
-import subprocess
 import zipfile
 
-PORT = int(os.environ["PORT"])
-TOKEN = "a-token-for-this-test-only"
+from room import Client, connect_director, serving
 
 # What the build that saved it showed.
 BEFORE_ABSENCES = """\
@@ -46,56 +41,23 @@ ABSENT 2 femi
 """.splitlines()
 
 
-def connect(request, reply):
-    connection = socket.create_connection(("127.0.0.1", PORT), 30).makefile("rw")
-    print(request, file=connection, flush=True)
-    assert connection.readline().strip() == reply
-    return connection
-
-
-def read_listing(connection):
-    _, count = connection.readline().split()
-    return [connection.readline().rstrip("\n") for _ in range(int(count))]
-
-
-def ask(connection, request):
-    print(request, file=connection, flush=True)
-    return read_listing(connection)
-
-
 def before_absences(director):
-    assert ask(director, "START 2 efe chidi") == ["TABLE 2 2 efe chidi playing -"]
-    assert ask(director, "UNSTART 2 efe chidi") == BEFORE_ABSENCES[-3:]
+    assert director.ask_for_listing("START 2 efe chidi") == ["TABLE 2 2 efe chidi playing -"]
+    assert director.ask_for_listing("UNSTART 2 efe chidi") == BEFORE_ABSENCES[-3:]
 
 
 def before_finished_rounds(director):
-    ask(director, "START 2 dayo ada")
-    assert ask(director, "UNSTART 2 dayo ada") == [
+    director.ask_for_listing("START 2 dayo ada")
+    assert director.ask_for_listing("UNSTART 2 dayo ada") == [
         "TABLE 2 1 bola dayo waiting -",
         "TABLE 2 2 efe chidi playing -",
         "BYE 2 ada",
         "ABSENT 2 femi",
     ]
-    assert "ABSENT 2 femi" not in ask(director, "BACK 2 femi")
+    assert "ABSENT 2 femi" not in director.ask_for_listing("BACK 2 femi")
 
-    print("TOKEN dayo", file=director, flush=True)
-    assert director.readline().startswith("OK ")
-    assert ask(director, "TABLES 1")[1] == "TABLE 1 2 chidi dayo agreed 420:380"
-
-
-@contextlib.contextmanager
-def serving(folder):
-    server = subprocess.Popen(
-        [os.environ["PROGRAM"], "--listen", f"127.0.0.1:{PORT}", "--data", folder],
-        env={**os.environ, "DIRECTOR_TOKEN": TOKEN},
-        stdout=subprocess.PIPE,
-    )
-    try:
-        assert server.stdout.readline().startswith(b"listening")
-        yield
-    finally:
-        server.kill()
-        server.wait()
+    director.ask_for_token("TOKEN dayo")
+    assert director.ask_for_listing("TABLES 1")[1] == "TABLE 1 2 chidi dayo agreed 420:380"
 
 
 for folder, sheet, carry_on in [
@@ -104,8 +66,8 @@ for folder, sheet, carry_on in [
 ]:
     zipfile.ZipFile(pathlib.Path(__file__).parent / f"saved/{folder}.zip").extractall(folder)
     with serving(folder):
-        assert read_listing(connect("WATCH", "OK")) == sheet
-        carry_on(connect(f"LOGIN {TOKEN}", "OK director"))
-        later = read_listing(connect("WATCH", "OK"))
+        assert Client().watch() == sheet
+        carry_on(connect_director())
+        later = Client().watch()
     with serving(folder):
-        assert read_listing(connect("WATCH", "OK")) == later
+        assert Client().watch() == later
