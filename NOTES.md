@@ -15,7 +15,7 @@
 ## Other rules
 
 ### Results and standings
-- A draw is half a win, and a bye is a win by 50 points. An absent player stays in the standings.
+- An absent player stays in the standings.
 - A dispute over a result that already counts doesn't hold up the next round. That's paired from the old result, and repaired if the result is corrected.
 - `TOKEN` can't tell who sent an entry, so it withdraws the player's own too, even from a game that's locked. It doesn't bring back an entry that a thief overwrote.
 - Players who are level share a place, and are listed and paired in the order that they were added. So round 1 is the first against the second, and so on, and the last has the bye. A screen that follows may have level players, or a round's absences, in another order.

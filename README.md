@@ -1,35 +1,107 @@
 # Word Tournament Room
-A TCP server for one word game tournament. Both players enter each game's score, and the server ranks them by wins and then by spread (total margin), pairs each round and keeps phones and wall screens up to date. Players can leave, miss rounds and join late. When a result is corrected, a start is taken back or someone comes or goes, it changes as few of the unstarted tables as it has to.
+This is a TCP server that takes the place of the results sheet at a word game tournament. Both players enter each game's score from their phones, and it counts once they agree or the director rules. The server ranks the players, pairs each round and keeps phones and wall screens up to date.
 
-## Running it
-Build it with `stet build`, and give the director a long random token, with no spaces in it:
+Players can leave, miss rounds and join late. When a result is corrected, a start is taken back or someone comes or goes, the server repairs the latest round. It changes as few tables as it has to, and never one where play has begun.
 
+## Running a tournament
+Build the server, give the director a long random token with no spaces in it, and start it. It keeps one tournament in the folder that `--data` names, so use a new folder for each.
+
+    stet build
     export DIRECTOR_TOKEN=$(od -An -N16 -tx1 /dev/urandom | tr -d ' ')
+    echo $DIRECTOR_TOKEN
     tmp/main --listen 127.0.0.1:7000 --data data
 
-Use `0.0.0.0:7000` to let the room in, and a new folder for each tournament. The connection isn't encrypted, so anyone who can read the network's traffic can take a token. A folder from an older build still opens, but that build can't go back to it afterward. Opening it moves nobody, so a bye that has stopped counting and belongs with someone else moves at the next repair.
+That address takes connections only from the same computer. To let the room in, use `0.0.0.0:7000`. To carry on after a stop or a crash, start the server again with the same folder.
 
-Any line client will do, such as `nc 127.0.0.1 7000`. Here the director, whose lines are marked `>`, has added ada, bola, chidi and dayo, and finds that a score was entered the wrong way round:
+### A first tournament
+Open four terminals, for the director, ada, bola and a screen. Connect each when you first need it, with any line client, such as `nc 127.0.0.1 7000`. Below, `ada> …` is a line to type in ada's terminal, and the server's reply follows it. Tokens are random, so they're shown in angle brackets.
 
-    > PAIR 1
+The director signs in, adds the players, hands each their token and pairs round 1.
+
+    director> LOGIN <the director's token>
+    OK director
+    director> ADD ada
+    OK <ada's token>
+    director> ADD bola
+    OK <bola's token>
+    director> ADD chidi
+    OK <chidi's token>
+    director> ADD dayo
+    OK <dayo's token>
+    director> PAIR 1
     OK 2
     TABLE 1 1 ada bola waiting -
     TABLE 1 2 chidi dayo waiting -
-    > SCORE 1 ada 450 bola 350
+
+ada and bola sign in, start their game and then both enter its score, which makes it count.
+
+    ada> LOGIN <ada's token>
+    OK player ada
+    bola> LOGIN <bola's token>
+    OK player bola
+    ada> START 1 ada bola
     OK 1
-    TABLE 1 1 ada bola ruled 450:350
-    > SCORE 1 chidi 420 dayo 380
+    TABLE 1 1 ada bola playing -
+    ada> SCORE 1 ada 450 bola 350
+    OK 1
+    TABLE 1 1 ada bola playing - ada=450:350
+    bola> SCORE 1 ada 450 bola 350
+    OK 1
+    TABLE 1 1 ada bola agreed 450:350
+
+chidi and dayo have no phones, so the director enters their score. Every game now has a result, so round 2 can be paired, and the two winners meet.
+
+    director> SCORE 1 chidi 420 dayo 380
     OK 1
     TABLE 1 2 chidi dayo ruled 420:380
-    > PAIR 2
+    director> PAIR 2
     OK 2
     TABLE 2 1 ada chidi waiting -
     TABLE 2 2 dayo bola waiting -
-    > SCORE 1 ada 350 bola 450
+
+A screen needs no token. It gets the whole sheet, and from then on each change.
+
+    screen> WATCH
+    OK
+    SHEET 9
+    ROUND 2
+    PLAYER ada place=1 won=1 drawn=0 lost=0 spread=100
+    PLAYER chidi place=2 won=1 drawn=0 lost=0 spread=40
+    PLAYER dayo place=3 won=0 drawn=0 lost=1 spread=-40
+    PLAYER bola place=4 won=0 drawn=0 lost=1 spread=-100
+    TABLE 1 1 ada bola agreed 450:350
+    TABLE 1 2 chidi dayo ruled 420:380
+    TABLE 2 1 ada chidi waiting -
+    TABLE 2 2 dayo bola waiting -
+
+It turns out that ada and bola entered their score the wrong way round, so the director corrects it. Round 2 hasn't begun, so it's repaired, and bola now meets chidi.
+
+    director> SCORE 1 ada 350 bola 450
     OK 3
     TABLE 1 1 ada bola ruled 350:450
     TABLE 2 1 bola chidi waiting -
     TABLE 2 2 dayo ada waiting -
+
+The screen gets the correction, the new standings and the repair in one message.
+
+    UPDATE 5
+    PLAYER bola place=1 won=1 drawn=0 lost=0 spread=100
+    PLAYER ada place=4 won=0 drawn=0 lost=1 spread=-100
+    TABLE 1 1 ada bola ruled 350:450
+    TABLE 2 1 bola chidi waiting -
+    TABLE 2 2 dayo ada waiting -
+
+Go on scoring and pairing for as many rounds as you like. At the end, send each of the last round's scores as the director, so that its players can no longer change them. `STANDINGS` then lists the final places.
+
+### Limits
+- A tournament has up to 256 players and 100 rounds. Pairing a round of the largest holds the server up for about half a second.
+- The connection isn't encrypted, so anyone who can read the network's traffic can take a token.
+- Nothing slows down guesses at a token from inside the room, which is why the director's has to be long and random.
+- A mistyped `--data` starts an empty tournament, unless `DATA_THERE=1` is set. So set that whenever you start the server again.
+- A copy of a running server's folder isn't a safe backup. Stop the server before you copy it.
+- After a crash, a data file that was cut short, as by an unfinished copy, opens with changes missing.
+- A folder from an older build still opens, but that build may not be able to open it afterward. Opening it moves nobody, so a bye that has stopped counting and belongs with someone else moves at the next repair.
+- An older build's `TOKEN` withdrew no entries, so send it again for a player whose stolen token was replaced there.
 
 ## The protocol
 A request is one line of words, and case matters only in a token. The reply is `OK …` or `ERR word explanation`. A listing is `OK n` and then n lines.
@@ -51,18 +123,25 @@ A request is one line of words, and case matters only in a token. The reply is `
 | `AWAY round name…` | the director | A listing of those players, and then of the round if it's the latest |
 | `BACK round name…` | the director | The same |
 
+### Scores and corrections
+Play begins at a table with its first `START` or `SCORE`, and from then on no repair changes it. The score that a player sends is their *entry*, and it becomes the game's *result* once both entries are the same. The director's score is the result at once, and after that only the director can change it.
+
 To correct a score, send `SCORE` again. The old result counts until both players or the director have entered the new one. Once the following round is finished, only the director can score a game. A player's `SCORE` is then refused with `locked`, and any entry that's already there stays on the sheet. **The last round has none after it, so its players can correct it until the director rules.** To close it, the director sends each game's `SCORE`.
 
 `UNSTART` takes back a mistaken `START`, whoever sent it, and repairs the round as a correction does. It changes nothing if the table is already waiting, and is refused with `scored` if the game has a result or either player has entered a score.
 
-`TOKEN` withdraws the player's entries in every round, apart from any that equals its game's result. It's as if they had entered nothing for that game, so `UNSTART` is accepted if there's no result and no other entry. Results and opponents' entries stay, a table that has begun stays begun, and nobody moves. A result that was agreed with a stolen token therefore has to be corrected with `SCORE`. An older build withdrew nothing, so send `TOKEN` again for a player whose stolen token was replaced there.
+`TOKEN` withdraws the player's entries in every round, apart from any that equals its game's result. It's as if they had entered nothing for that game, so `UNSTART` is accepted if there's no result and no other entry. Results and opponents' entries stay, a table that has begun stays begun, and nobody moves. A result that was agreed with a stolen token therefore has to be corrected with `SCORE`.
 
-After `AWAY`, the players miss that round and every later one, and after `BACK` they take part again. The round is the latest, whose waiting tables and bye are then repaired, or the next to be paired. An absence is a loss by 50 points. It's too late for `AWAY` once the player's table has begun.
+### Standings, byes and absences
+Players are ranked by wins, and then by *spread*, which is the total of their margins. A draw is half a win, a bye is a win by 50 points, and an absence is a loss by 50.
+
+After `AWAY`, the players miss that round and every later one, and after `BACK` they take part again. The round is the latest, whose waiting tables and bye are then repaired, or the next to be paired. It's too late for `AWAY` once the player's table has begun.
 
 A round is finished once every game in it has a result, and its bye and absences count only from then. Until then they aren't in the standings, and a repair, an `AWAY` or a `BACK` can change them, even if every table has begun. Once they count they're final, and an `AWAY` or a `BACK` that would change one is refused with `begun`. **So when every other game has a result, an `AWAY` that closes the remaining table is final at once.** Check the name before you send it.
 
 A player who is added late is absent from every round so far and takes part from the next. Their absence from a finished round counts at once. `BACK` puts them into the latest, unless that's finished.
 
+### The sheet
 These are the lines of the sheet:
 
     ROUND 2
@@ -78,6 +157,7 @@ A `TABLE` line has the round, the table's number, who goes first, who goes secon
 
 After `WATCH`, the server sends `SHEET n` and the whole sheet, which replaces all that the client had. Then each `UPDATE n` has the lines that changed. A line replaces the one with the same key, which is `ROUND`, `PLAYER name`, `TABLE round number`, `BYE round` or `ABSENT round name`, or is added if its key is new. If a line vanishes, as when a table closes, the server sends a new `SHEET` in place of an update. An update doesn't move lines, so sort the players by `place` and the tables by number. A change, its standings and its repair come in one message. The connection still takes requests, and an update never interrupts a reply.
 
+### Refusals
 src/refusal.stet lists the reasons for refusing a request. After `ERR unsaved` nothing changed, and after `ERR unsure` or no reply the change may have been saved. It's safe to send it again, though a second `UNSTART` also takes back any `START` that came between. If the reply to an `ADD` was lost, get the player a token with `TOKEN`.
 
 ## How players are paired
@@ -91,6 +171,8 @@ The server finds the best pairing for all who are present. Each of these counts 
 7. The bye goes to the lowest in the standings.
 8. Firsts and seconds even out.
 9. Opponents are close in the standings.
+
+NOTES.md has the finer rules, such as who goes first and how tables are numbered.
 
 ## What's proved, checked and tested
 The proofs take the store library on trust, and say nothing about a request that panics or never ends. They're about a command once its line has been read, so they wouldn't notice if `AWAY` were read as `BACK`. Reading a line, saving what was accepted and writing the reply are only tested, except where a rule below says otherwise.
