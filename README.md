@@ -174,60 +174,72 @@ The server finds the best pairing for all who are present. Each of these counts 
 
 NOTES.md has the finer rules, such as who goes first and how tables are numbered.
 
-## What's proved, checked and tested
-The proofs take the store library on trust, and say nothing about a request that panics or never ends. They're about a command once its line has been read, so they wouldn't notice if `AWAY` were read as `BACK`. Reading a line, saving what was accepted and writing the reply are only tested, except where a rule below says otherwise.
+## What a player can rely on
+Something that's *proved* holds for every tournament, and something that's *only tested* has been tried on many. What's proved *of every command* also covers any command that's added later, and is checked again before each save.
 
-**Proved of every command,** including any that's added later, and also checked before each save:
-- A result is set or changed only by the director, or by one of its players when both have entered that score and the director hasn't ruled. It's never erased.
-- Once the following round is finished, only the director changes a round's results or entries.
-- Only a player makes or changes their own entry, and only the director clears it.
-- A change that replaces a player's token leaves them no entry, in any round, that isn't already its game's result.
-- Only a table's players or the director begin its play.
-- Only the director adds a round, or changes the players, their tokens or who is away or absent.
-- Each player has exactly one opponent, the bye or an absence in each round. Nobody is removed once round 1 is paired.
-- A table where play has begun keeps its players, its number and who goes first, and never goes back to waiting. The one exception is the director's `UNSTART` of that very game, while it has no result and no entry.
-- A finished round stays finished, and its bye and absences stay with their players.
+The proofs take the store library on trust, and say nothing about a request that panics or never ends. They're about a command once its line has been read, so they wouldn't notice if `AWAY` were read as `BACK`. Reading a line, saving what was accepted and writing the reply are only tested, except where it says otherwise below.
 
-**Proved of particular commands,** when they're accepted:
-- `START` and `SCORE` begin play at that table. `SCORE` records each player with the points that follow their name in the line.
-- After `UNSTART`, those two have no game in play in that round. Every other game that had begun, every other round, and every result and entry is as it was. If the table was already waiting, the round doesn't change.
-- `AWAY` and `BACK` take the named players out of, or put them into, that round and the next to be paired. Nobody else becomes absent or present. Every other round, and every game that has begun, is as it was.
-- `TOKEN` withdraws just that player's entries that aren't their game's result, and changes nothing else in any round.
-- `ADD` makes the newcomer absent from each round so far, and changes nothing else in those rounds.
-- `PAIR` leaves out just those who are away.
-- No command but `AWAY`, `BACK` and `ADD` changes who misses a round that's paired, so no correction seats an absent player or gives them the bye. Only `AWAY`, `BACK` and `REMOVE` change who is away.
+### Nobody else decides your result
+It's proved of every command that a result is set or changed only by the director, or by one of its players when both have entered that score and the director hasn't ruled. A result is never erased. Only you make or change your entry, and only the director clears it. Once the following round is finished, only the director changes a round's results or entries. It's also proved that an accepted `SCORE` records each player with the points that follow their name in the line.
 
-**Proved never to be refused,** though the save can still fail:
+It's only tested that the director's score for one game leaves the other results alone.
+
+### Your game isn't moved once it has begun
+It's proved of every command that only a table's players or the director begin its play. From then on it keeps its players, its number and who goes first, and never goes back to waiting. The one exception is the director's `UNSTART` of that very game, while it has no result and no entry.
+
+It's also proved that an accepted `START` or `SCORE` begins play, and that after an accepted `UNSTART` those two have no game in play in that round. Every other game that had begun, every other round, and every result and entry is then as it was. If the table was already waiting, the round doesn't change.
+
+It's only tested that a correction or an `UNSTART` repairs the latest round, and that only those or a change in who's present move a waiting table.
+
+### You have one opponent, the bye or an absence
+That's proved of every command, for each round. So is that only the director adds a round, or changes the players, their tokens or who is away or absent, and that nobody is removed once round 1 is paired. No two games of a round share a table, though that's proved only because a repair's choice of number is checked on every call.
+
+It's also proved that `AWAY` and `BACK` take just the named players out of, or put them into, that round and the next to be paired. They leave every other round, and every game that has begun, as it was. `ADD` makes the newcomer absent from each round so far and changes nothing else in those, and `PAIR` leaves out just those who are away. No other command changes who misses a round, so no correction seats an absent player or gives them the bye. Only `AWAY`, `BACK` and `REMOVE` change who is away.
+
+### Your place follows from your results
+It's proved that the standings list each player once, in order of wins and then spread, with the totals of their results, and of their byes and absences in just the rounds that are finished. Your place is 1 more than the number who are ahead of you. It's proved of every command that a finished round stays finished, and that its bye and absences stay with their players.
+
+It's only tested that the sheet's standings are worked out from all the saved players and rounds.
+
+### You're paired fairly
+This is mostly only tested. It's proved that when two pairings are compared, each of the nine points above counts for more than all that follow it. That needs each table's faults to be within a limit, which is checked on every call. It's also proved that of two opponents, the one whose firsts minus seconds is higher is never chosen to go first.
+
+Counting those faults and firsts, finding the best pairing and the smallest repair, and seating the players are only tested. So is that pairing always finishes, even with the worst faults that 100 rounds allow. Random tournaments of up to 255 players, small ones of 100 rounds, and ones where players come and go and starts are taken back, are compared with a model. It tries every pairing of up to 10 players. For more, it gives its own weights to the server's matching code, whose answers are checked against a lower bound in tests of up to 256.
+
+### Nobody acts as you without your token
+It's proved that a change is made for a player only if the hash of the connection's token matches their current token's, and for the director only if it was verified as theirs. It's proved of every command that replacing your token leaves you no entry, in any round, that isn't already its game's result. `TOKEN` withdraws just those entries, and changes nothing else in any round.
+
+It's also proved that the players' tokens make no difference to the sheet, to `STANDINGS` or `TABLES`, or to a caller's reply to any command, apart from the new token in an accepted `ADD` or `TOKEN`. That leaves out `LOGIN`, timing, the director's token, and the code that sends replies and works out updates.
+
+Hashing, verifying the director's token, and that each connection keeps its own sign-in, are only tested. So is that players make or change a result only when both have sent it with their present tokens, that the whole server sends the same replies and updates when every token is different, and that it never saves or logs a token.
+
+### A fair request isn't refused
+The save can still fail, but these are proved never to be refused:
 - A `SCORE` for a game that's paired, from the director or, until the director has ruled or the following round is finished, from one of its players.
 - The director's `UNSTART` of a game that has no result and no entry.
 - The director's `AWAY` or `BACK` for the latest round, while it isn't finished, of players whose games haven't begun, if that leaves at least two in it.
 - The director's `PAIR` of the next round, up to round 100, when every game has a result and at least two players aren't away.
 
-That any other fair request is accepted, and which word a refusal has, are only tested.
+That any other fair request is accepted, which word a refusal has, and the text of each reply are only tested. So are requests that race, and that one device can't fill the server.
 
-**Also proved:**
-- A change is made for the director only if the connection's token was verified as theirs, and for a player only if its hash matches their current token's. Hashing, verifying the director's token, and that each connection keeps its own sign-in, are only tested.
-- The standings list each player once, in order of wins and then spread, with the totals of their results, and of their byes and absences in just the rounds that are finished. A player's place is 1 more than the number who are ahead of them. That the sheet's standings are worked out from all the saved players and rounds is only tested.
-- The players' tokens make no difference to the sheet, to `STANDINGS` or `TABLES`, or to a caller's reply to any command, apart from the new token in an accepted `ADD` or `TOKEN`. That leaves out `LOGIN`, timing, the director's token, and the code that sends replies and works out updates.
-- When two pairings are compared, each of the nine points above counts for more than all that follow it. That needs each table's faults to be within a limit, which is checked on every call. Working out those faults and finding the best pairing are only tested.
-- No two games of a round share a table. That a repair picks a free number is checked on every call.
-- Of two opponents, the one whose firsts minus seconds is higher is never chosen to go first. Counting those and seating the players are only tested.
+### Nothing is lost, and the screens are right
+All of this is only tested. What was answered with `OK` survives a crash, a power failure or a bad disk. A correction, an `AWAY` or an `UNSTART` is saved with its repair, and a new token with its withdrawals. A screen that follows matches the sheet.
 
-**Only tested:**
-- That pairing a round always finishes, even with the worst faults that 100 rounds allow.
-- That pairings are the best and repairs the smallest, on all nine points, with the right player going first, one player staying at each repaired table and a new table taking the lowest free number. Random tournaments of up to 255 players, small ones of 100 rounds, and ones where players come and go and starts are taken back, are compared with a model. It tries every pairing of up to 10 players. For more, it gives its own weights to the server's matching code, whose answers are checked against a lower bound in tests of up to 256.
-- That in random tournaments where tokens are replaced, players make or change a result only when both have sent it with their present tokens.
-- That a correction or an `UNSTART` repairs the latest round, that only those or a change in who's present move a waiting table, and that the director's score for one game leaves the other results alone.
-- That what was answered with `OK` survives a crash, a power failure or a bad disk, and that a correction, an `AWAY` or an `UNSTART` is saved with its repair, and a new token with its withdrawals.
-- That a tournament which was saved before there were absences opens as it was, and that one whose bye and absence counted in an unfinished round opens with them uncounted and free to change.
-- Requests that race, the text of each reply, that screens match the sheet, and that one device can't fill the server.
-- That the whole server sends the same replies and updates when every token is different, and never saves or logs a token.
-- The largest tournament, of 256 players and 100 rounds, both with the most games and with the most absences. Pairing one of its rounds holds the server up for about half a second.
+The built server is tested on the largest tournament, both with the most games and with the most absences, and on folders from two older builds. One of those is from before there were absences, and opens as it was. The other counted a bye and an absence in an unfinished round, and opens with them uncounted and free to change.
 
 ## The code
 - **game**, **round**, **schedule** and **standings** have the tournament's rules.
 - **pairing** finds each possible table's faults, and **cost** weighs them. **matching** finds the cheapest set, which it keeps in **pairs**. **seating** finds the tables for a repair's games.
-- **state** is what's saved, and **audit** has the tests that it must pass first. Every command is saved through **changes**, which checks the caller's rights.
+- **state** is what's saved, and **state/rules** has the rules for each change, which use the tests of a round in **audit**. Every command is saved through **changes**, which checks the caller's rights.
 - **talk** handles a connection, with **protocol**, **access** and **commands**.
 - **sheet** writes the lines, and **mirror** and **live** send the changes to screens.
 - **privacy** has the proofs about tokens, and never runs.
+- **state/terms** and **audit/terms** say what the claims mean, and src/proofs has lemmas.
+
+The audit, the terms and the tests' model repeat the code's logic on purpose, so that one slip can't be in both. Don't merge them with the code that they check.
+
+## The tests
+Run `stet prove --thorough`, and then `stet test --thorough --scripts`. A module's own tests are beside it, and these try the whole program:
+- **src/scenes** runs the real server on a simulated network, disk and clock, with a file for each subject. src/main.tests sets up their room.
+- **src/commands.tests** plays random tournaments beside the model in **src/model**, whose rules are all in rules.tests.
+- **test** has scripts that run the built server, which they start and talk to through room.py. One of them plays the first tournament above.
