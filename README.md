@@ -179,7 +179,7 @@ Something that's *proved* holds for every tournament, and something that's *only
 
 The proofs take the store library on trust, and say nothing about a request that panics or never ends. They're about a command once its line has been read, so they wouldn't notice if `AWAY` were read as `BACK`. Reading a line, saving what was accepted and writing the reply are only tested, except where it says otherwise below.
 
-### Nobody else decides your result
+### Your result needs both players or the director
 It's proved of every command that a result is set or changed only by the director, or by one of its players when both have entered that score and the director hasn't ruled. A result is never erased. Only you make or change your entry, and only the director clears it. Once the following round is finished, only the director changes a round's results or entries. It's also proved that an accepted `SCORE` records each player with the points that follow their name in the line.
 
 It's only tested that the director's score for one game leaves the other results alone.
@@ -194,7 +194,7 @@ It's only tested that a correction or an `UNSTART` repairs the latest round, and
 ### You have one opponent, the bye or an absence
 That's proved of every command, for each round. So is that only the director adds a round, or changes the players, their tokens or who is away or absent, and that nobody is removed once round 1 is paired. No two games of a round share a table, though that's proved only because a repair's choice of number is checked on every call.
 
-It's also proved that `AWAY` and `BACK` take just the named players out of, or put them into, that round and the next to be paired. They leave every other round, and every game that has begun, as it was. `ADD` makes the newcomer absent from each round so far and changes nothing else in those, and `PAIR` leaves out just those who are away. No other command changes who misses a round, so no correction seats an absent player or gives them the bye. Only `AWAY`, `BACK` and `REMOVE` change who is away.
+It's also proved that, when they're accepted, `AWAY` and `BACK` take just the named players out of, or put them into, that round and the next to be paired. They leave every other round, and every game that has begun, as it was. `ADD` makes the newcomer absent from each round so far and changes nothing else in those, and `PAIR` leaves out just those who are away. No command but `AWAY`, `BACK` and `ADD` changes who misses a round that's paired, so no correction seats an absent player or gives them the bye. Only `AWAY`, `BACK` and `REMOVE` change who is away.
 
 ### Your place follows from your results
 It's proved that the standings list each player once, in order of wins and then spread, with the totals of their results, and of their byes and absences in just the rounds that are finished. Your place is 1 more than the number who are ahead of you. It's proved of every command that a finished round stays finished, and that its bye and absences stay with their players.
@@ -206,8 +206,8 @@ This is mostly only tested. It's proved that when two pairings are compared, eac
 
 Counting those faults and firsts, finding the best pairing and the smallest repair, and seating the players are only tested. So is that pairing always finishes, even with the worst faults that 100 rounds allow. Random tournaments of up to 255 players, small ones of 100 rounds, and ones where players come and go and starts are taken back, are compared with a model. It tries every pairing of up to 10 players. For more, it gives its own weights to the server's matching code, whose answers are checked against a lower bound in tests of up to 256.
 
-### Nobody acts as you without your token
-It's proved that a change is made for a player only if the hash of the connection's token matches their current token's, and for the director only if it was verified as theirs. It's proved of every command that replacing your token leaves you no entry, in any round, that isn't already its game's result. `TOKEN` withdraws just those entries, and changes nothing else in any round.
+### Only your present token speaks for you
+It's proved that a change is made for a player only if the hash of the connection's token matches their current token's, and for the director only if it was verified as theirs. It's proved of every command that replacing your token leaves you no entry, in any round, that isn't already its game's result. An accepted `TOKEN` withdraws just those entries, and changes nothing else in any round.
 
 It's also proved that the players' tokens make no difference to the sheet, to `STANDINGS` or `TABLES`, or to a caller's reply to any command, apart from the new token in an accepted `ADD` or `TOKEN`. That leaves out `LOGIN`, timing, the director's token, and the code that sends replies and works out updates.
 
@@ -222,7 +222,7 @@ The save can still fail, but these are proved never to be refused:
 
 That any other fair request is accepted, which word a refusal has, and the text of each reply are only tested. So are requests that race, and that one device can't fill the server.
 
-### Nothing is lost, and the screens are right
+### What was accepted stays, and the screens show it
 All of this is only tested. What was answered with `OK` survives a crash, a power failure or a bad disk. A correction, an `AWAY` or an `UNSTART` is saved with its repair, and a new token with its withdrawals. A screen that follows matches the sheet.
 
 The built server is tested on the largest tournament, both with the most games and with the most absences, and on folders from two older builds. One of those is from before there were absences, and opens as it was. The other counted a bye and an absence in an unfinished round, and opens with them uncounted and free to change.
